@@ -1,0 +1,37 @@
+// The invented detector: concentric cylinders around the beam line, in a uniform magnetic field
+// that runs along it. Lengths are in micrometers, and angles are in millidegrees.
+
+pub const layer_count = 10
+pub const full_turn = 360_000
+pub const half_length = 750_000  // Every layer reaches this far along the beam, each way.
+pub const max_vertex_z = 10_000  // The collision happens on the beam line, this near the center.
+pub const resolution = 50        // The standard deviation of a hit's position, in each direction.
+
+pub type Layer = u8 where it < layer_count
+pub type Angle = u32 where it < full_turn
+pub type Z = i32 where -half_length <= it <= half_length
+
+// A curvature, in units of 1/m. It's positive if the angle rises as the particle moves outward.
+pub type Curvature = Decimal(4)
+
+pub data Hit { number: Int, layer: Layer, angle: Angle, z: Z }
+
+pub fn radius(layer: Layer) -> Int { 100_000 + 50_000 * Int(layer) }
+
+// Returns the signed angle from `start` to `end`, the short way around.
+pub fn turn(start: Angle, end: Angle) -> Int {
+  claim -full_turn / 2 <= result <= full_turn / 2
+  claim (Int(start) + result).floor_mod(full_turn) == end
+
+  difference = Int(end) - Int(start)
+  if difference > full_turn / 2 { return difference - full_turn }
+  if difference < -full_turn / 2 { return difference + full_turn }
+  difference
+}
+
+test turn {
+  10, 30      => 20
+  30, 10      => -20
+  359_990, 10 => 20
+  10, 359_990 => -20
+}
