@@ -1,0 +1,38 @@
+fn float(fixed: Int) -> F64 { F64(fixed) / F64(one) }
+
+test "the series are as accurate as they say" {
+  for step in -100..=100 {
+    angle = one * step / 100
+    expect (float(sine(angle)) - float(angle).sin()).abs() < 1e-8
+    x = angle * 65 / 100
+    expect (float(times(arc_ratio(x), x)) - float(x).asin()).abs() < 1e-7
+  }
+}
+
+test "a path that doesn't turn is straight" {
+  expect arc(0, 2, 0) == Arc { curvature: 0, length: 100_000, lead_in: 100_000 }
+}
+
+test "an arc agrees with a circle that's drawn in floating point" {
+  for inner in 0..9 {
+    for outer in inner + 1..10 {
+      (r1, r2) = (F64(radius(Layer(inner))), F64(radius(Layer(outer))))
+      for step in [-7, -4, -1, 1, 2, 7] {
+        turn = step * 400 * (outer - inner) + inner
+        angle = (F64(turn) / 1000.0).to_radians()
+        (x, y) = (r2 * angle.cos(), r2 * angle.sin())
+
+        // The circle through (0, 0), (r1, 0) and (x, y) has its center at (r1 / 2, center_y).
+        center_y = (r2 * r2 - r1 * x) / (2.0 * y)
+        size = (r1 * r1 / 4.0 + center_y * center_y).sqrt()
+        lead_in = 2.0 * size * (r1 / (2.0 * size)).asin()
+        length = 2.0 * size * (r2 / (2.0 * size)).asin() - lead_in
+
+        found = arc(Layer(inner), Layer(outer), turn)
+        expect (F64(found.curvature) - F64(step.sign()) * 1e10 / size).abs() < 1.5
+        expect (F64(found.length) - length).abs() < 3.0
+        expect (F64(found.lead_in) - lead_in).abs() < 3.0
+      }
+    }
+  }
+}
