@@ -1,0 +1,44 @@
+// Hits for the other modules' tests.
+import random
+import ./detector { Angle, Hit, Layer, Z, full_turn, layer_count }
+import ./simulation { Particle }
+
+// Returns a particle's hit on each layer, numbered upward from `first_number`.
+pub fn trail(particle: Particle, first_number: Int = 0) -> List<Hit> {
+  List.filled_by(layer_count, layer => particle.exact_hit(first_number + layer, Layer(layer)))
+}
+
+pub fn rotated(hit: Hit, turn: Int) -> Hit {
+  Hit { ..hit, angle: Angle((hit.angle + turn).floor_mod(full_turn)) }
+}
+
+// Returns the hits of a few particles that fly so close together that their chains compete. They
+// straddle a sector boundary, often the one at angle 0. Some hits are missing, and some coincide.
+pub fn jet(seed: Int) -> List<Hit> {
+  var rng = random.new(seed), hits = List<Hit>()
+  boundary = if rng.chance(0.5) { 0.0 } else { F64(rng.below(64)) / 64.0 }
+  curvature = 4.0 * rng.float() - 2.0
+  slope = 2.0 * rng.float() - 1.0
+  spread = [0.0, 1.0, 3.0, 30.0][rng.below(4)]
+  blur = [0, 10, 20][rng.below(3)]
+  for _ in 0..rng.between(1, 7) {
+    particle = Particle {
+      direction: boundary - curvature * 0.02 + spread * 1e-4 * rng.float(),
+      curvature: curvature + spread * 0.003 * (rng.float() - 0.5),
+      vertex_z: 9000.0,
+      slope: slope + spread * 1e-3 * rng.float(),
+    }
+
+    for hit in trail(particle) {
+      moved = rotated(hit, rng.between(-blur, blur))
+      if rng.chance(0.8) {
+        hits.push(Hit { ..moved, z: Z(hit.z + 5 * rng.between(-blur, blur)) })
+      }
+    }
+  }
+
+  rng.shuffle(edit hits)
+  for index, edit hit in hits { hit.number = 3 * index }
+
+  hits
+}
