@@ -1,0 +1,43 @@
+import ./detector { Hit }
+import ./samples { trail }
+import ./simulation { Particle }
+
+const particle = Particle { direction: 0.97, curvature: 1.5, vertex_z: 3000.0, slope: -0.8 }
+
+// Takes away each list of hits in turn, and returns the hit numbers of the last candidates.
+fn candidates_after(hits: [Hit], losses: [List<Int>]) -> List<List<Int>> {
+  grid = Grid(hits)
+  joined = segments.find(grid)
+  var automaton = Automaton(grid, joined, links.find(grid, joined).by_sector), lost = List<Int>()
+  var found = automaton.grow(_ => true)
+  for loss in losses {
+    lost.extend(loss)
+    found = automaton.grow(hit => not lost.has(grid.hits[hit].number))
+  }
+
+  found.map(candidate => candidate.hits().map(hit => grid.hits[hit].number)).sorted()
+}
+
+test "each hit offers its longest chain, if that has five hits" {
+  expect candidates_after(trail(particle)[3..], [])
+    == [[3, 4, 5, 6, 7, 8, 9], [4, 5, 6, 7, 8, 9], [5, 6, 7, 8, 9]]
+  expect candidates_after(trail(particle), [])[0] == [0, 1, 2, 3, 4, 5, 6, 7, 8, 9]
+}
+
+test "chains regrow around a lost hit, but not around two in a row" {
+  expect candidates_after(trail(particle), [[5]])[0] == [0, 1, 2, 3, 4, 6, 7, 8, 9]
+  expect candidates_after(trail(particle), [[5], [6]]) == [[0, 1, 2, 3, 4]]
+  expect candidates_after(trail(particle), [[5], [6], [0]]).is_empty()
+}
+
+test "at a fork, a chain takes the smoother way, and then the lower number" {
+  layer = each(1..5)
+  hits = trail(particle, 10)[..5]
+  var forked: List<Int> = [10, 11, 12, 13, 14]
+  rough = Hit { ..hits[layer], number: 0, z: hits[layer].z + 100 }
+  expect candidates_after(hits + [rough], []) == [forked]
+  expect candidates_after(hits + [Hit { ..hits[layer], number: 99 }], []) == [forked]
+
+  forked[layer] = 0
+  expect candidates_after(hits + [Hit { ..hits[layer], number: 0 }], []) == [forked]
+}
