@@ -1,0 +1,66 @@
+// The record of which hits belong to which track. Every track gets into the result through
+// `Ledger.award`, so the rules below hold whatever the search proposes.
+import ./detector { Hit }
+import ./grid { HitIndex }
+
+pub data Entry { hits: List<HitIndex>, roughness: u16 }
+
+pub type Ledger { pub readonly hits: [Hit], pub readonly tracks: List<Entry>, is_used: List<Bool> }
+  claim @is_used.size == @hits.size
+  // Each track moves outward, with at most one hit on a layer.
+  claim every track in @tracks { is_outward(@hits, track.hits) }
+  // No hit belongs to two tracks.
+  claim every later, track in @tracks {
+    every earlier in 0..later {
+      every hit in track.hits { not @tracks[earlier].hits.has(hit) }
+    }
+  }
+  // The hits that are marked as used are exactly those in a track.
+  claim every hit in 0..@is_used.size { @is_used[hit] == is_in_a_track(@tracks, hit) }
+
+spec fn is_outward(hits: [Hit], track: [HitIndex]) -> Bool {
+  (every hit in track { hit < hits.size })
+    and every i in 1..track.size { hits[track[i - 1]].layer < hits[track[i]].layer }
+}
+
+spec fn is_in_a_track(tracks: [Entry], hit: Int) -> Bool {
+  any track in tracks {
+    any member in track.hits { member == hit }
+  }
+}
+
+pub fn Ledger.new(hits: [Hit]) -> Ledger {
+  claim result.hits == hits and result.tracks.is_empty()
+
+  Ledger { hits, tracks: [], is_used: List.filled(hits.size, false) }
+}
+
+pub fn Ledger.is_free(self, hit: HitIndex) -> Bool { not @is_used[hit] }
+
+// Adds a track. It's a bug in the search if the track would break a rule, so that panics.
+pub fn Ledger.award(edit self, take track: Entry) {
+  require every hit in track.hits { hit < @is_used.size and not @is_used[hit] }
+  require every i in 1..track.hits.size {
+    @hits[track.hits[i - 1]].layer < @hits[track.hits[i]].layer
+  }
+
+  claim @tracks == old @tracks + [old track] and @hits == old @hits
+
+  for hit in track.hits { @is_used[hit] = true }
+
+  @tracks.push(track)
+}
+
+pub fn Ledger.unused(self) -> List<Int> {
+  // It lists every hit that's in no track, once, and nothing else.
+  claim every hit in 0..@hits.size { result.has(hit) == not is_in_a_track(@tracks, hit) }
+  claim every hit in result { 0 <= hit < @hits.size }
+  claim every i in 1..result.size { result[i - 1] < result[i] }
+
+  var unused = List<Int>()
+  for hit, is_used in @is_used {
+    if not is_used { unused.push(hit) }
+  }
+
+  unused
+}

@@ -1,0 +1,25 @@
+import sim
+import tasks
+import ./detector { Layer }
+
+const hits: List<Hit> =
+  List.filled_by(6, number => Hit { number, layer: Layer(number / 2), angle: 0, z: 0 })
+
+// Returns the unused hits after awarding each track.
+fn unused_after(tracks: [List<HitIndex>]) -> List<Int> {
+  var ledger = Ledger(hits)
+  for track in tracks { ledger.award(Entry { hits: track, roughness: 0 }) }
+
+  ledger.unused()
+}
+
+test "the hits that no track has are unused" {
+  expect unused_after([]) == [0, 1, 2, 3, 4, 5]
+  expect unused_after([[0, 2, 5], [1, 4]]) == [3]
+}
+
+test "a track that reuses a hit, stays on a layer or moves inward is never recorded" {
+  sim.allow_panics(1)
+  bad: List<HitIndex> = each([1, 2], [4, 5], [4, 3], [3, 6])
+  expect tasks.isolated(() => unused_after([[0, 2], bad])) fails tasks.StopReport { .. }
+}
