@@ -4,7 +4,7 @@
 //
 // Everything is worked out in integers, so every computer gets the same answer. Sines, ratios and
 // radians are fixed-point numbers, and a curvature is a count of `Curvature`'s units.
-import ./detector { Layer, full_turn, radius }
+import ./detector { Curvature, Hit, Layer, full_turn, radius }
 
 const fraction_bits = 30
 const one = 1 << fraction_bits
@@ -39,6 +39,43 @@ pub fn arc(inner: Layer, outer: Layer, turn: Int) -> Arc {
     lead_in: times(arc_ratio(deflection_sine(curvature, inner)), radius(inner)),
   }
 }
+
+// Returns the curvature of the circle from the beam line that fits a track's hits best, by least
+// squares. The circle through the first and the last is so close that one linear step is enough.
+pub fn fit_curvature(hits: [Hit]) -> Curvature {
+  require hits.size >= 2
+
+  (first, last) = (hits[0], hits[hits.size - 1])
+  guess = arc(first.layer, last.layer, detector.turn(first.angle, last.angle)).curvature
+  probe = 100
+
+  // This fits a line to how far each hit is from the guess (y), against how far a probe's change in
+  // curvature would move it (x). Both are angles, so a hit weighs as the square of its radius.
+  var sum = 0, sum_x = 0, sum_y = 0, sum_xx = 0, sum_xy = 0
+  for hit in hits {
+    expected = deflection(guess, hit.layer)
+    x = microradians(deflection(guess + probe, hit.layer) - expected)
+    y = microradians(radians(detector.turn(first.angle, hit.angle)) - expected)
+    weight = (radius(hit.layer) / 10_000).pow(2)
+    sum += weight
+    sum_x += weight * x
+    sum_y += weight * y
+    sum_xx += weight * x * x
+    sum_xy += weight * x * y
+  }
+
+  covariance = sum_xy - sum_x * sum_y / sum
+  variance = sum_xx - sum_x * sum_x / sum
+  Curvature.units(guess + rounded_quotient(probe * covariance, variance))
+}
+
+// Returns the angle from a path's first direction to where it meets a layer, in radians.
+fn deflection(curvature: Int, layer: Layer) -> Int {
+  x = deflection_sine(curvature, layer)
+  times(arc_ratio(x), x)
+}
+
+fn microradians(angle: Int) -> Int { times(angle, 1_000_000) }
 
 fn times(fraction: Int, value: Int) -> Int { (fraction * value + one / 2) >> fraction_bits }
 

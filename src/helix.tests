@@ -1,3 +1,6 @@
+import ./samples { rotated, trail }
+import ./simulation { Particle }
+
 fn float(fixed: Int) -> F64 { F64(fixed) / F64(one) }
 
 test "the series are as accurate as they say" {
@@ -35,4 +38,34 @@ test "an arc agrees with a circle that's drawn in floating point" {
       }
     }
   }
+}
+
+test "exact hits give their particle's curvature, whichever layers they're on" {
+  curvature = each(-2.1, -0.5, 0.0, 0.0123, 2.1)
+  (start, end) = each((0, 10), (0, 5), (5, 10))
+  hits = trail(Particle { direction: 0.98, curvature, vertex_z: 0.0, slope: 0.0 })[start..end]
+  expect (F64(fit_curvature(hits).units) - curvature * 1e4).abs() <= 2.0
+}
+
+// The sum of the squares of the hits' distances from a circle, in its best direction.
+fn misfit(hits: [Hit], curvature: F64) -> F64 {
+  var sum = 0.0, sum_y = 0.0, sum_yy = 0.0
+  for hit in hits {
+    r = F64(radius(hit.layer)) / 1e6
+    y = (F64(hit.angle) / 1000.0).to_radians() - (curvature * r / 2.0).asin()
+    sum += r * r
+    sum_y += r * r * y
+    sum_yy += r * r * y * y
+  }
+
+  sum_yy - sum_y * sum_y / sum
+}
+
+test "no nearby curvature fits displaced hits better" (step: i8, shifts: [i8; 10]) {
+  var hits =
+    trail(Particle { direction: 0.3, curvature: F64(step) / 64.0, vertex_z: 0.0, slope: 0.0 })
+  for layer, edit hit in hits { hit = rotated(hit, shifts[layer]) }
+
+  found = F64(fit_curvature(hits).units) / 1e4
+  expect misfit(hits, found) < min(misfit(hits, found - 2e-4), misfit(hits, found + 2e-4))
 }
