@@ -1,0 +1,72 @@
+// Turns a collision's hits into tracks: segments, links, and then rounds of growth and competition.
+import parallel
+import ./automaton { Automaton }
+import ./competition
+import ./detector { Curvature, Hit }
+import ./grid { Grid }
+import ./helix
+import ./ledger { Entry, Ledger }
+import ./links
+import ./segments
+
+pub const round_count = 16
+
+// Its hits are their numbers, from the innermost outward.
+pub data Track { hits: List<Int>, curvature: Curvature, roughness: Int }
+
+// Counts of where the search was cut short, so that tracks may have been missed.
+pub data Crowding { hits: Int = 0, segments: Int = 0, unsettled_candidates: Int = 0 }
+
+// The tracks are in order of their first hits' numbers, and the unused hits are in order too.
+pub data Reconstruction { tracks: List<Track>, unused: List<Int>, crowding: Crowding }
+
+// No two of the hits may have the same number.
+pub fn reconstruct(hits: [Hit]) -> Reconstruction {
+  grid = Grid(hits)
+  joined = segments.find(grid)
+  linked = links.find(grid, joined)
+  var automaton = Automaton(grid, joined, take linked.by_sector), ledger = Ledger(grid.hits)
+  unsettled_candidates = settle(edit automaton, edit ledger)
+
+  var tracks = parallel.map(ledger.tracks, entry => track_for(entry, grid.hits))
+  tracks.sort_by_int(track => track.hits[0])
+
+  var unused = ledger.unused().map(hit => grid.hits[hit].number)
+  unused.sort_by_int(number => number)
+
+  crowding = Crowding {
+    hits: joined.crowded_hit_count,
+    segments: linked.crowded_segment_count,
+    unsettled_candidates,
+  }
+
+  Reconstruction { tracks, unused, crowding }
+}
+
+// In each round the winners take their hits, and chains regrow through what's left. Returns how
+// many candidates remain after the last round.
+fn settle(edit automaton: Automaton, edit ledger: Ledger) -> Int {
+  var candidates = automaton.grow(_ => true)
+  for _ in 0..round_count {
+    if candidates.is_empty() { break }
+    for winner in competition.winners(candidates, ledger.hits.size) {
+      ledger.award(Entry {
+        hits: candidates[winner].hits(),
+        roughness: candidates[winner].score.roughness,
+      })
+    }
+
+    candidates = automaton.grow(hit => ledger.is_free(hit))
+  }
+
+  candidates.size
+}
+
+fn track_for(entry: Entry, all_hits: [Hit]) -> Track {
+  hits = entry.hits.map(hit => all_hits[hit])
+  Track {
+    hits: hits.map(hit => hit.number),
+    curvature: helix.fit_curvature(hits),
+    roughness: entry.roughness,
+  }
+}

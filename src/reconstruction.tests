@@ -1,0 +1,71 @@
+import random
+import ./samples { jet, rotated, trail }
+import ./simulation { Particle }
+
+fn hits_of_tracks(hits: [Hit]) -> List<List<Int>> {
+  reconstruct(hits).tracks.map(track => track.hits)
+}
+
+const particle = Particle { direction: 0.0, curvature: 2.0, vertex_z: -4000.0, slope: 1.1 }
+
+test "a track that crosses sector boundaries appears once, and whole" {
+  // Each of these crosses five or six boundaries, and some cross angle 0.
+  direction = F64(each(-8..8)) / 97.0
+  curvature = each(-2.0, 2.0)
+  expect hits_of_tracks(trail(Particle { ..particle, direction, curvature }))
+    == [[0, 1, 2, 3, 4, 5, 6, 7, 8, 9]]
+}
+
+test "a track that runs along a boundary appears once, and whole" {
+  var hits = trail(Particle { ..particle, direction: each(0.0, 0.25), curvature: 0.0 })
+  for edit hit in hits { hit = rotated(hit, -(hit.number % 2)) }
+
+  expect hits_of_tracks(hits) == [[0, 1, 2, 3, 4, 5, 6, 7, 8, 9]]
+}
+
+test "too few hits make no track" {
+  count = each(0, 1, 4)
+  expect reconstruct(trail(particle)[..count])
+    == Reconstruction { tracks: [], unused: List.filled_by(count, n => n), crowding: Crowding {} }
+}
+
+test "the longer of two crossing tracks gets the hit that they share, and the other keeps the rest" {
+  straight = Particle { direction: 0.0, curvature: 0.0, vertex_z: 0.0, slope: 0.0 }
+  var long = trail(Particle { ..straight, vertex_z: 6000.0, slope: -0.02 }, 10)
+  long[8].z += 100  // So it's the rougher one, and it has the higher numbers too.
+  var short = copy trail(straight)[..9]
+  shared = short.remove(4)
+  expect long[4] == Hit { ..shared, number: 14 }
+  expect hits_of_tracks(short + long) == [[0, 1, 2, 3, 5, 6, 7, 8], List.filled_by(10, n => 10 + n)]
+}
+
+test "coinciding tracks are settled by hit number" {
+  var hits = List<Hit>()
+  for copy_number in 0..8 { hits.extend(trail(particle, 10 * copy_number)) }
+
+  expect hits_of_tracks(hits) == List.filled_by(8, track => List.filled_by(10, n => 10 * track + n))
+}
+
+test "each hit appears once, and each track moves outward" (seed: Int, strays: List<Hit>) {
+  var hits = jet(seed) + strays
+  for number, edit hit in hits { hit.number = number }
+
+  found = reconstruct(hits)
+  expect (found.tracks.flat_map(track => track.hits) + found.unused).sorted()
+    == hits.map(hit => hit.number)
+  for track in found.tracks {
+    expect track.hits.size >= 5
+    for i in 1..track.hits.size {
+      expect hits[track.hits[i - 1]].layer < hits[track.hits[i]].layer
+    }
+  }
+}
+
+test "neither the order of the hits nor where the sectors fall changes anything" (
+  seed: Int,
+  turn: detector.Angle,
+) {
+  var moved = jet(seed).map(hit => rotated(hit, turn)), rng = random.new(seed)
+  rng.shuffle(edit moved)
+  expect reconstruct(moved) == reconstruct(jet(seed))
+}
