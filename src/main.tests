@@ -1,7 +1,58 @@
 // These tests run the real main on a simulated machine.
 import server/scenarios { CommandResult, run_command, start_command }
 
-fn with_tool(scene: fn()) { scenarios.run(main, autostart: false, scene) }
+const five_and_a_stray = """
+  # number layer angle z
+  4 0 188158 -22056
+  3 1 188584 -35061
+  1 2 189007 -48085
+  5 2 10000 0
+  2 3 189432 -61069
+  0 4 189858 -74091
+  """
+
+fn with_tool(scene: fn()) {
+  scenarios.run(main, autostart: false, files: [("hits", five_and_a_stray)], scene)
+}
+
+test "find prints the tracks and the unused hits" with scenarios {
+  expected = CommandResult {
+    stdout: "track curvature 0.2965 roughness 22 hits 4 3 1 2 0\nunused 5\n",
+  }
+
+  with_tool(() => {
+    expect run_command("find hits") == expected
+    expect run_command("find --threads 1 hits") == expected
+    expect run_command("find", input: five_and_a_stray) == expected
+    expect run_command("find -", input: five_and_a_stray) == expected
+    expect run_command("find", input: "") == CommandResult {}
+  })
+}
+
+test "find refuses bad input, and prints no tracks" with scenarios {
+  with_tool(() => {
+    expect run_command("find", input: "1 0 0 0\n2 10 0 0\n") == CommandResult {
+      exit_code: 1,
+      stderr: "tracks: line 2: the layer has to be a whole number from 0 to 9\n",
+    }
+
+    expect run_command("find", input: "1 0 0 0\n1 1 0 0\n")
+      == CommandResult { exit_code: 1, stderr: "tracks: more than one hit has the number 1\n" }
+    expect run_command("find x")
+      == CommandResult { exit_code: 2, stderr: "tracks: \"x\": no such file or folder\n" }
+    expect run_command("find --threads 0 hits").exit_code == 2
+  })
+}
+
+test "find says when hits are too crowded to search in full" with scenarios {
+  piles = List.filled_by(67, n => "{n} {min(n, 2)} 0 0").join("\n")
+  with_tool(() => {
+    expect run_command("find", input: piles) == CommandResult {
+      stdout: List.filled_by(67, n => "unused {n}\n").join(""),
+      stderr: "tracks: warning: hits that weren't joined to a layer where they had over 64 partners: 2\n",
+    }
+  })
+}
 
 test "simulate prints a collision" with scenarios {
   with_tool(() => {
