@@ -21,12 +21,12 @@ pub data Crowding { hits: Int = 0, segments: Int = 0, unsettled_candidates: Int 
 pub data Reconstruction { tracks: List<Track>, unused: List<Int>, crowding: Crowding }
 
 // No two of the hits may have the same number.
-pub fn reconstruct(hits: [Hit]) -> Reconstruction {
+pub fn reconstruct(hits: [Hit], rounds: Size = round_count) -> Reconstruction {
   grid = Grid(hits)
   joined = segments.find(grid)
   linked = links.find(grid, joined)
   var automaton = Automaton(grid, joined, take linked.by_sector), ledger = Ledger(grid.hits)
-  unsettled_candidates = settle(edit automaton, edit ledger)
+  unsettled_candidates = settle(edit automaton, edit ledger, rounds)
 
   var tracks = parallel.map(ledger.tracks, entry => track_for(entry, grid.hits))
   tracks.sort_by_int(track => track.hits[0])
@@ -45,9 +45,9 @@ pub fn reconstruct(hits: [Hit]) -> Reconstruction {
 
 // In each round the winners take their hits, and chains regrow through what's left. Returns how
 // many candidates remain after the last round.
-fn settle(edit automaton: Automaton, edit ledger: Ledger) -> Int {
+fn settle(edit automaton: Automaton, edit ledger: Ledger, rounds: Size) -> Int {
   var candidates = automaton.grow(_ => true)
-  for _ in 0..round_count {
+  for _ in 0..rounds {
     if candidates.is_empty() { break }
     for winner in competition.winners(candidates, ledger.hits.size) {
       ledger.award(Entry {

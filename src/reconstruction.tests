@@ -1,4 +1,5 @@
 import random
+import ./model
 import ./samples { jet, rotated, trail }
 import ./simulation { Particle }
 
@@ -68,4 +69,12 @@ test "neither the order of the hits nor where the sectors fall changes anything"
   var moved = jet(seed).map(hit => rotated(hit, turn)), rng = random.new(seed)
   rng.shuffle(edit moved)
   expect reconstruct(moved) == reconstruct(jet(seed))
+}
+
+test "a jet's tracks are those of the plain model, after any number of rounds" (seed: Int) {
+  rounds = each(1, 2, round_count)
+  found = reconstruct(jet(seed), rounds)
+  chains =
+    found.tracks.map(track => model.Chain { numbers: track.hits, roughness: track.roughness })
+  expect (chains, found.crowding.unsettled_candidates) == model.tracks_after(rounds, jet(seed))
 }

@@ -1,0 +1,113 @@
+// A slow and obvious reconstruction, from README.md's words. It has no sectors, tables, automaton
+// or bids. It shares `helix` and `links.roughness` with the real one, and those have their own
+// tests.
+import ./detector { Hit }
+import ./helix
+import ./links
+import ./segments { Segment }
+
+pub data Chain { numbers: List<Int>, roughness: Int }
+
+// The best chain has the least rank.
+fn Chain.rank(self) -> (Int, Int, List<Int>) { (-@numbers.size, @roughness, @numbers) }
+
+fn segment_between(hits: [Hit], inner: Int, outer: Int) -> Segment? {
+  (start, end) = (hits[inner], hits[outer])
+  gap = Int(end.layer) - start.layer
+  turn = (Int(end.angle) - start.angle + 180_000).floor_mod(360_000) - 180_000
+  if not 1 <= gap <= 2 or turn.abs() > 20_000 { return none }
+
+  arc = helix.arc(start.layer, end.layer, turn)
+  rise = Int(end.z) - start.z
+  reach = arc.length * 32_768 / arc.lead_in
+  rise_from =
+    [10_000, -10_000].map(vertex_z => ((Int(start.z) - vertex_z) * reach).floor_div(32_768))
+  if arc.curvature.abs() > 21_500 or not rise_from[0] - 500 <= rise <= rise_from[1] + 500 {
+    return none
+  }
+
+  Segment {
+    inner: u32(inner),
+    outer: u32(outer),
+    slope: i32(rise * 100_000 / arc.length),
+    curvature: i16(arc.curvature),
+    gap: u8(gap),
+  }
+}
+
+// A segment and the segments that continue it, each with its position and the link's roughness.
+data Cell { segment: Segment, links: List<(Int, Int)> }
+
+// The cells of the outermost segments come first, so links only lead to earlier cells. It leaves
+// out the limit on a hit's partners, which a test of this size can't reach.
+fn cells_for(hits: [Hit]) -> List<Cell> {
+  var cells = List<Cell>()
+  for layer in reverse 0..10 {
+    for inner, start in hits {
+      if start.layer != layer { continue }
+      for outer in 0..hits.size {
+        segment = segment_between(hits, inner, outer) else continue
+        var found = List<(Int, Int)>()
+        for index, cell in cells {
+          if cell.segment.inner != outer { continue }
+          roughness = links.roughness(start.layer, segment, cell.segment)
+          if roughness <= 2500 { found.push((index, roughness)) }
+        }
+
+        found.sort_by(
+          ((index, roughness)) => (
+            cells[index].segment.gap,
+            roughness,
+            hits[cells[index].segment.outer].number,
+          )
+        )
+        cells.push(Cell { segment, links: found.first_items(8) })
+      }
+    }
+  }
+
+  cells
+}
+
+fn candidates(hits: [Hit], cells: [Cell], used: Set<Int>) -> List<Chain> {
+  var best_chains = List<Chain?>()
+  for cell in cells {
+    (first, second) = (hits[cell.segment.inner].number, hits[cell.segment.outer].number)
+    var options: List<Chain> = [Chain { numbers: [first, second], roughness: 0 }]
+    for (next, roughness) in cell.links {
+      rest = best_chains[next] else continue
+      options.push(Chain { numbers: [first] + rest.numbers, roughness: roughness + rest.roughness })
+    }
+
+    best_chains.push(
+      if used.has(first) or used.has(second) { none } else { options.min_by(Chain.rank) }
+    )
+  }
+
+  long_enough = best_chains.filter_map(chain => chain).filter(chain => chain.numbers.size >= 5)
+  hits.filter_map(
+    hit => long_enough.filter(chain => chain.numbers[0] == hit.number).min_by(Chain.rank)
+  )
+}
+
+// Returns the tracks in order of their first hits, and how many candidates are left.
+pub fn tracks_after(round_count: Int, hits: [Hit]) -> (List<Chain>, Int) {
+  cells = cells_for(hits)
+  var tracks = List<Chain>(), used = Set<Int>()
+  for _ in 0..round_count {
+    rivals = candidates(hits, cells, used)
+    if rivals.is_empty() { break }
+    for chain in rivals {
+      if rivals.any(
+        rival => rival.numbers.any(hit => chain.numbers.has(hit)) and rival.rank() < chain.rank()
+      ) {
+        continue
+      }
+
+      tracks.push(chain)
+      used.extend(chain.numbers)
+    }
+  }
+
+  (tracks.sorted_by(track => track.numbers[0]), candidates(hits, cells, used).size)
+}
