@@ -1,6 +1,20 @@
 #!/bin/sh
-# Runs the built program, $PROGRAM, on a collision of full size.
+# Runs the built program, $PROGRAM, on collisions of full size. It starts in an empty folder.
 set -eu
 
-"$PROGRAM" simulate > hits
-[ "$(grep -vc '^#' hits)" = 100000 ]
+for seed in 1 2; do
+  "$PROGRAM" simulate --seed "$seed" --truth > hits
+  timeout 5 "$PROGRAM" find hits > tracks 2> warnings
+  diff /dev/null warnings
+  python3 "$(dirname "$0")/audit.py" hits tracks
+
+  # STET_CORES starts that many threads, even on a machine with fewer cores.
+  for threads in 1 2 3 4 7 16; do
+    STET_CORES=$threads "$PROGRAM" find --threads "$threads" hits | cmp - tracks
+  done
+
+  sort -k 3 hits | "$PROGRAM" find | cmp - tracks
+
+  # Turning the whole collision moves every sector boundary.
+  awk '!/^#/ { print $1, $2, ($3 + 123457) % 360000, $4 }' hits | "$PROGRAM" find | cmp - tracks
+done
