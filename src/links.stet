@@ -9,8 +9,8 @@ import ./segments { Segment, Segments, max_gap, slope_scale }
 const roughness_scale = 100
 pub const max_roughness = 25 * roughness_scale
 
-// A segment keeps only its best links, so that a pile of hits can't take cubic memory.
-pub const max_links = 8
+// Only this many links may start at one hit, so that piles of hits can't swamp the automaton.
+pub const max_links = 64
 
 // A segment's position in `Segments.all`.
 pub type SegmentIndex = u32
@@ -19,7 +19,7 @@ pub type SegmentIndex = u32
 pub data Link { segment: SegmentIndex, next: SegmentIndex, roughness: u16 }
 
 // A link is in the sector of its `segment`, and each sector's links are in order of that.
-pub data Links { by_sector: List<List<Link>>, crowded_segment_count: Int }
+pub data Links { by_sector: List<List<Link>>, crowded_hit_count: Int }
 
 const weight_bits = 24
 
@@ -69,47 +69,72 @@ pub inline fn roughness(layer: Layer, segment: Segment, next: Segment) -> Int {
   (bend * bend * weight.curvature + kink * kink * weight.slope) >> weight_bits
 }
 
-// Keeps the best of one segment's links, which are `links[start..]`. One that doesn't skip a layer
-// comes first, because it can lead to a longer chain.
-fn keep_best(edit links: List<Link>, start: Int, grid: Grid, segments: Segments) {
-  links[start..].sort_by(link => {
-    next = segments.all[link.next]
-    (next.gap, link.roughness, grid.hits[next.outer].number)
-  })
+// Orders one hit's links, best first. Those that skip fewer layers can lead to longer chains. The
+// last two parts are the numbers of a link's other hits.
+type Rank = (u8, u16, Int, Int)
 
-  links.truncate(start + max_links)
+inline fn rank(link: Link, grid: Grid, segments: Segments) -> Rank {
+  (segment, next) = (segments.all[link.segment], segments.all[link.next])
+  (
+    segment.gap + next.gap,
+    link.roughness,
+    grid.hits[next.inner].number,
+    grid.hits[next.outer].number,
+  )
 }
 
-// Returns the sector's links, and how many of its segments had too many.
-fn find_in_sector(grid: Grid, segments: Segments, sector: Int) -> (List<Link>, Int) {
-  var links = List<Link>(), crowded_count = 0
-  (first_hit, end_hit) = grid.sector(sector)
-  for index in segments.starts[first_hit]..segments.starts[end_hit] {
+// Keeps the best of `links[start..]`, and returns the rank of the worst that it kept.
+fn keep_best(edit links: List<Link>, start: Int, grid: Grid, segments: Segments) -> Rank {
+  links[start..].sort_by(link => rank(link, grid, segments))
+  links.truncate(start + max_links)
+  rank(links[links.size - 1], grid, segments)
+}
+
+// Adds the links that start at a hit, and returns false if it had to leave some out.
+fn link_hit(grid: Grid, segments: Segments, hit: Int, edit links: List<Link>) -> Bool {
+  layer = grid.hits[hit].layer
+  start = links.size
+  var cutoff: Rank? = none
+  for index in segments.starts[hit]..segments.starts[hit + 1] {
     segment = segments.all[index]
-    layer = grid.hits[segment.inner].layer
-    start = links.size
-    for next in segments.starts[segment.outer]..segments.starts[segment.outer + 1] {
-      found = roughness(layer, segment, segments.all[next])
-      if found <= max_roughness {
-        links.push(Link { segment: index, next, roughness: u16(found) })
+    first_next = segments.starts[segment.outer]
+    for offset, next in segments.all[first_next..segments.starts[segment.outer + 1]] {
+      found = roughness(layer, segment, next)
+      if found > max_roughness { continue }
+
+      link = Link { segment: index, next: SegmentIndex(first_next + offset), roughness: u16(found) }
+      if cutoff is some(worst) and rank(link, grid, segments) > worst { continue }
+      links.push(link)
+      if links.size - start == 2 * max_links {
+        cutoff = keep_best(edit links, start, grid, segments)
       }
     }
+  }
 
-    if links.size - start > max_links {
-      keep_best(edit links, start, grid, segments)
-      crowded_count += 1
-    }
+  if cutoff is none and links.size - start <= max_links { return true }
+
+  _ = keep_best(edit links, start, grid, segments)
+  links[start..].sort_by(link => link.segment)
+  false
+}
+
+// Returns the sector's links, and how many of its hits had too many.
+fn find_in_sector(grid: Grid, segments: Segments, sector: Int) -> (List<Link>, Int) {
+  var links = List<Link>(), crowded_count = 0
+  (start, end) = grid.sector(sector)
+  for hit in start..end {
+    if not link_hit(grid, segments, hit, edit links) { crowded_count += 1 }
   }
 
   (links, crowded_count)
 }
 
 pub fn find(grid: Grid, segments: Segments) -> Links {
-  var all = Links { by_sector: [], crowded_segment_count: 0 }
+  var all = Links { by_sector: [], crowded_hit_count: 0 }
   found = parallel.filled_by(sector_count, sector => find_in_sector(grid, segments, sector))
   for (links, crowded_count) in take found {
     all.by_sector.push(links)
-    all.crowded_segment_count += crowded_count
+    all.crowded_hit_count += crowded_count
   }
 
   all

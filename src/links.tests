@@ -30,15 +30,16 @@ test "segments aren't linked if their curvatures or their slopes differ" {
   expect linked([hits[0], hits[1], Hit { ..hits[2], z: hits[2].z + 800 }]).is_empty()
 }
 
-test "a segment with too many links keeps the smoothest, and then the lowest numbers" {
-  var hits = copy trail(particle)[..2]
-  third = trail(particle)[2]
-  hits.push(Hit { ..third, number: 2, z: third.z + 100 })
-  for number in reverse 3..12 { hits.push(Hit { ..third, number }) }
+test "a hit with too many links keeps those with no gaps, then the smoothest, then the lowest numbers" {
+  exact = trail(particle)
+  var hits: List<Hit> = [exact[0], Hit { ..exact[2], number: 1, z: exact[2].z + 100 }, exact[3]]
+  for number in reverse 0..each(8, 20) {
+    hits.push(Hit { ..exact[1], number: 100 + number })
+    if number < 8 { hits.push(Hit { ..exact[2], number: 200 + number }) }
+  }
 
-  hits.push(trail(particle, 100)[3])
-  expect linked(hits).filter(((a, b, _)) => (a, b) == (0, 1)).map(link => link.2)
-    == [3, 4, 5, 6, 7, 8, 9, 10]
+  expect linked(hits).filter(link => link.0 == 0)
+    == List.filled_by(64, n => (0, 100 + n / 8, 200 + n % 8))
 }
 
 test "the links of simulated particles have the roughness of a chi-square" {

@@ -49,7 +49,7 @@ test "find says when hits are too crowded to search in full" with scenarios {
   with_tool(() => {
     expect run_command("find", input: piles) == CommandResult {
       stdout: List.filled_by(67, n => "unused {n}\n").join(""),
-      stderr: "tracks: warning: hits that weren't joined to a layer where they had over 64 partners: 2\n",
+      stderr: "tracks: warning: hits that weren't joined to a layer because it's too crowded: 2\n",
     }
   })
 }

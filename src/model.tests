@@ -36,33 +36,29 @@ fn segment_between(hits: [Hit], inner: Int, outer: Int) -> Segment? {
 }
 
 // A segment and the segments that continue it, each with its position and the link's roughness.
-data Cell { segment: Segment, links: List<(Int, Int)> }
+data Cell { segment: Segment, links: List<(Int, Int)> = [] }
 
 // The cells of the outermost segments come first, so links only lead to earlier cells. It leaves
-// out the limit on a hit's partners, which a test of this size can't reach.
+// out the limits on joining a hit to a crowded layer, which a test of this size can't reach.
 fn cells_for(hits: [Hit]) -> List<Cell> {
   var cells = List<Cell>()
-  for layer in reverse 0..10 {
-    for inner, start in hits {
-      if start.layer != layer { continue }
-      for outer in 0..hits.size {
-        segment = segment_between(hits, inner, outer) else continue
-        var found = List<(Int, Int)>()
-        for index, cell in cells {
-          if cell.segment.inner != outer { continue }
-          roughness = links.roughness(start.layer, segment, cell.segment)
-          if roughness <= 2500 { found.push((index, roughness)) }
-        }
-
-        found.sort_by(
-          ((index, roughness)) => (
-            cells[index].segment.gap,
-            roughness,
-            hits[cells[index].segment.outer].number,
-          )
-        )
-        cells.push(Cell { segment, links: found.first_items(8) })
+  for inner in List.filled_by(hits.size, i => i).sorted_by(i => -Int(hits[i].layer)) {
+    var found = List<(u8, Int, Int, Int, Int, Int)>()
+    for outer in 0..hits.size {
+      segment = segment_between(hits, inner, outer) else continue
+      for next, cell in cells {
+        if cell.segment.inner != outer { continue }
+        roughness = links.roughness(hits[inner].layer, segment, cell.segment)
+        if roughness > 2500 { continue }
+        last = hits[cell.segment.outer]
+        found.push((last.layer, roughness, hits[outer].number, last.number, cells.size, next))
       }
+
+      cells.push(Cell { segment })
+    }
+
+    for (_, roughness, _, _, index, next) in found.sorted().first_items(64) {
+      cells[index].links.push((next, roughness))
     }
   }
 

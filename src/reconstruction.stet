@@ -15,7 +15,11 @@ pub const round_count = 16
 pub data Track { hits: List<Int>, curvature: Curvature, roughness: Int }
 
 // Counts of where the search was cut short, so that tracks may have been missed.
-pub data Crowding { hits: Int = 0, segments: Int = 0, unsettled_candidates: Int = 0 }
+pub data Crowding {
+  unjoined_hits: Int = 0,
+  partly_linked_hits: Int = 0,
+  unsettled_candidates: Int = 0,
+}
 
 // The tracks are in order of their first hits' numbers, and the unused hits are in order too.
 pub data Reconstruction { tracks: List<Track>, unused: List<Int>, crowding: Crowding }
@@ -35,8 +39,8 @@ pub fn reconstruct(hits: [Hit], rounds: Size = round_count) -> Reconstruction {
   unused.sort_by_int(number => number)
 
   crowding = Crowding {
-    hits: joined.crowded_hit_count,
-    segments: linked.crowded_segment_count,
+    unjoined_hits: joined.crowded_hit_count,
+    partly_linked_hits: linked.crowded_hit_count,
     unsettled_candidates,
   }
 

@@ -1,7 +1,6 @@
 // The words of the find command's output.
 import ./links
 import ./reconstruction { Crowding, Reconstruction, round_count }
-import ./segments
 
 pub fn text(found: Reconstruction) -> Text {
   var text = ""
@@ -20,14 +19,16 @@ pub fn text(found: Reconstruction) -> Text {
 // Returns a line for each way in which the search was cut short.
 pub fn warnings(crowding: Crowding) -> List<Text> {
   var lines = List<Text>()
-  if crowding.hits > 0 {
+  if crowding.unjoined_hits > 0 {
     lines.push(
-      "hits that weren't joined to a layer where they had over {segments.max_partners} partners: {crowding.hits}"
+      "hits that weren't joined to a layer because it's too crowded: {crowding.unjoined_hits}"
     )
   }
 
-  if crowding.segments > 0 {
-    lines.push("segments that kept only their best {links.max_links} links: {crowding.segments}")
+  if crowding.partly_linked_hits > 0 {
+    lines.push(
+      "hits that kept only their best {links.max_links} links: {crowding.partly_linked_hits}"
+    )
   }
 
   if crowding.unsettled_candidates > 0 {
@@ -38,3 +39,11 @@ pub fn warnings(crowding: Crowding) -> List<Text> {
 
   lines
 }
+
+expect warnings(Crowding {}).is_empty()
+
+expect warnings(Crowding { unjoined_hits: 1, partly_linked_hits: 2, unsettled_candidates: 3 }) == [
+  "hits that weren't joined to a layer because it's too crowded: 1",
+  "hits that kept only their best 64 links: 2",
+  "candidates that were left after 16 rounds: 3",
+]

@@ -11,7 +11,11 @@ pub type Gap = u8 where 1 <= it <= max_gap
 
 // A hit with more partners than this on one layer is joined to none of them. Without a limit, hits
 // that pile up in one spot would take cubic time.
-pub const max_partners = 64
+const max_partners = 64
+
+// Nor is it joined to a layer where it would have to look through more hits than this, which would
+// take quadratic time. In an ordinary collision it looks through a few dozen.
+const max_examined = 2048
 
 // Both leave room for measurement error: the first above 2 / m, and the second at the outer hit.
 const max_curvature = 21_500
@@ -108,7 +112,7 @@ fn Sweep.new(grid: Grid, sector: Int, layer: Layer, gap: Gap) -> Sweep {
   Sweep { span: spans[gap - 1][layer], first_sector, remaining }
 }
 
-// Adds the hit's segments to `found`, or adds none and returns false if it has too many.
+// Adds the hit's segments to `found`, or adds none and returns false if the layer is too crowded.
 fn Sweep.join(edit self, hits: [Hit], inner: HitIndex, edit found: List<Segment>) -> Bool {
   hit = hits[inner]
   low = min(lowest_z(hit.z, @span.least_reach), lowest_z(hit.z, @span.most_reach))
@@ -116,18 +120,19 @@ fn Sweep.join(edit self, hits: [Hit], inner: HitIndex, edit found: List<Segment>
   angle = Int(hit.angle) - @first_sector * sector_width
   max_turn = @span.bends.size - 1
   size_before = found.size
+  var examined = 0
   for nearby in (angle - max_turn) / sector_width..=(angle + max_turn) / sector_width {
     var (outer, end) = @remaining[nearby]
     while outer < end and hits[outer].z < low { outer += 1 }
     @remaining[nearby].0 = outer
 
     while outer < end and hits[outer].z <= high {
-      if @span.segment(hits, inner, HitIndex(outer)) is some(segment) {
-        found.push(segment)
-        if found.size - size_before > max_partners {
-          found.truncate(size_before)
-          return false
-        }
+      if @span.segment(hits, inner, HitIndex(outer)) is some(segment) { found.push(segment) }
+
+      examined += 1
+      if found.size - size_before > max_partners or examined > max_examined {
+        found.truncate(size_before)
+        return false
       }
 
       outer += 1

@@ -83,3 +83,13 @@ test "a hit with too many partners on one layer keeps those on the other" {
   expect found.starts[1] == if partner_count == 64 { 65 } else { 1 }
   expect found.crowded_hit_count == partner_count - 64
 }
+
+test "a hit gives up on a layer where it would look through too many hits" {
+  bystander_count = each(2047, 2048)
+  var hits = List.filled_by(bystander_count, number => Hit { number, layer: 1, angle: 5000, z: 0 })
+  hits.push(Hit { number: 3000, layer: 0, angle: 9, z: 0 })
+  hits.push(Hit { number: 3001, layer: 1, angle: 9, z: 0 })
+  found = find(Grid(hits))
+  expect (found.all.size, found.crowded_hit_count)
+    == if bystander_count == 2047 { (1, 0) } else { (0, 1) }
+}

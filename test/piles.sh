@@ -1,0 +1,24 @@
+#!/bin/sh
+# A hundred thousand hits that pile up have to finish too, with a warning and the same output on any
+# number of threads. Without the limits on crowding, these would take minutes or run out of memory.
+set -eu
+
+# Takes an awk expression for the layer, angle and z of hit i.
+check() {
+  awk "BEGIN { srand(1); for (i = 0; i < 100000; i++) print i, $1 }" > hits
+  timeout 60 "$PROGRAM" find hits > tracks 2> warnings
+  grep -q warning warnings
+  STET_CORES=3 timeout 60 "$PROGRAM" find hits 2> /dev/null | cmp - tracks
+
+  seq 0 99999 > numbers
+  sed 's/.* hits //; s/unused //' tracks | tr ' ' '\n' | sort -n | cmp - numbers
+}
+
+# All in one line.
+check 'i % 10, 5, 0'
+
+# Two piles that just miss each other.
+check 'i % 2, i % 2 * 5000, 0'
+
+# Bundles of 30 particles, which is few enough that all of their hits are joined.
+check 'i % 10, int(i / 300) * 1000 + int(rand() * 20), (int(i / 300) % 20 - 10) * (i % 10 + 2) * 6000 + int(rand() * 200)'
