@@ -61,7 +61,18 @@ pub fn Automaton.grow(edit self, is_free: pure fn(HitIndex) -> Bool) -> List<Can
     @store_new_states()
   }
 
-  parallel.map(@sectors, sector => sector.candidates(@graph, @chains)).flatten()
+  is_continuation = @find_continuations()
+  parallel.map(@sectors, sector => sector.candidates(@graph, @chains, is_continuation)).flatten()
+}
+
+// Marks the segments that a link leads to.
+fn Automaton.find_continuations(self) -> List<Bool> {
+  var is_continuation = List.filled(@chains.size, false)
+  for sector in @sectors {
+    for link in sector.links { is_continuation[link.next] = true }
+  }
+
+  is_continuation
 }
 
 fn Automaton.store_new_states(edit self) {
@@ -114,7 +125,12 @@ fn Graph.score(self, chain: Chain, fork: SegmentIndex) -> Score {
   }
 }
 
-fn Sector.candidates(self, graph: Graph, chains: [Chain]) -> List<Candidate> {
+fn Sector.candidates(
+  self,
+  graph: Graph,
+  chains: [Chain],
+  is_continuation: [Bool],
+) -> List<Candidate> {
   // The links are in order of their first hits, so the segments of one hit come together.
   var firsts = List<SegmentIndex>()
   for link in @links {
@@ -130,10 +146,10 @@ fn Sector.candidates(self, graph: Graph, chains: [Chain]) -> List<Candidate> {
     }
   }
 
-  firsts.map(first => graph.candidate(chains, first))
+  firsts.map(first => graph.candidate(chains, first, is_continuation[first]))
 }
 
-fn Graph.candidate(self, chains: [Chain], first: SegmentIndex) -> Candidate {
+fn Graph.candidate(self, chains: [Chain], first: SegmentIndex, is_tail: Bool) -> Candidate {
   first_hit = @segments.all[first].inner
   score = Score { ..@score(chains[first], first), hit_number: @grid.hits[first_hit].number }
   var slots = [first_hit; layer_count], segment = first
@@ -142,5 +158,5 @@ fn Graph.candidate(self, chains: [Chain], first: SegmentIndex) -> Candidate {
     segment = chains[segment].next
   }
 
-  Candidate { score, slots }
+  Candidate { score, slots, is_tail }
 }

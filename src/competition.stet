@@ -20,7 +20,11 @@ pub fn Score.beats(self, other: Score) -> Bool {
 }
 
 // A chain of hits that could become a track. Its hits fill the first `score.length` slots.
-pub data Candidate { score: Score, slots: [HitIndex; layer_count] }
+//
+// A tail is a chain that could still be lengthened inward. It bids, so that nothing weaker takes
+// its hits, but it can't win. If it could, a track whose inner hits lean toward a neighbor for one
+// round would be cut in two.
+pub data Candidate { score: Score, slots: [HitIndex; layer_count], is_tail: Bool = false }
 
 pub fn Candidate.hits(self) -> [HitIndex] { @slots[..@score.length] }
 
@@ -39,6 +43,7 @@ pub fn winners(candidates: [Candidate], hit_count: Size) -> List<Int> {
 
   var won = List<Int>()
   for index, candidate in candidates {
+    if candidate.is_tail { continue }
     if candidate.hits().all(hit => best_bidders[hit] == u32(index)) { won.push(index) }
   }
 

@@ -86,6 +86,14 @@ fn candidates(hits: [Hit], cells: [Cell], used: Set<Int>) -> List<Chain> {
   )
 }
 
+fn can_grow_inward(chain: Chain, hits: [Hit], cells: [Cell], used: Set<Int>) -> Bool {
+  cells.any(cell => {
+    not used.has(hits[cell.segment.inner].number)
+      and hits[cell.segment.outer].number == chain.numbers[0]
+      and cell.links.any(((next, _)) => hits[cells[next].segment.outer].number == chain.numbers[1])
+  })
+}
+
 // Returns the tracks in order of their first hits, and how many candidates are left.
 pub fn tracks_after(round_count: Int, hits: [Hit]) -> (List<Chain>, Int) {
   cells = cells_for(hits)
@@ -93,7 +101,7 @@ pub fn tracks_after(round_count: Int, hits: [Hit]) -> (List<Chain>, Int) {
   for _ in 0..round_count {
     rivals = candidates(hits, cells, used)
     if rivals.is_empty() { break }
-    for chain in rivals {
+    for chain in rivals.filter(chain => not can_grow_inward(chain, hits, cells, used)) {
       if rivals.any(
         rival => rival.numbers.any(hit => chain.numbers.has(hit)) and rival.rank() < chain.rank()
       ) {

@@ -40,6 +40,41 @@ test "the longer of two crossing tracks gets the hit that they share, and the ot
   expect hits_of_tracks(short + long) == [[0, 1, 2, 3, 5, 6, 7, 8], List.filled_by(10, n => 10 + n)]
 }
 
+test "two particles that graze each other make two whole tracks" {
+  // These are from the collision with seed 10. The inner hits of both lean toward the outer hits of
+  // the first, which once let the outer half of the second win by itself.
+  places = [
+    (164306, -71195),
+    (161521, -111363),
+    (158652, -152009),
+    (155753, -193109),
+    (152829, -234682),
+    (149870, -276834),
+    (146871, -319925),
+    (143767, -363960),
+    (140593, -409100),
+    (137312, -455759),
+    (164068, -71163),
+    (161278, -111572),
+    (158511, -152220),
+    (155699, -193271),
+    (152840, -234615),
+    (149989, -276841),
+    (147023, -319823),
+    (144038, -363709),
+    (140952, -408502),
+    (137792, -454907),
+  ]
+  hits = List.filled_by(20, n => Hit {
+    number: n,
+    layer: u8(n % 10),
+    angle: u32(places[n].0),
+    z: i32(places[n].1),
+  })
+
+  expect hits_of_tracks(hits).map(track => track.size) == [10, 10]
+}
+
 test "coinciding tracks are settled by hit number" {
   var hits = List<Hit>()
   for copy_number in 0..8 { hits.extend(trail(particle, 10 * copy_number)) }

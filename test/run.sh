@@ -2,7 +2,8 @@
 # Runs the built program, $PROGRAM, on collisions of full size. It starts in an empty folder.
 set -eu
 
-for seed in 1 2; do
+# In the collisions with seeds 10 and 23, a particle that grazes another was once found twice.
+for seed in 1 2 10 23; do
   "$PROGRAM" simulate --seed "$seed" --truth > hits
   timeout 5 "$PROGRAM" find hits > tracks 2> warnings
   diff /dev/null warnings
