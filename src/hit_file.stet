@@ -1,6 +1,7 @@
 // The file of a collision's hits. Each line is `NUMBER LAYER ANGLE Z`, and `#` starts a comment.
 must not panic
 
+import parallel
 import ./detector { Angle, Hit, Layer, Z }
 
 pub table Problem | message: Str {
@@ -21,20 +22,44 @@ pub fn Error.message(self) -> Text {
 }
 
 // Returns the hits in order of their numbers, so nothing later depends on the order of the lines.
-pub fn parse(text: [u8]) -> List<Hit> {
+pub fn parse(text: [u8], piece_size: Size = 1 << 16) -> List<Hit> {
   claim if succeeds {
     every i in 1..result.size { result[i - 1].number < result[i].number }
   }
 
-  var hits = List<Hit>()
-  for index, line in text.split('\n') {
-    parsed = parse_line(line) catch problem { fail Error.bad_line(index + 1, problem) }
-    if parsed is some(hit) { hits.push(hit) }
-  }
-
+  var hits = parallel.map(pieces(text, piece_size), piece => parse_piece(text, piece)).flatten()
   hits.sort_by_int(hit => hit.number)
   for i in 1..hits.size {
     if hits[i - 1].number == hits[i].number { fail Error.repeated_number(hits[i].number) }
+  }
+
+  hits
+}
+
+// Some whole lines of the file, and the offset at which they start.
+data Piece { start: Size, lines: [u8] }
+
+fn pieces(text: [u8], least_size: Size) -> List<Piece> {
+  var pieces = List<Piece>(), start = 0
+  while start < text.size {
+    middle = min(start + least_size, text.size)
+    end = middle + text[middle..].find_or_end('\n')
+    pieces.push(Piece { start, lines: text[start..end] })
+    start = end + 1
+  }
+
+  pieces
+}
+
+fn parse_piece(text: [u8], piece: Piece) -> List<Hit> {
+  var hits = List<Hit>()
+  for index, line in piece.lines.split('\n') {
+    parsed = parse_line(line) catch problem {
+      earlier_lines = text.first_items(piece.start).count(byte => byte == '\n')
+      fail Error.bad_line(earlier_lines + index + 1, problem)
+    }
+
+    if parsed is some(hit) { hits.push(hit) }
   }
 
   hits

@@ -28,3 +28,10 @@ test "what's written reads back the same" (places: List<(Layer, Angle, Z)>) {
 
   expect parse(hits.reversed().map(line_for).join("\n")) == hits
 }
+
+test "it doesn't matter where the file is cut into pieces" {
+  piece_size = each(0..30)
+  text = "1 0 0 0\n\n2 1 5 5 # two\n3 2 9 9\n"
+  expect parse(text, piece_size) == parse(text) and parse(text).size == 3
+  expect parse("{text}4 0 0\nx 0 0 0", piece_size) fails :bad_line(5, :field_count)
+}
