@@ -28,24 +28,106 @@ pub data Candidate { score: Score, slots: [HitIndex; layer_count], is_tail: Bool
 
 pub fn Candidate.hits(self) -> [HitIndex] { @slots[..@score.length] }
 
-// Returns the indexes of the candidates that win. No two candidates may have the same score.
-pub fn winners(candidates: [Candidate], hit_count: Size) -> List<Int> {
-  var best_bidders = List<u32?>.filled(hit_count, none)
-  for index, candidate in candidates {
-    for hit in candidate.hits() {
-      if best_bidders[hit] is some(rival) and not candidate.score.beats(candidates[rival].score) {
-        continue
-      }
+spec fn share_a_hit(a: Candidate, b: Candidate) -> Bool {
+  any hit in a.hits() { b.hits().has(hit) }
+}
 
-      best_bidders[hit] = u32(index)
+// Returns the indexes of the candidates that win.
+pub fn winners(candidates: [Candidate], hit_count: Size) -> List<Int> {
+  claim every winner in result {
+    0 <= winner < candidates.size and not candidates[winner].is_tail
+  }
+
+  // Nobody wins a hit that a better candidate wants.
+  claim every winner in result {
+    every rival in candidates {
+      if share_a_hit(candidates[winner], rival) { not rival.score.beats(candidates[winner].score) }
     }
   }
 
+  // No hit goes to two winners.
+  claim every a in result {
+    every b in result {
+      if a != b { not share_a_hit(candidates[a], candidates[b]) }
+    }
+  }
+
+  // A candidate that beats all of its rivals wins, unless it's a tail.
+  claim every index, own in candidates {
+    if not own.is_tail and beats_all_rivals(candidates, index) { result.has(index) }
+  }
+
+  bidders = best_bidders(candidates, hit_count)
   var won = List<Int>()
   for index, candidate in candidates {
     if candidate.is_tail { continue }
-    if candidate.hits().all(hit => best_bidders[hit] == u32(index)) { won.push(index) }
+    if candidate.hits().all(hit => bidders[hit] == u32(index)) { won.push(index) }
   }
 
   won
+}
+
+spec fn beats_all_rivals(candidates: [Candidate], own: Int) -> Bool {
+  every index, rival in candidates {
+    if index != own and share_a_hit(candidates[own], rival) {
+      candidates[own].score.beats(rival.score)
+    }
+  }
+}
+
+// Returns the index of each hit's best bidder.
+fn best_bidders(candidates: [Candidate], hit_count: Size) -> List<u32?> {
+  claim result.size == hit_count and are_bidders(result, candidates)
+  claim every candidate in candidates {
+    is_matched(result, candidates, candidate.hits(), candidate.score)
+  }
+
+  var bidders = List<u32?>.filled(hit_count, none)
+  for index, candidate in candidates {
+    invariant are_bidders(bidders, candidates)
+    invariant every earlier in candidates[..index] {
+      is_matched(bidders, candidates, earlier.hits(), earlier.score)
+    }
+
+    for at, hit in candidate.hits() {
+      invariant are_bidders(bidders, candidates)
+      invariant every earlier in candidates[..index] {
+        is_matched(bidders, candidates, earlier.hits(), earlier.score)
+      }
+
+      invariant is_matched(bidders, candidates, candidate.hits()[..at], candidate.score)
+
+      if bidders[hit] is some(rival) and not candidate.score.beats(candidates[rival].score) {
+        continue
+      }
+
+      bidders[hit] = u32(index)
+    }
+  }
+
+  bidders
+}
+
+// Whoever holds a hit has bid for it.
+spec fn are_bidders(bidders: [u32?], candidates: [Candidate]) -> Bool {
+  every hit, bidder in bidders {
+    if bidder is some(index) {
+      index < candidates.size and any own in candidates[index].hits() { own == hit }
+    }
+  }
+}
+
+// Each of these hits is held by a candidate that's at least as good as `score`.
+spec fn is_matched(
+  bidders: [u32?],
+  candidates: [Candidate],
+  hits: [HitIndex],
+  score: Score,
+) -> Bool {
+  every hit in hits {
+    hit < bidders.size
+      and bidders[hit] is some(index)
+      and index < candidates.size
+      and not score.beats(candidates[index].score)
+  }
 }
