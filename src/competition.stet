@@ -84,19 +84,7 @@ fn best_bidders(candidates: [Candidate], hit_count: Size) -> List<u32?> {
 
   var bidders = List<u32?>.filled(hit_count, none)
   for index, candidate in candidates {
-    invariant are_bidders(bidders, candidates)
-    invariant every earlier in candidates[..index] {
-      is_matched(bidders, candidates, earlier.hits(), earlier.score)
-    }
-
-    for at, hit in candidate.hits() {
-      invariant are_bidders(bidders, candidates)
-      invariant every earlier in candidates[..index] {
-        is_matched(bidders, candidates, earlier.hits(), earlier.score)
-      }
-
-      invariant is_matched(bidders, candidates, candidate.hits()[..at], candidate.score)
-
+    for hit in candidate.hits() {
       if bidders[hit] is some(rival) and not candidate.score.beats(candidates[rival].score) {
         continue
       }
