@@ -41,21 +41,28 @@ pub fn arc(inner: Layer, outer: Layer, turn: Int) -> Arc {
 }
 
 // Returns the curvature of the circle from the beam line that fits a track's hits best, by least
-// squares. The circle through the first and the last is so close that one linear step is enough.
+// squares. The circle through the first and the last is so close that two linear steps are enough.
 pub fn fit_curvature(hits: [Hit]) -> Curvature {
   require hits.size >= 2
 
   (first, last) = (hits[0], hits[hits.size - 1])
   guess = arc(first.layer, last.layer, detector.turn(first.angle, last.angle)).curvature
-  probe = 100
+  Curvature.units(improved_fit(hits, improved_fit(hits, guess)))
+}
+
+fn improved_fit(hits: [Hit], guess: Int) -> Int {
+  probe = 500
 
   // This fits a line to how far each hit is from the guess (y), against how far a probe's change in
   // curvature would move it (x). Both are angles, so a hit weighs as the square of its radius.
   var sum = 0, sum_x = 0, sum_y = 0, sum_xx = 0, sum_xy = 0
   for hit in hits {
-    expected = deflection(guess, hit.layer)
-    x = microradians(deflection(guess + probe, hit.layer) - expected)
-    y = microradians(radians(detector.turn(first.angle, hit.angle)) - expected)
+    x = microradians(
+      deflection(guess + probe / 2, hit.layer) - deflection(guess - probe / 2, hit.layer)
+    )
+    y = microradians(
+      radians(detector.turn(hits[0].angle, hit.angle)) - deflection(guess, hit.layer)
+    )
     weight = (radius(hit.layer) / 10_000).pow(2)
     sum += weight
     sum_x += weight * x
@@ -66,7 +73,7 @@ pub fn fit_curvature(hits: [Hit]) -> Curvature {
 
   covariance = sum_xy - sum_x * sum_y / sum
   variance = sum_xx - sum_x * sum_x / sum
-  Curvature.units(guess + rounded_quotient(probe * covariance, variance))
+  guess + rounded_quotient(probe * covariance, variance)
 }
 
 // Returns the angle from a path's first direction to where it meets a layer, in radians.

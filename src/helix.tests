@@ -61,11 +61,31 @@ fn misfit(hits: [Hit], curvature: F64) -> F64 {
   sum_yy - sum_y * sum_y / sum
 }
 
-test "no nearby curvature fits displaced hits better" (step: i8, shifts: [i8; 10]) {
+fn expect_best_fit(step: i8, shifts: [i8; 10]) {
   var hits =
     trail(Particle { direction: 0.3, curvature: F64(step) / 64.0, vertex_z: 0.0, slope: 0.0 })
   for layer, edit hit in hits { hit = rotated(hit, shifts[layer]) }
 
   found = F64(fit_curvature(hits).units) / 1e4
   expect misfit(hits, found) < min(misfit(hits, found - 2e-4), misfit(hits, found + 2e-4))
+}
+
+test "no nearby curvature fits displaced hits better" (step: i8, shifts: [i8; 10]) {
+  expect_best_fit(step, shifts)
+}
+
+test "the fit isn't biased for a tight curve with large displacements" {
+  expect_best_fit(-126, [-123, 44, 23, 13, -40, 78, -41, -121, -91, 48])
+}
+
+test "the fit is the best one however the largest displacements are arranged" {
+  for pattern in 0..1 << 10 {
+    var shifts = [i8(0); 10]
+    for layer, edit shift in shifts {
+      shift = if (pattern >> layer) & 1 == 0 { -128 } else { 127 }
+    }
+
+    expect_best_fit(-128, shifts)
+    expect_best_fit(127, shifts)
+  }
 }
