@@ -8,7 +8,7 @@ check() {
   awk "BEGIN { srand(1); for (i = 0; i < 100000; i++) print i, $1 }" > hits
   timeout 60 "$PROGRAM" find hits > tracks 2> warnings
   grep -q warning warnings
-  STET_CORES=3 timeout 60 "$PROGRAM" find hits 2> /dev/null | cmp - tracks
+  timeout 60 "$PROGRAM" find --threads 3 hits 2> /dev/null | cmp - tracks
 
   seq 0 99999 > numbers
   sed 's/.* hits //; s/unused //' tracks | tr ' ' '\n' | sort -n | cmp - numbers

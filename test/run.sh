@@ -9,9 +9,9 @@ for seed in 1 2 10 23; do
   diff /dev/null warnings
   python3 "$(dirname "$0")/audit.py" hits tracks
 
-  # STET_CORES starts that many threads, even on a machine with fewer cores.
+  # The program never starts more threads than the machine has cores.
   for threads in 1 2 3 4 7 16; do
-    STET_CORES=$threads "$PROGRAM" find --threads "$threads" hits | cmp - tracks
+    "$PROGRAM" find --threads "$threads" hits | cmp - tracks
   done
 
   sort -k 3 hits | "$PROGRAM" find | cmp - tracks
@@ -19,3 +19,9 @@ for seed in 1 2 10 23; do
   # Turning the whole collision moves every sector boundary.
   awk '!/^#/ { print $1, $2, ($3 + 123457) % 360000, $4 }' hits | "$PROGRAM" find | cmp - tracks
 done
+
+if [ -e /dev/full ]; then
+  code=0
+  "$PROGRAM" find hits > /dev/full 2> errors || code=$?
+  [ "$code" = 3 ]
+fi
