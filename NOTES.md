@@ -15,3 +15,18 @@
    lower hit numbers.
 6. The same hits give the same output on every computer, at any thread count and in any line order.
 7. A collision of a hundred thousand hits finishes quickly.
+
+## Other rules
+- Tracks are printed in order of their innermost hits' numbers, and then the unused hits in order.
+- A track can skip any number of layers, but never two in a row.
+- Segments may curve by up to 2.15 / m, and miss their expected z by 0.5 mm, for measurement error.
+- A file with any bad line gives no tracks. The message names the first such line.
+- Three limits cut the search short. Each prints a warning with a count, and hits that they leave out
+  of tracks are listed as unused. An ordinary simulated collision reaches none of them.
+  - A hit isn't joined to a layer on which it has over 64 partners, or would have to look through
+    over 2,048 hits at a likely z in the nearby sectors.
+  - At most 64 links start at one hit. Those that skip the fewest layers are kept, then the
+    smoothest, then those with the lowest hit numbers.
+  - Candidates that are left after the last round don't become tracks.
+- The simulator's layers miss 2% of the particles, and 5% of its hits are noise. Particles don't
+  scatter or lose energy, and the search makes no allowance for that.
