@@ -4,6 +4,7 @@
 import ./detector { Hit }
 import ./helix
 import ./links
+import ./reconstruction { Crowding }
 import ./segments { Segment }
 
 pub data Chain { numbers: List<Int>, roughness: Int }
@@ -38,31 +39,44 @@ fn segment_between(hits: [Hit], inner: Int, outer: Int) -> Segment? {
 // A segment and the segments that continue it, each with its position and the link's roughness.
 data Cell { segment: Segment, links: List<(Int, Int)> = [] }
 
-// The cells of the outermost segments come first, so links only lead to earlier cells. It leaves
-// out the limits on joining a hit to a crowded layer, which a test of this size can't reach.
-fn cells_for(hits: [Hit]) -> List<Cell> {
-  var cells = List<Cell>()
+// Returns the segments that start at a hit, and whether it gave up on a layer with over 64
+// partners. It leaves out the limit on hits to look through, which a test of this size can't reach.
+fn segments_from(hits: [Hit], inner: Int) -> (List<Segment>, Bool) {
+  all = List.filled_by(hits.size, i => i).filter_map(outer => segment_between(hits, inner, outer))
+  kept = all.filter(segment => all.count(other => other.gap == segment.gap) <= 64)
+  (kept, kept.size < all.size)
+}
+
+data Graph { cells: List<Cell> = [], unjoined_hits: Int = 0, partly_linked_hits: Int = 0 }
+
+// The cells of the outermost segments come first, so links only lead to earlier cells.
+fn graph_for(hits: [Hit]) -> Graph {
+  var graph = Graph {}, cells_at = List.filled(hits.size, List<Int>())
   for inner in List.filled_by(hits.size, i => i).sorted_by(i => -Int(hits[i].layer)) {
     var found = List<(u8, Int, Int, Int, Int, Int)>()
-    for outer in 0..hits.size {
-      segment = segment_between(hits, inner, outer) else continue
-      for next, cell in cells {
-        if cell.segment.inner != outer { continue }
-        roughness = links.roughness(hits[inner].layer, segment, cell.segment)
+    (segments, gave_up) = segments_from(hits, inner)
+    for segment in segments {
+      (index, middle) = (graph.cells.size, hits[segment.outer])
+      for next in cells_at[segment.outer] {
+        roughness = links.roughness(hits[inner].layer, segment, graph.cells[next].segment)
         if roughness > 2500 { continue }
-        last = hits[cell.segment.outer]
-        found.push((last.layer, roughness, hits[outer].number, last.number, cells.size, next))
+        last = hits[graph.cells[next].segment.outer]
+        found.push((last.layer, roughness, middle.number, last.number, index, next))
       }
 
-      cells.push(Cell { segment })
+      cells_at[inner].push(index)
+      graph.cells.push(Cell { segment })
     }
 
     for (_, roughness, _, _, index, next) in found.sorted().first_items(64) {
-      cells[index].links.push((next, roughness))
+      graph.cells[index].links.push((next, roughness))
     }
+
+    graph.unjoined_hits += Int(gave_up)
+    graph.partly_linked_hits += Int(found.size > 64)
   }
 
-  cells
+  graph
 }
 
 fn candidates(hits: [Hit], cells: [Cell], used: Set<Int>) -> List<Chain> {
@@ -94,9 +108,9 @@ fn can_grow_inward(chain: Chain, hits: [Hit], cells: [Cell], used: Set<Int>) -> 
   })
 }
 
-// Returns the tracks in order of their first hits, and how many candidates are left.
-pub fn tracks_after(round_count: Int, hits: [Hit]) -> (List<Chain>, Int) {
-  cells = cells_for(hits)
+// Returns the tracks in order of their first hits, and where the search was cut short.
+pub fn tracks_after(round_count: Int, hits: [Hit]) -> (List<Chain>, Crowding) {
+  Graph { cells, unjoined_hits, partly_linked_hits } = graph_for(hits)
   var tracks = List<Chain>(), used = Set<Int>()
   for _ in 0..round_count {
     rivals = candidates(hits, cells, used)
@@ -113,5 +127,7 @@ pub fn tracks_after(round_count: Int, hits: [Hit]) -> (List<Chain>, Int) {
     }
   }
 
-  (tracks.sorted_by(track => track.numbers[0]), candidates(hits, cells, used).size)
+  unsettled_candidates = candidates(hits, cells, used).size
+  crowding = Crowding { unjoined_hits, partly_linked_hits, unsettled_candidates }
+  (tracks.sorted_by(track => track.numbers[0]), crowding)
 }

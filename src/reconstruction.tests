@@ -1,6 +1,6 @@
 import random
 import ./model
-import ./samples { jet, rotated, trail }
+import ./samples { jet, patch, piled_jet, rotated, trail }
 import ./simulation { Particle }
 
 fn hits_of_tracks(hits: [Hit]) -> List<List<Int>> {
@@ -106,10 +106,23 @@ test "neither the order of the hits nor where the sectors fall changes anything"
   expect reconstruct(moved) == reconstruct(jet(seed))
 }
 
-test "a jet's tracks are those of the plain model, after any number of rounds" (seed: Int) {
-  rounds = each(1, 2, round_count)
-  found = reconstruct(jet(seed), rounds)
+fn expect_same_as_model(hits: [Hit], rounds: Size = round_count) {
+  found = reconstruct(hits, rounds)
   chains =
     found.tracks.map(track => model.Chain { numbers: track.hits, roughness: track.roughness })
-  expect (chains, found.crowding.unsettled_candidates) == model.tracks_after(rounds, jet(seed))
+  expect (chains, found.crowding) == model.tracks_after(rounds, hits)
+}
+
+test "a jet's tracks are those of the plain model, after any number of rounds" (seed: Int) {
+  expect_same_as_model(jet(seed), each(1, 2, round_count))
+}
+
+test "a patch of a crowded collision has the plain model's tracks" {
+  set_time_limit(120s)
+  expect_same_as_model(patch(each(0..4)))
+}
+
+test "a jet with too many hits on one layer has the plain model's tracks" {
+  set_time_limit(120s)
+  expect_same_as_model(piled_jet(each(0..16)))
 }

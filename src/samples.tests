@@ -42,3 +42,40 @@ pub fn jet(seed: Int) -> List<Hit> {
 
   hits
 }
+
+// Returns a jet with 55 to 70 more hits around one of its own, which is near the limits on
+// crowding.
+pub fn piled_jet(seed: Int) -> List<Hit> {
+  var hits = jet(seed), rng = random.new(seed)
+  center = rng.choice(hits) else return hits
+  for _ in 0..rng.between(55, 70) {
+    moved = rotated(center, rng.between(-30, 30))
+    hits.push(Hit { ..moved, number: 3 * hits.size, z: Z(center.z + rng.between(-300, 300)) })
+  }
+
+  hits
+}
+
+// Returns a narrow bundle of a collision's particles. They're as close together as in a collision
+// of a hundred thousand hits or more, so unrelated hits are joined and linked.
+pub fn patch(seed: Int) -> List<Hit> {
+  var rng = random.new(seed), hits = List<Hit>()
+  slope = 2.0 * rng.float() - 1.0
+  for _ in 0..60 {
+    particle = Particle {
+      direction: 0.05 * (rng.float() - 0.5),
+      curvature: 4.0 * rng.float() - 2.0,
+      vertex_z: -7000.0,
+      slope: slope + 0.02 * rng.float(),
+    }
+
+    for hit in trail(particle) {
+      moved = rotated(hit, rng.between(-10, 10))
+      if rng.chance(0.9) {
+        hits.push(Hit { ..moved, number: hits.size, z: Z(hit.z + rng.between(-100, 100)) })
+      }
+    }
+  }
+
+  hits
+}

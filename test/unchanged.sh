@@ -1,0 +1,22 @@
+#!/bin/sh
+# The checksums are of the tracks and warnings that the first, plain version of `find` printed for
+# these inputs. They're too large for the model in src/model.tests.
+set -eu
+
+# Takes a seed, a number of hits, a kind from inputs.py and a checksum.
+check() {
+  "$PROGRAM" simulate --seed "$1" --hits "$2" | python3 "$(dirname "$0")/inputs.py" "$3" > hits
+  for threads in 1 4; do
+    sum=$("$PROGRAM" find --threads "$threads" hits 2>&1 | cksum | cut -d ' ' -f 1)
+    [ "$sum" = "$4" ] || { echo "$2 $3 hits have other tracks, at $threads threads"; exit 1; }
+  done
+}
+
+check 1 100000 shuffled 2540987023
+check 2 100000 renumbered 236396571
+check 3 100000 squeezed 788152482
+check 4 100000 stretched 1310104415
+check 5 100000 piled 2774682272
+check 6 100000 doubled 3839499700
+check 7 210000 shuffled 2218999515
+check 8 3000 shuffled 1728608100
