@@ -1,27 +1,33 @@
 import ./detector { Hit }
+import ./links
+import ./segments
 import ./samples { trail }
 import ./simulation { Particle }
 
 const particle = Particle { direction: 0.97, curvature: 1.5, vertex_z: 3000.0, slope: -0.8 }
 
-// Takes away each list of hits in turn, and returns the hit numbers of the last candidates.
-fn candidates_after(hits: [Hit], losses: [List<Int>]) -> List<List<Int>> {
+// Takes away each list of hits in turn, and returns the hit numbers of the last candidates, and
+// how many chains were offered.
+fn offers_after(hits: [Hit], losses: [List<Int>]) -> (List<List<Int>>, Int) {
   grid = Grid(hits)
   joined = segments.find(grid)
-  var automaton = Automaton(grid, joined, links.find(grid, joined).by_sector), lost = List<Int>()
-  var found = automaton.grow(_ => true)
+  var automaton = Automaton(grid, links.find(grid, joined).batches), lost = List<Int>()
+  var found = automaton.grow()
   for loss in losses {
     lost.extend(loss)
-    found = automaton.grow(hit => not lost.has(grid.hits[hit].number))
+    found = automaton.regrow(hit => not lost.has(grid.hits[hit].number))
   }
 
-  found.map(candidate => candidate.hits().map(hit => grid.hits[hit].number)).sorted()
+  (found.candidates.map(it => it.hits().map(hit => grid.hits[hit].number)).sorted(), found.count)
 }
 
-test "each hit offers its longest chain, if that has five hits" {
-  expect candidates_after(trail(particle)[3..], [])
-    == [[3, 4, 5, 6, 7, 8, 9], [4, 5, 6, 7, 8, 9], [5, 6, 7, 8, 9]]
-  expect candidates_after(trail(particle), [])[0] == [0, 1, 2, 3, 4, 5, 6, 7, 8, 9]
+fn candidates_after(hits: [Hit], losses: [List<Int>]) -> List<List<Int>> {
+  offers_after(hits, losses).0
+}
+
+test "each hit offers its longest chain, if that has five hits, but the end of another needn't bid" {
+  expect offers_after(trail(particle)[3..], []) == ([[3, 4, 5, 6, 7, 8, 9]], 3)
+  expect offers_after(trail(particle), []) == ([[0, 1, 2, 3, 4, 5, 6, 7, 8, 9]], 6)
 }
 
 test "chains regrow around a lost hit, but not around two in a row" {

@@ -8,10 +8,10 @@ pub const sector_width = full_turn / sector_count
 // A hit's position in its Grid. It isn't the hit's number.
 pub type HitIndex = u32
 
-// The hits are in order of sector, then layer, then z. A strip is one layer of one sector.
+// The hits are in order of layer, then sector, then z. A strip is one layer of one sector.
 pub type Grid { pub readonly hits: List<Hit>, strip_starts: List<Int> }
 
-fn strip_at(sector: Int, layer: Layer) -> Int { sector * layer_count + layer }
+fn strip_at(sector: Int, layer: Layer) -> Int { Int(layer) * sector_count + sector }
 
 fn strip_of(hit: Hit) -> Int { strip_at(hit.angle / sector_width, hit.layer) }
 
@@ -37,24 +37,16 @@ pub fn Grid.strip(self, sector: Int, layer: Layer) -> (Int, Int) {
   (@strip_starts[strip], @strip_starts[strip + 1])
 }
 
-// Returns the index of a sector's first hit, and the index after its last.
-pub fn Grid.sector(self, sector: Int) -> (Int, Int) {
-  (@strip_starts[strip_at(sector, 0)], @strip_starts[strip_at(sector + 1, 0)])
-}
-
 test "each hit is in one strip, its own, in order of z" (hits: List<Hit>) {
   grid = Grid(hits)
   var seen = 0
-  for sector in 0..sector_count {
-    expect grid.sector(sector).0 == seen
-    for layer in 0..layer_count {
+  for layer in 0..layer_count {
+    for sector in 0..sector_count {
       (start, end) = grid.strip(sector, Layer(layer))
       own = hits.filter(hit => hit.layer == layer and hit.angle * 64 / 360_000 == sector)
       expect start == seen and grid.hits[start..end] == own.sorted_by(hit => hit.z)
       seen = end
     }
-
-    expect grid.sector(sector).1 == seen
   }
 
   expect seen == hits.size

@@ -1,7 +1,8 @@
 // Links each segment to the ones that continue it, with the same curvature and the same slope.
 import parallel
+import ./automaton { Batch, Link, max_batch_size }
 import ./detector { Layer, layer_count, radius, resolution }
-import ./grid { Grid, sector_count }
+import ./grid { Grid, HitIndex, sector_count }
 import ./segments { Segment, Segments, max_gap, slope_scale }
 
 // A link's roughness is 100 times the chi-square of its changes in curvature and slope. A real
@@ -16,10 +17,10 @@ pub const max_links = 64
 pub type SegmentIndex = u32
 
 // `next` starts at the hit where `segment` ends.
-pub data Link { segment: SegmentIndex, next: SegmentIndex, roughness: u16 }
+data Pair { segment: SegmentIndex, next: SegmentIndex, roughness: u16 }
 
-// A link is in the sector of its `segment`, and each sector's links are in order of that.
-pub data Links { by_sector: List<List<Link>>, crowded_hit_count: Int }
+// The batches are in order of their hits.
+pub data Links { batches: List<Batch>, crowded_hit_count: Int }
 
 const weight_bits = 24
 
@@ -73,7 +74,7 @@ pub inline fn roughness(layer: Layer, segment: Segment, next: Segment) -> Int {
 // last two parts are the numbers of a link's other hits.
 type Rank = (u8, u16, Int, Int)
 
-inline fn rank(link: Link, grid: Grid, segments: Segments) -> Rank {
+inline fn rank(link: Pair, grid: Grid, segments: Segments) -> Rank {
   (segment, next) = (segments.all[link.segment], segments.all[link.next])
   (
     segment.gap + next.gap,
@@ -84,14 +85,14 @@ inline fn rank(link: Link, grid: Grid, segments: Segments) -> Rank {
 }
 
 // Keeps the best of `links[start..]`, and returns the rank of the worst that it kept.
-fn keep_best(edit links: List<Link>, start: Int, grid: Grid, segments: Segments) -> Rank {
+fn keep_best(edit links: List<Pair>, start: Int, grid: Grid, segments: Segments) -> Rank {
   links[start..].sort_by(link => rank(link, grid, segments))
   links.truncate(start + max_links)
   rank(links[links.size - 1], grid, segments)
 }
 
 // Adds the links that start at a hit, and returns false if it had to leave some out.
-fn link_hit(grid: Grid, segments: Segments, hit: Int, edit links: List<Link>) -> Bool {
+fn link_hit(grid: Grid, segments: Segments, hit: Int, edit links: List<Pair>) -> Bool {
   layer = grid.hits[hit].layer
   start = links.size
   var cutoff: Rank? = none
@@ -102,7 +103,7 @@ fn link_hit(grid: Grid, segments: Segments, hit: Int, edit links: List<Link>) ->
       found = roughness(layer, segment, next)
       if found > max_roughness { continue }
 
-      link = Link { segment: index, next: SegmentIndex(first_next + offset), roughness: u16(found) }
+      link = Pair { segment: index, next: SegmentIndex(first_next + offset), roughness: u16(found) }
       if cutoff is some(worst) and rank(link, grid, segments) > worst { continue }
       links.push(link)
       if links.size - start == 2 * max_links {
@@ -118,23 +119,44 @@ fn link_hit(grid: Grid, segments: Segments, hit: Int, edit links: List<Link>) ->
   false
 }
 
-// Returns the sector's links, and how many of its hits had too many.
-fn find_in_sector(grid: Grid, segments: Segments, sector: Int) -> (List<Link>, Int) {
-  var links = List<Link>(), crowded_count = 0
-  (start, end) = grid.sector(sector)
-  for hit in start..end {
-    if not link_hit(grid, segments, hit, edit links) { crowded_count += 1 }
+fn find_in_strip(grid: Grid, segments: Segments, sector: Int, layer: Layer) -> Links {
+  var found = Links { batches: [], crowded_hit_count: 0 }
+  (start, end) = grid.strip(sector, layer)
+  for first in start..end by max_batch_size {
+    var pairs = List<Pair>()
+    last = min(first + max_batch_size, end)
+    for hit in first..last {
+      if not link_hit(grid, segments, hit, edit pairs) { found.crowded_hit_count += 1 }
+    }
+
+    var batch = Batch { layer, first_hit: HitIndex(first), hit_count: u16(last - first) }
+    for i, pair in pairs {
+      if i == 0 or pair.segment != pairs[i - 1].segment {
+        batch.inners.push(u16(segments.all[pair.segment].inner - first))
+        batch.outers.push(segments.all[pair.segment].outer)
+      }
+
+      batch.links.push(Link {
+        cell: u16(batch.inners.size - 1),
+        roughness: pair.roughness,
+        next: segments.all[pair.next].outer,
+      })
+    }
+
+    found.batches.push(batch)
   }
 
-  (links, crowded_count)
+  found
 }
 
 pub fn find(grid: Grid, segments: Segments) -> Links {
-  var all = Links { by_sector: [], crowded_hit_count: 0 }
-  found = parallel.filled_by(sector_count, sector => find_in_sector(grid, segments, sector))
-  for (links, crowded_count) in take found {
-    all.by_sector.push(links)
-    all.crowded_hit_count += crowded_count
+  var all = Links { batches: [], crowded_hit_count: 0 }
+  for found in take parallel.filled_by(
+    layer_count * sector_count,
+    strip => find_in_strip(grid, segments, strip % sector_count, Layer(strip / sector_count)),
+  ) {
+    all.crowded_hit_count += found.crowded_hit_count
+    all.batches.append(take found.batches)
   }
 
   all

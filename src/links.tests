@@ -8,13 +8,15 @@ const particle = Particle { direction: 0.99, curvature: 1.5, vertex_z: 3000.0, s
 fn linked(hits: [Hit]) -> List<(Int, Int, Int)> {
   grid = Grid(hits)
   joined = segments.find(grid)
-  find(grid, joined).by_sector
-    .flatten()
-    .map(link => {
-      (segment, next) = (joined.all[link.segment], joined.all[link.next])
-      (grid.hits[segment.inner].number, grid.hits[next.inner].number, grid.hits[next.outer].number)
-    })
-    .sorted()
+  var found = List<(Int, Int, Int)>()
+  for batch in find(grid, joined).batches {
+    for link in batch.links {
+      (inner, middle) = (batch.first_hit + batch.inners[link.cell], batch.outers[link.cell])
+      found.push((grid.hits[inner].number, grid.hits[middle].number, grid.hits[link.next].number))
+    }
+  }
+
+  found.sorted()
 }
 
 test "a particle's segments are linked, also across a missed layer" {
@@ -46,7 +48,7 @@ test "the links of simulated particles have the roughness of a chi-square" {
   collision = simulation.collide(1, 3000)
   grid = Grid(collision.deposits.filter(it => it.particle is not none).map(it => it.hit))
   joined = segments.find(grid)
-  all = find(grid, joined).by_sector.flatten()
+  all = find(grid, joined).batches.flat_map(batch => batch.links)
   expect all.size > 7000
   expect 170 < all.sum(link => Int(link.roughness)) / all.size < 215
 }

@@ -29,7 +29,7 @@ pub fn reconstruct(hits: [Hit], rounds: Size = round_count) -> Reconstruction {
   grid = Grid(hits)
   joined = segments.find(grid)
   linked = links.find(grid, joined)
-  var automaton = Automaton(grid, joined, take linked.by_sector), ledger = Ledger(grid.hits)
+  var automaton = Automaton(grid, take linked.batches), ledger = Ledger(grid.hits)
   unsettled_candidates = settle(edit automaton, edit ledger, rounds)
 
   var tracks = parallel.map(ledger.tracks, entry => track_for(entry, grid.hits))
@@ -50,8 +50,9 @@ pub fn reconstruct(hits: [Hit], rounds: Size = round_count) -> Reconstruction {
 // In each round the winners take their hits, and chains regrow through what's left. Returns how
 // many candidates remain after the last round.
 fn settle(edit automaton: Automaton, edit ledger: Ledger, rounds: Size) -> Int {
-  var candidates = automaton.grow(_ => true)
+  var offers = automaton.grow()
   for _ in 0..rounds {
+    candidates = offers.candidates
     if candidates.is_empty() { break }
     for winner in competition.winners(candidates, ledger.hits.size) {
       ledger.award(Entry {
@@ -60,10 +61,10 @@ fn settle(edit automaton: Automaton, edit ledger: Ledger, rounds: Size) -> Int {
       })
     }
 
-    candidates = automaton.grow(hit => ledger.is_free(hit))
+    offers = automaton.regrow(hit => ledger.is_free(hit))
   }
 
-  candidates.size
+  offers.count
 }
 
 fn track_for(entry: Entry, all_hits: [Hit]) -> Track {

@@ -142,22 +142,20 @@ fn Sweep.join(edit self, hits: [Hit], inner: HitIndex, edit found: List<Segment>
   true
 }
 
-// The result's `starts` has an item for each of the sector's hits, and no more.
-fn find_in_sector(grid: Grid, sector: Int) -> Segments {
+// The result's `starts` has an item for each of the strip's hits, and no more.
+fn find_in_strip(grid: Grid, sector: Int, layer: Layer) -> Segments {
   var found = Segments { all: [], starts: [], crowded_hit_count: 0 }
-  for layer in 0..layer_count {
-    gap_count = min(max_gap, layer_count - 1 - layer)
-    var sweeps = List.filled_by(gap_count, i => Sweep(grid, sector, Layer(layer), Gap(i + 1)))
-    (start, end) = grid.strip(sector, Layer(layer))
-    for inner in start..end {
-      found.starts.push(u32(found.all.size))
-      var is_crowded = false
-      for edit sweep in sweeps {
-        if not sweep.join(grid.hits, HitIndex(inner), edit found.all) { is_crowded = true }
-      }
-
-      found.crowded_hit_count += Int(is_crowded)
+  gap_count = min(max_gap, layer_count - 1 - Int(layer))
+  var sweeps = List.filled_by(gap_count, i => Sweep(grid, sector, layer, Gap(i + 1)))
+  (start, end) = grid.strip(sector, layer)
+  for inner in start..end {
+    found.starts.push(u32(found.all.size))
+    var is_crowded = false
+    for edit sweep in sweeps {
+      if not sweep.join(grid.hits, HitIndex(inner), edit found.all) { is_crowded = true }
     }
+
+    found.crowded_hit_count += Int(is_crowded)
   }
 
   found
@@ -165,7 +163,10 @@ fn find_in_sector(grid: Grid, sector: Int) -> Segments {
 
 pub fn find(grid: Grid) -> Segments {
   var segments = Segments { all: [], starts: [], crowded_hit_count: 0 }
-  for found in parallel.filled_by(sector_count, sector => find_in_sector(grid, sector)) {
+  for found in parallel.filled_by(
+    layer_count * sector_count,
+    strip => find_in_strip(grid, strip % sector_count, Layer(strip / sector_count)),
+  ) {
     for start in found.starts { segments.starts.push(u32(segments.all.size + start)) }
     segments.all.extend(found.all)
     segments.crowded_hit_count += found.crowded_hit_count
