@@ -23,7 +23,6 @@ pub data Link { next: u32, cell: u16, roughness: u16 }
 pub data Batch {
   layer: Layer,
   first_hit: HitIndex,
-  hit_count: u16,
   inners: List<u16> = [],       // Each cell's inner hit, counting from `first_hit`.
   outers: List<HitIndex> = [],  // Each cell's outer hit.
   links: List<Link> = [],

@@ -1,7 +1,6 @@
 import ./detector { Hit }
-import ./links
-import ./segments
 import ./samples { trail }
+import ./sectors
 import ./simulation { Particle }
 
 const particle = Particle { direction: 0.97, curvature: 1.5, vertex_z: 3000.0, slope: -0.8 }
@@ -10,8 +9,7 @@ const particle = Particle { direction: 0.97, curvature: 1.5, vertex_z: 3000.0, s
 // how many chains were offered.
 fn offers_after(hits: [Hit], losses: [List<Int>]) -> (List<List<Int>>, Int) {
   grid = Grid(hits)
-  joined = segments.find(grid)
-  var automaton = Automaton(grid, links.find(grid, joined).batches), lost = List<Int>()
+  var automaton = Automaton(grid, sectors.search(grid, 1).batches), lost = List<Int>()
   var found = automaton.grow()
   for loss in losses {
     lost.extend(loss)

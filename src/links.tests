@@ -1,15 +1,16 @@
 import ./detector { Hit }
 import ./samples { rotated, trail }
+import ./sectors
 import ./simulation { Particle }
+import ./span { Bend, highest_z, lowest_z, spans }
 
 const particle = Particle { direction: 0.99, curvature: 1.5, vertex_z: 3000.0, slope: -0.8 }
 
 // Returns the numbers of each link's three hits.
 fn linked(hits: [Hit]) -> List<(Int, Int, Int)> {
   grid = Grid(hits)
-  joined = segments.find(grid)
   var found = List<(Int, Int, Int)>()
-  for batch in find(grid, joined).batches {
+  for batch in sectors.search(grid, 1).batches {
     for link in batch.links {
       (inner, middle) = (batch.first_hit + batch.inners[link.cell], batch.outers[link.cell])
       found.push((grid.hits[inner].number, grid.hits[middle].number, grid.hits[link.next].number))
@@ -47,8 +48,42 @@ test "a hit with too many links keeps those with no gaps, then the smoothest, th
 test "the links of simulated particles have the roughness of a chi-square" {
   collision = simulation.collide(1, 3000)
   grid = Grid(collision.deposits.filter(it => it.particle is not none).map(it => it.hit))
-  joined = segments.find(grid)
-  all = find(grid, joined).batches.flat_map(batch => batch.links)
+  all = sectors.search(grid, 1).batches.flat_map(batch => batch.links)
   expect all.size > 7000
   expect 170 < all.sum(link => Int(link.roughness)) / all.size < 215
+}
+
+test "the slopes of two segments that meet at a hit differ by less than 16 bits can hold" {
+  for layer in 1..9 {
+    for z in -750_000..=750_000 by 50_000 {
+      var slopes = List<Int>()
+      for gap in 1..=2 {
+        if layer + gap < 10 {
+          for bend in extreme_bends(layer, gap) {
+            for end in [lowest_z(z, bend.reach), highest_z(z, bend.reach)] {
+              slopes.push((end - z) * 100_000 / bend.length)
+            }
+          }
+        }
+
+        if layer - gap >= 0 {
+          for bend in extreme_bends(layer - gap, gap) {
+            // These are a little outside the range of the hits that can lead to z.
+            for vertex_z in [-12_000, 12_000] {
+              slopes.push(
+                (z - vertex_z) * bend.reach / (32_768 + Int(bend.reach)) * 100_000 / bend.length
+              )
+            }
+          }
+        }
+      }
+
+      expect (slopes.max() else 0) - (slopes.min() else 0) < 25_000
+    }
+  }
+}
+
+fn extreme_bends(layer: Int, gap: Int) -> [Bend; 2] {
+  span = spans[gap - 1][layer]
+  [span.bends[0], span.bends[span.max_turn()]]
 }

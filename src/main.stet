@@ -35,7 +35,7 @@ fn find(file: cli.FileOrDash?, options: Find) -> u8 {
     return io.report(1, "tracks: {system.unquoted_line(e.message())}")
   }
 
-  found = reconstruction.reconstruct(hits)
+  found = reconstruction.reconstruct(hits, sector_count: cores.count())
   for warning in report.warnings(found.crowding) {
     Log.line("tracks: warning: {system.unquoted_line(warning)}")
   }

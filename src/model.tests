@@ -1,16 +1,23 @@
 // A slow and obvious reconstruction, from README.md's words. It has no sectors, tables, automaton
-// or bids. It shares `helix` and `links.roughness` with the real one, and those have their own
-// tests.
+// or bids. It shares `helix` and the weights of roughness with the real one, and those have their
+// own tests.
 import ./detector { Hit }
 import ./helix
-import ./links
 import ./reconstruction { Crowding }
-import ./segments { Segment }
+import ./roughness { weights }
 
 pub data Chain { numbers: List<Int>, roughness: Int }
 
 // The best chain has the least rank.
 fn Chain.rank(self) -> (Int, Int, List<Int>) { (-@numbers.size, @roughness, @numbers) }
+
+data Segment { inner: u32, outer: u32, slope: i32, curvature: i16, gap: u8 }
+
+fn link_roughness(layer: Int, segment: Segment, next: Segment) -> Int {
+  weight = weights[layer][2 * (segment.gap - 1) + next.gap - 1]
+  (bend, kink) = (Int(next.curvature) - segment.curvature, Int(next.slope) - segment.slope)
+  (bend * bend * weight.curvature + kink * kink * weight.slope) >> 24
+}
 
 fn segment_between(hits: [Hit], inner: Int, outer: Int) -> Segment? {
   (start, end) = (hits[inner], hits[outer])
@@ -58,7 +65,7 @@ fn graph_for(hits: [Hit]) -> Graph {
     for segment in segments {
       (index, middle) = (graph.cells.size, hits[segment.outer])
       for next in cells_at[segment.outer] {
-        roughness = links.roughness(hits[inner].layer, segment, graph.cells[next].segment)
+        roughness = link_roughness(hits[inner].layer, segment, graph.cells[next].segment)
         if roughness > 2500 { continue }
         last = hits[graph.cells[next].segment.outer]
         found.push((last.layer, roughness, middle.number, last.number, index, next))

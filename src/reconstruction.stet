@@ -6,8 +6,7 @@ import ./detector { Curvature, Hit }
 import ./grid { Grid }
 import ./helix
 import ./ledger { Entry, Ledger }
-import ./links
-import ./segments
+import ./sectors
 
 pub const round_count = 16
 
@@ -24,12 +23,16 @@ pub data Crowding {
 // The tracks are in order of their first hits' numbers, and the unused hits are in order too.
 pub data Reconstruction { tracks: List<Track>, unused: List<Int>, crowding: Crowding }
 
-// No two of the hits may have the same number.
-pub fn reconstruct(hits: [Hit], rounds: Size = round_count) -> Reconstruction {
+// No two of the hits may have the same number. The result doesn't depend on `sector_count`, which
+// is best set to the number of threads.
+pub fn reconstruct(
+  hits: [Hit],
+  rounds: Size = round_count,
+  sector_count: Int = 1,
+) -> Reconstruction {
   grid = Grid(hits)
-  joined = segments.find(grid)
-  linked = links.find(grid, joined)
-  var automaton = Automaton(grid, take linked.batches), ledger = Ledger(grid.hits)
+  found = sectors.search(grid, sector_count)
+  var automaton = Automaton(grid, take found.batches), ledger = Ledger(grid.hits)
   unsettled_candidates = settle(edit automaton, edit ledger, rounds)
 
   var tracks = parallel.map(ledger.tracks, entry => track_for(entry, grid.hits))
@@ -39,8 +42,8 @@ pub fn reconstruct(hits: [Hit], rounds: Size = round_count) -> Reconstruction {
   unused.sort_by_int(number => number)
 
   crowding = Crowding {
-    unjoined_hits: joined.crowded_hit_count,
-    partly_linked_hits: linked.crowded_hit_count,
+    unjoined_hits: found.unjoined_hits,
+    partly_linked_hits: found.partly_linked_hits,
     unsettled_candidates,
   }
 

@@ -4,7 +4,7 @@ import ./samples { jet, patch, piled_jet, rotated, trail }
 import ./simulation { Particle }
 
 fn hits_of_tracks(hits: [Hit]) -> List<List<Int>> {
-  reconstruct(hits).tracks.map(track => track.hits)
+  reconstruct(hits, sector_count: 32).tracks.map(track => track.hits)
 }
 
 const particle = Particle { direction: 0.0, curvature: 2.0, vertex_z: -4000.0, slope: 1.1 }
@@ -103,11 +103,12 @@ test "neither the order of the hits nor where the sectors fall changes anything"
 ) {
   var moved = jet(seed).map(hit => rotated(hit, turn)), rng = random.new(seed)
   rng.shuffle(edit moved)
-  expect reconstruct(moved) == reconstruct(jet(seed))
+  expect reconstruct(moved, sector_count: 1 + turn % 5) == reconstruct(jet(seed))
 }
 
 fn expect_same_as_model(hits: [Hit], rounds: Size = round_count) {
   found = reconstruct(hits, rounds)
+  expect reconstruct(hits, rounds, sector_count: 32) == found
   chains =
     found.tracks.map(track => model.Chain { numbers: track.hits, roughness: track.roughness })
   expect (chains, found.crowding) == model.tracks_after(rounds, hits)
