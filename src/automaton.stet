@@ -13,7 +13,7 @@ import ./grid { Grid, HitIndex }
 pub const min_track_length = 5
 
 // A batch has at most this many hits, so that 16 bits can number their cells.
-pub const max_batch_size = 1024
+pub const max_batch_size = 512
 
 // Leads from one of a batch's cells to a segment that continues it. At first, `next` is the hit
 // where that segment ends. The automaton changes it to the segment's SegmentId.

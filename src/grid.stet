@@ -5,6 +5,10 @@ import ./detector { Hit, Layer, full_turn, layer_count }
 pub const bin_count = 320
 pub const bin_width = full_turn / bin_count
 
+// A column is the same few bins of every layer.
+pub const column_bins = 10
+pub const column_count = bin_count / column_bins
+
 // A hit's position in its Grid. It isn't the hit's number.
 pub type HitIndex = u32
 
@@ -35,6 +39,19 @@ pub fn Grid.layer_start(self, layer: Int) -> Int {
 
 // Some neighboring bins of one layer. They count on past a full turn, in either direction.
 pub data Strip { layer: Layer, first_bin: Int, end_bin: Int }
+
+// Returns the part of a column that's on one layer.
+pub fn Strip.new(column: Int, layer: Int) -> Strip {
+  Strip {
+    layer: Layer(layer),
+    first_bin: column * column_bins,
+    end_bin: (column + 1) * column_bins,
+  }
+}
+
+pub fn Strip.first_bins(self, count: Int) -> Strip { Strip { ..self, end_bin: @first_bin + count } }
+
+pub fn Strip.last_bins(self, count: Int) -> Strip { Strip { ..self, first_bin: @end_bin - count } }
 
 // Returns the index of a strip's first hit, and the index after its last. It mustn't cross angle 0.
 pub fn Grid.range(self, strip: Strip) -> (Int, Int) {

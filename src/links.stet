@@ -1,10 +1,11 @@
 // Links each segment to the ones that continue it, with the same curvature and the same slope.
+import arrays
 import masks
 import ./automaton { Batch, Link }
 import ./detector { Layer }
 import ./grid { Grid, HitIndex }
 import ./roughness { Tolerance, Weights, max_roughness, weights }
-import ./segments { Segments, row_size }
+import ./segments { Segments, is_within, max_partners, row_size, void }
 
 // Only this many links may start at one hit, so that piles of hits can't swamp the automaton.
 pub const max_links = 64
@@ -31,54 +32,105 @@ inline fn Rules.roughness(self, segments: Segments, segment: Int, next: Int) -> 
   )
 }
 
-// Bit `k` of `nexts` is set if the segment at `first_next + k` may continue `segment`.
-data Match { segment: u32, first_next: u32, nexts: u32 }
+// Segments are linked this many at a time.
+const block_size = 256
 
-// The lists are scratch space, and only ever grow.
+// It's too crowded for the quick way if a block has nearly this many links.
+const link_capacity = 2048
+
+data Block {
+  // For each segment. Bit `k` is set if its `k`th successor is worth a closer look. The last bit
+  // stands for all the successors from there on.
+  matches: [u32; block_size] = [0; block_size],
+  first_nexts: [u32; block_size] = [0; block_size],
+
+  links: [Link; link_capacity] = [Link { next: 0, cell: 0, roughness: 0 }; link_capacity],
+  link_count: Size = 0,
+  inners: [u16; block_size] = [0; block_size],
+  outers: [HitIndex; block_size] = [0; block_size],
+  cell_count: Size = 0,
+}
+
+// Its fields are scratch space.
 pub type Linker {
-  grid: read Grid,
-  matches: List<Match> = [],
-  pairs: List<Pair> = [],
+  block: Box<Block> = Box.of(Block {}),
+  batch: Batch = Batch { layer: 0, first_hit: 0 },
   inners: List<u16> = [],
 }
 
-pub fn Linker.new(grid: Grid) -> Linker { Linker { grid } }
+pub fn Linker.new() -> Linker { Linker {} }
 
 // Returns the links that start at some consecutive hits of a layer, and how many of those hits had
 // too many. Their segments have to come together, in order.
 pub fn Linker.link(
   edit self,
+  grid: Grid,
   segments: Segments,
   layer: Layer,
   first_hit: Int,
   end_hit: Int,
 ) -> (Batch, Int) {
   var rules = Rules { weights: weights[layer], later_layers: [0; 3] }
-  for i, edit start in rules.later_layers { start = HitIndex(@grid.layer_start(layer + 2 + i)) }
+  for i, edit start in rules.later_layers { start = HitIndex(grid.layer_start(layer + 2 + i)) }
 
-  (first, end) = (segments.range(first_hit).0, segments.range(end_hit - 1).1)
-  @inners.grow_to(end - first + row_size, 0)
-  list_inners(segments.counts[first_hit..end_hit], edit @inners)
+  (@batch.layer, @batch.first_hit) = (layer, HitIndex(first_hit))
+  if @link_quickly(segments, rules, first_hit, end_hit) { return (@batch, 0) }
 
   var batch = Batch { layer, first_hit: HitIndex(first_hit) }
-  limit = max_links * (end_hit - first_hit)
-  if find_matches(segments, first, end, Tolerance(layer), edit @matches, limit)
-      is some((match_count, pair_count)) {
-    @pairs.grow_to(pair_count, Pair { segment: 0, next: 0, roughness: 0 })
-    kept = judge(segments, rules, @matches[..match_count], edit @pairs[..pair_count])
-    if not may_be_crowded(@pairs[..kept], @inners, first) {
-      fill(edit batch, @pairs[..kept], segments, @inners, first)
-      return (batch, 0)
+  var pairs = List<Pair>()
+  var crowded_count = 0
+  for hit in first_hit..end_hit {
+    pairs.clear()
+    if not link_hit(grid, segments, rules, hit, edit pairs) { crowded_count += 1 }
+    for i, pair in pairs {
+      if i == 0 or pair.segment != pairs[i - 1].segment {
+        batch.inners.push(u16(hit - first_hit))
+        batch.outers.push(segments.outers[pair.segment])
+      }
+
+      cell = u16(batch.inners.size - 1)
+      batch.links.push(Link { next: segments.outers[pair.next], cell, roughness: pair.roughness })
     }
   }
 
-  var pairs = List<Pair>(), crowded_count = 0
-  for hit in first_hit..end_hit {
-    if not link_hit(@grid, segments, rules, hit, edit pairs) { crowded_count += 1 }
+  (batch, crowded_count)
+}
+
+// Fills `batch`, or returns false if a hit might have too many links.
+fn Linker.link_quickly(
+  edit self,
+  segments: Segments,
+  rules: Rules,
+  first_hit: Int,
+  end_hit: Int,
+) -> Bool {
+  (first, end) = (segments.range(first_hit).0, segments.range(end_hit - 1).1)
+  @inners.grow_to(end - first + row_size, 0)
+  list_inners(segments.counts[first_hit..end_hit], edit @inners)
+  @batch.inners.clear()
+  @batch.outers.clear()
+  @batch.links.clear()
+  tolerance = Tolerance(@batch.layer)
+  for start in first..end by block_size {
+    size = min(end - start, block_size)
+    @block.find_matches(segments, start, size, tolerance)
+    if not @block.judge(
+      segments,
+      rules,
+      start,
+      @inners[start - first..][..size],
+      u16(@batch.inners.size),
+    ) {
+      return false
+    }
+
+    @batch.inners.extend(@block.inners[..@block.cell_count])
+    @batch.outers.extend(@block.outers[..@block.cell_count])
+    @batch.links.extend(@block.links[..@block.link_count])
+    if @batch.links.size > max_links * (end_hit - first_hit) { return false }
   }
 
-  fill(edit batch, pairs, segments, @inners, first)
-  (batch, crowded_count)
+  not may_be_crowded(@batch)
 }
 
 // Lists each segment's inner hit, counting from the first, given how many segments each hit has.
@@ -98,98 +150,121 @@ simd fn list_inners(counts: [u8], edit inners: [u16]) {
   }
 }
 
-// Says whether `value` is from `low` to `low + width`, in wrapping arithmetic.
-inline fn is_within(value: i16, low: i16, width: u16) -> Bool { u16.wrap(value -% low) <= width }
+// `first_bits[n]` has a bit for each of a hit's `n` segments that fits in a row.
+const first_bits: [u32; 256] = arrays.filled_by(n => u32((1 << min(n, row_size)) - 1))
 
-// Compares each segment in `first..end` with a row of its successors at once. Returns how many
-// matches and pairs of segments that found, or none if there are over `limit` pairs.
-simd fn find_matches(
+// Compares each of a block's segments with a row of its successors at once.
+simd fn Block.find_matches(
+  edit self,
   segments: Segments,
-  first: Int,
-  end: Int,
+  first: Size,
+  size: Size,
   tolerance: Tolerance,
-  edit matches: List<Match>,
-  limit: Int,
-) -> (Int, Int)? {
-  (bend_width, kink_width) = (2 * u16(tolerance.bend), 2 * u16(tolerance.kink))
-  var match_count: Size = 0, pair_count = 0
-  for segment in first..end {
-    (first_next, end_next) = segments.range(segments.outers[segment])
-    curvature = segments.curvatures[segment] -% tolerance.bend
-    slope = segments.slopes[segment] -% tolerance.kink
-    var at = first_next
-    loop {
-      (curvatures, slopes) =
-        (segments.curvatures[at..at + row_size], segments.slopes[at..at + row_size])
-      near = masks.bitmask_x32(
-        k => is_within(curvatures[k], curvature, bend_width)
-          & is_within(slopes[k], slope, kink_width)
-      )
-      nexts = u32.wrap(u64(near) & ((u64(1) << min(end_next - at, row_size)) - 1))
-      if match_count >= matches.size {
-        matches.grow_to(2 * match_count + 256, Match { segment: 0, first_next: 0, nexts: 0 })
+) {
+  require size <= block_size
+  require segments.slopes.size == segments.curvatures.size,
+    segments.counts.size == segments.starts.size
+
+  var bend_widths = [2 * u16(tolerance.bend); row_size]
+  var kink_widths = [2 * u16(tolerance.kink); row_size]
+  for k in 0..row_size {
+    bend_widths[k] |= if k == row_size - 1 { 0xffff } else { 0 }
+  }
+
+  for k in 0..row_size {
+    kink_widths[k] |= if k == row_size - 1 { 0xffff } else { 0 }
+  }
+
+  var most_curvatures = [i16(0); block_size], most_slopes = [i16(0); block_size]
+  for i, curvature in segments.curvatures[first..first + size] {
+    most_curvatures[i] = curvature +% tolerance.bend
+  }
+
+  for i, slope in segments.slopes[first..first + size] { most_slopes[i] = slope +% tolerance.kink }
+
+  @matches.fill(0)
+  (dropped, last_start) = (u32(segments.dropped), segments.curvatures.size - row_size)
+  for i, outer in segments.outers[first..first + size] {
+    at = Int(segments.starts[outer] -% dropped)
+    if at > last_start { panic("a row is spare") }
+    (curvature, slope) = (most_curvatures[i], most_slopes[i])
+    near = masks.bitmask_x32(
+      k => is_within(curvature, segments.curvatures[at + k], bend_widths[k])
+        & is_within(slope, segments.slopes[at + k], kink_widths[k])
+    )
+    @matches[i] = near & first_bits[segments.counts[outer]]
+    @first_nexts[i] = u32(at)
+  }
+}
+
+// Makes links of the matches that are smooth enough. Returns false if there isn't room for them.
+simd fn Block.judge(
+  edit self,
+  segments: Segments,
+  rules: Rules,
+  first: Size,
+  inners: [u16],
+  first_cell: u16,
+) -> Bool {
+  require inners.size <= block_size, first + inners.size <= segments.outers.size
+  require segments.slopes.size == segments.outers.size,
+    segments.curvatures.size == segments.outers.size
+
+  var link_count: Size = 0, cell_count: Size = 0
+  for part in 0..inners.size by 64 {
+    var matched = masks.bitmask_x64(k => @matches[part + k] != 0)
+    while matched != 0 {
+      i = part + masks.first_set_bit(matched)
+      matched = masks.clear_first_set_bit(matched)
+      (curvature, slope, outer) =
+        (segments.curvatures[first + i], segments.slopes[first + i], segments.outers[first + i])
+      if curvature == void { continue }
+      if link_count > link_capacity - 2 * max_partners { return false }
+
+      skips = Int(outer >= rules.later_layers[0])
+      further = rules.later_layers[1 + skips]
+      cell = first_cell +% u16.wrap(cell_count)
+      first_next = Int(@first_nexts[i])
+      count_before = link_count
+      var nexts = @matches[i], rest = 0
+      loop {
+        next = first_next + rest + nexts.trailing_zeros()
+        last = segments.outers[next]
+        roughness = rules.weights[2 * skips + Int(last >= further)].roughness(
+          Int(segments.curvatures[next]) - curvature,
+          segments.slopes[next] -% slope,
+        )
+        @links[link_count] = Link { next: last, cell, roughness: u16.wrap(roughness) }
+        link_count += Int(roughness <= max_roughness)
+        if nexts == 1 << 31 {
+          rest += 1
+          if rest + 31 >= segments.counts[outer] { break }
+        } else {
+          nexts &= nexts -% 1
+          if nexts == 0 { break }
+        }
       }
 
-      matches[match_count] = Match { segment: u32(segment), first_next: u32(at), nexts }
-      match_count += Int(nexts != 0)
-      pair_count += nexts.count_ones()
-      at += row_size
-      if at >= end_next { break }
+      @inners[cell_count] = inners[i]
+      @outers[cell_count] = outer
+      cell_count += Int(link_count > count_before)
     }
   }
 
-  if pair_count > limit { none } else { (match_count, pair_count) }
+  (@link_count, @cell_count) = (link_count, cell_count)
+  true
 }
 
-// Takes a place in `pairs` for each bit of the matches. Puts those that are smooth enough at the
-// front, and returns how many they are.
-simd fn judge(segments: Segments, rules: Rules, matches: [Match], edit pairs: [Pair]) -> Int {
-  var kept: Size = 0
-  for found in matches {
-    var nexts = found.nexts
-    while nexts != 0 {
-      next = found.first_next + u32(nexts.trailing_zeros())
-      nexts &= nexts - 1
-      roughness = rules.roughness(segments, found.segment, next)
-      pairs[kept] = Pair { segment: found.segment, next, roughness: u16.wrap(roughness) }
-      kept += Int(roughness <= max_roughness)
-    }
-  }
-
-  kept
-}
-
-// Looks at a sample of the pairs, which is dense enough to notice any hit with too many.
-fn may_be_crowded(pairs: [Pair], inners: [u16], first: Int) -> Bool {
+// Looks at a sample of the links, which is dense enough to notice any hit with too many.
+fn may_be_crowded(batch: Batch) -> Bool {
   step = max_links / 4
-  for i in 0..pairs.size - 3 * step by step {
-    if inners[pairs[i].segment - first] == inners[pairs[i + 3 * step].segment - first] {
+  for i in 0..batch.links.size - 3 * step by step {
+    if batch.inners[batch.links[i].cell] == batch.inners[batch.links[i + 3 * step].cell] {
       return true
     }
   }
 
   false
-}
-
-// Gives a batch a link for each pair, and a cell for each run of pairs that start the same way.
-fn fill(edit batch: Batch, pairs: [Pair], segments: Segments, inners: [u16], first: Int) {
-  var cell_segments = List.filled(pairs.size + 1, u32(0))
-  var cell_count = 0
-  var previous = u32.max_value()
-  batch.links = List.filled(pairs.size, Link { next: 0, cell: 0, roughness: 0 })
-  for i, pair in pairs {
-    cell_segments[cell_count] = pair.segment
-    cell_count += Int(pair.segment != previous)
-    previous = pair.segment
-    batch.links[i] = Link {
-      next: segments.outers[pair.next],
-      cell: u16(cell_count - 1),
-      roughness: pair.roughness,
-    }
-  }
-
-  batch.inners = cell_segments[..cell_count].map(segment => inners[segment - first])
-  batch.outers = cell_segments[..cell_count].map(segment => segments.outers[segment])
 }
 
 // Orders one hit's links, best first. Those that skip fewer layers can lead to longer chains. The
@@ -229,7 +304,7 @@ fn link_hit(
     (first_next, end_next) = segments.range(segments.outers[segment])
     for next in first_next..end_next {
       roughness = rules.roughness(segments, segment, next)
-      if roughness > max_roughness { continue }
+      if roughness > max_roughness or segments.curvatures[next] == void { continue }
 
       pair = Pair { segment: u32(segment), next: u32(next), roughness: u16(roughness) }
       if cutoff is some(worst) and rank(pair, grid, segments, rules) > worst { continue }

@@ -2,7 +2,7 @@ import ./detector { Hit }
 import ./samples { rotated, trail }
 import ./sectors
 import ./simulation { Particle }
-import ./span { Bend, highest_z, lowest_z, spans }
+import ./span { Bend, Span, highest_z, lowest_z }
 
 const particle = Particle { direction: 0.99, curvature: 1.5, vertex_z: 3000.0, slope: -0.8 }
 
@@ -84,6 +84,22 @@ test "the slopes of two segments that meet at a hit differ by less than 16 bits 
 }
 
 fn extreme_bends(layer: Int, gap: Int) -> [Bend; 2] {
-  span = spans[gap - 1][layer]
-  [span.bends[0], span.bends[span.max_turn()]]
+  span = Span(layer, gap)
+  [span.bends()[0], span.bends()[span.max_turn]]
+}
+
+test "a segment is linked to any of its successors, even if they don't fit in a row" {
+  exact = trail(particle)
+  var hits: List<Hit> = [exact[0], exact[1]]
+  count = each(31, 32, 33, 64)
+  lucky = each(0, 30, count - 2, count - 1)
+  for n in 0..count {
+    hits.push(Hit {
+      ..exact[2],
+      number: 100 + n,
+      z: exact[2].z + if n == lucky { 0 } else { 1000 },
+    })
+  }
+
+  expect linked(hits) == [(0, 1, 100 + lucky)]
 }

@@ -2,7 +2,7 @@
 import ./detector { Hit, Layer, layer_count }
 import ./grid { Grid, HitIndex, Strip, bin_count, bin_width }
 import ./segments { Segments, max_examined, max_partners }
-import ./span { Span, highest_z, lowest_z, max_gap, spans }
+import ./span { Span, highest_z, lowest_z, max_gap }
 
 // A hit looks through whole wedges, of which there are 64 in a turn.
 const wedge_bins = 5
@@ -12,7 +12,7 @@ data Entry { hit: Hit, index: HitIndex }
 
 // The wedges of one outer layer that a strip's hits can reach, each in order of z.
 type Wedges {
-  span: read Span,
+  span: Span,
   first: Int,  // This is negative next to angle 0.
   entries: List<List<Entry>>,
 }
@@ -20,8 +20,8 @@ type Wedges {
 fn Wedges.new(grid: Grid, strip: Strip, gap: Int) -> Wedges {
   first_bin = strip.first_bin.floor_mod(bin_count)
   end_bin = first_bin + strip.end_bin - strip.first_bin
-  span = spans[gap - 1][strip.layer]
-  reach = span.max_turn().ceil_div(wedge_width)
+  span = Span(strip.layer, gap)
+  reach = span.max_turn.ceil_div(wedge_width)
   first = first_bin / wedge_bins - reach
   entries = List.filled_by(end_bin.ceil_div(wedge_bins) + reach - first, i => {
     bin = (first + i) * wedge_bins
@@ -48,7 +48,7 @@ fn Wedges.join(self, hit: Hit, edit found: Segments) -> Bool {
   low = min(lowest_z(hit.z, @span.least_reach), lowest_z(hit.z, @span.most_reach))
   high = max(highest_z(hit.z, @span.least_reach), highest_z(hit.z, @span.most_reach))
   angle = Int(hit.angle) - @first * wedge_width
-  max_turn = @span.max_turn()
+  max_turn = @span.max_turn
   var size = found.size, examined = 0
   for wedge in @entries[(angle - max_turn) / wedge_width..(angle + max_turn) / wedge_width + 1] {
     for entry in wedge[wedge.partition_point(entry => entry.hit.z < low)..] {

@@ -7,14 +7,13 @@
 import parallel
 import ./automaton { Batch, max_batch_size }
 import ./detector { Layer, layer_count }
-import ./grid { Grid, Strip, bin_count }
+import ./grid { Grid, Strip, column_count }
 import ./links { Linker }
 import ./plain_join
+import ./quick_join { Joiner }
 import ./segments { Segments }
 
-// A column is the same bins of every layer. No segment ends more than `margin` bins from its start.
-const column_bins = 10
-const column_count = bin_count / column_bins
+// No segment ends more than this many bins from its start.
 const margin = 7
 
 // The batches are in order of their hits.
@@ -37,21 +36,13 @@ pub fn search(grid: Grid, sector_count: Int) -> Found {
   all
 }
 
-fn strip_at(column: Int, layer: Int) -> Strip {
-  Strip {
-    layer: Layer(layer),
-    first_bin: column * column_bins,
-    end_bin: (column + 1) * column_bins,
-  }
-}
-
 // Returns the columns at which sectors start, and then the number of columns. The sectors have
 // about the same number of hits, and there are fewer of them if the hits are bunched together.
 fn sector_bounds(grid: Grid, sector_count: Int) -> List<Int> {
   var bounds: List<Int> = [0], hits_before = 0, last_sector = 0
   for column in 0..column_count {
     var hit_count = 0
-    for layer in 0..layer_count { hit_count += grid.count(strip_at(column, layer)) }
+    for layer in 0..layer_count { hit_count += grid.count(Strip(column, layer)) }
 
     if hit_count == 0 { continue }
     sector = (hits_before + hit_count / 2) * min(sector_count, column_count) / grid.hits.size
@@ -62,56 +53,65 @@ fn sector_bounds(grid: Grid, sector_count: Int) -> List<Int> {
   bounds + [column_count]
 }
 
-// Adds the segments that start in a strip. Returns how many of its hits gave up on a layer.
-fn join(grid: Grid, strip: Strip, edit segments: Segments) -> Int {
-  if grid.count(strip) == 0 { return 0 }
-  plain_join.join(grid, strip, edit segments)
+// A thread's work on one sector.
+type Search {
+  grid: read Grid,
+  segments: Segments,
+  joiner: Box<Joiner>,
+  linker: Linker,
+  found: Found = Found {},
+}
+
+fn Search.new(grid: Grid) -> Search {
+  Search { grid, segments: Segments(grid.hits.size), joiner: Box.of(Joiner {}), linker: Linker() }
 }
 
 fn search_sector(grid: Grid, first: Int, end: Int) -> Found {
-  var found = Found {}, segments = Segments(grid.hits.size), linker = Linker(grid)
+  var sector = Search(grid)
 
   // Layer 0 is left out of the margins, since no link leads to it.
-  for layer in reverse 1..layer_count {
-    strip = strip_at(first - 1, layer)
-    _ = join(grid, Strip { ..strip, first_bin: strip.end_bin - margin }, edit segments)
-  }
+  for layer in reverse 1..layer_count { _ = sector.join(Strip(first - 1, layer).last_bins(margin)) }
 
-  var previous_size = segments.size
-  found.join_column(grid, first, edit segments)
+  var previous_size = sector.segments.size
+  sector.join_column(first)
   for column in first..end {
-    own_size = segments.size - previous_size
+    own_size = sector.segments.size - previous_size
     if column + 1 < end {
-      found.join_column(grid, column + 1, edit segments)
+      sector.join_column(column + 1)
     } else {
-      for layer in reverse 1..layer_count {
-        strip = strip_at(end, layer)
-        _ = join(grid, Strip { ..strip, end_bin: strip.first_bin + margin }, edit segments)
-      }
+      for layer in reverse 1..layer_count { _ = sector.join(Strip(end, layer).first_bins(margin)) }
     }
 
-    found.link_column(grid, column, segments, edit linker)
-    segments.drop_first(previous_size)
+    sector.link_column(column)
+    sector.segments.drop_first(previous_size)
     previous_size = own_size
   }
 
-  found
+  take sector.found
 }
 
-fn Found.join_column(edit self, grid: Grid, column: Int, edit segments: Segments) {
+// Adds the segments that start in a strip. Returns how many of its hits gave up on a layer.
+fn Search.join(edit self, strip: Strip) -> Int {
+  if @grid.count(strip) == 0 or @joiner.join(@grid, strip, edit @segments) { return 0 }
+  plain_join.join(@grid, strip, edit @segments)
+}
+
+// It works inward, so that the joiner can use each layer twice.
+fn Search.join_column(edit self, column: Int) {
   for layer in reverse 0..layer_count {
-    @unjoined_hits += join(grid, strip_at(column, layer), edit segments)
+    crowded_count = @join(Strip(column, layer))
+    @found.unjoined_hits += crowded_count
   }
 }
 
-fn Found.link_column(edit self, grid: Grid, column: Int, segments: Segments, edit linker: Linker) {
+fn Search.link_column(edit self, column: Int) {
   for layer in 0..layer_count - 2 {
-    (first, end) = grid.range(strip_at(column, layer))
+    (first, end) = @grid.range(Strip(column, layer))
     for hit in first..end by max_batch_size {
       (batch, crowded_count) =
-        linker.link(segments, Layer(layer), hit, min(hit + max_batch_size, end))
-      @batches.push(batch)
-      @partly_linked_hits += crowded_count
+        @linker.link(@grid, @segments, Layer(layer), hit, min(hit + max_batch_size, end))
+      @found.batches.push(batch)
+      @found.partly_linked_hits += crowded_count
     }
   }
 }

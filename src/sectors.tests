@@ -1,7 +1,8 @@
 import ./detector { Hit, Z }
 import ./samples { jet, trail }
+import ./segments { void }
 import ./simulation { Particle }
-import ./span { highest_z, lowest_z, spans }
+import ./span { Span, highest_z, lowest_z }
 
 // Its hits are their numbers. The slope is only the low 16 bits.
 data Joined { inner: Int, outer: Int, curvature: i16, slope: i16 }
@@ -13,7 +14,7 @@ fn plain_segments(hits: [Hit]) -> List<Joined> {
     for end in hits {
       gap = Int(end.layer) - start.layer
       if gap is not 1 | 2 { continue }
-      shape = spans[gap - 1][start.layer].shape(start, end) else continue
+      shape = Span(start.layer, gap).shape(start, end) else continue
       all.push(Joined {
         inner: start.number,
         outer: end.number,
@@ -29,12 +30,14 @@ fn plain_segments(hits: [Hit]) -> List<Joined> {
 // Returns the segments of every column, and how many hits gave up on a layer.
 fn joined(hits: [Hit]) -> (List<Joined>, Int) {
   grid = Grid(hits)
-  var found = Found {}, segments = Segments(hits.size), all = List<Joined>()
-  for column in 0..column_count { found.join_column(grid, column, edit segments) }
+  var sector = Search(grid), all = List<Joined>()
+  for column in 0..column_count { sector.join_column(column) }
 
+  Search { segments, found, .. } = sector
   for index, hit in grid.hits {
     (start, end) = segments.range(index)
     for at in start..end {
+      if segments.curvatures[at] == void { continue }
       all.push(Joined {
         inner: hit.number,
         outer: grid.hits[segments.outers[at]].number,
@@ -62,11 +65,11 @@ test "the sectors find the segments at the edges of a hit's window" {
   z = each(-350_000, -5000, 0, 350_000)
   (layer, gap) = each((0, 1), (0, 2), (7, 2), (8, 1))
   angle = each(0, 5624, 5625, 11_249)
-  span = spans[gap - 1][layer]
+  span = Span(layer, gap)
   var hits: List<Hit> = [Hit { number: 0, layer: Layer(layer), angle: u32(angle), z: Z(z) }]
-  max_turn = span.max_turn()
+  max_turn = span.max_turn
   for turn in [-max_turn - 1, -max_turn, 0, max_turn, max_turn + 1] {
-    reach = span.bends[min(turn.abs(), max_turn)].reach
+    reach = span.bends()[min(turn.abs(), max_turn)].reach
     (low, high) = (lowest_z(z, reach), highest_z(z, reach))
     for outer_z in [low - 1, low, high, high + 1] {
       outer = Hit { ..hits[0], number: hits.size, layer: Layer(layer + gap), z: Z(outer_z) }
@@ -79,7 +82,9 @@ test "the sectors find the segments at the edges of a hit's window" {
 }
 
 test "no segment reaches past a sector's margin" {
-  expect spans.flatten().all(span => span.max_turn() <= margin * grid.bin_width)
+  for gap in 1..=2 {
+    for layer in 0..10 - gap { expect Span(layer, gap).max_turn <= margin * grid.bin_width }
+  }
 }
 
 test "a particle's segments have its curvature and its slope" {

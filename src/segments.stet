@@ -13,6 +13,15 @@ pub const max_examined = 2048
 // The lists have at least this many spare items, so vector code can read past the last segment.
 pub const row_size = 32
 
+// Stands in for the curvature of a pair of hits that turned out not to be a segment. It's far from
+// any real curvature, and saves closing the gap.
+pub const void: i16 = 32_767
+
+// Says whether `value` is from `low` to `low + width`, in wrapping arithmetic.
+pub inline fn is_within(value: i16, low: i16, width: u16) -> Bool {
+  u16.wrap(value -% low) <= width
+}
+
 // A segment is a position in the first three lists. Those of one hit come together.
 //
 // Only the low 16 bits of a slope are kept. Two segments that meet at a hit both point to the

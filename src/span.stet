@@ -7,7 +7,7 @@ pub const max_gap = 2
 
 // Both leave room for measurement error: the first above 2 / m, and the second at the outer hit.
 const max_curvature = 21_500
-const z_tolerance = 10 * detector.resolution
+pub const z_tolerance = 10 * detector.resolution
 
 pub const slope_scale = 100_000
 pub const reach_bits = 15
@@ -21,28 +21,48 @@ pub data Shape {
 // What a segment needs of its `helix.Arc`. `reach` is length / lead_in, in fixed point.
 pub data Bend { length: i32, reach: u16, curvature: i16 }
 
-// The bends between two layers, for each turn from 0 up to the largest that a segment may have.
-pub data Span { bends: List<Bend>, least_reach: Int, most_reach: Int }
+// Two layers. Their bends are for each turn from 0 up to the largest that a segment may have.
+pub data Span { first_bend: Int, max_turn: Int, least_reach: Int, most_reach: Int }
 
-// `spans[gap - 1][layer]` starts at `layer`.
-pub const spans: List<List<Span>> = List.filled_by(max_gap, skipped => spans_with_gap(skipped + 1))
+data Tables { spans: List<List<Span>> = [], bends: List<Bend> = [] }
 
-fn spans_with_gap(gap: Int) -> List<Span> {
-  List.filled_by(layer_count - gap, inner => Span(Layer(inner), Layer(inner + gap)))
+const tables = all_tables()
+
+// The bends of all the spans, one after another.
+pub fn all_bends() -> [Bend] { tables.bends }
+
+pub fn Span.new(layer: Int, gap: Int) -> Span { tables.spans[gap - 1][layer] }
+
+pub fn Span.bends(self) -> [Bend] { tables.bends[@first_bend..@first_bend + @max_turn + 1] }
+
+fn all_tables() -> Tables {
+  var all = Tables {}
+  for gap in 1..=max_gap {
+    var spans = List<Span>()
+    for inner in 0..layer_count - gap {
+      spans.push(add_bends(Layer(inner), Layer(inner + gap), edit all.bends))
+    }
+
+    all.spans.push(spans)
+  }
+
+  all
 }
 
-fn Span.new(inner: Layer, outer: Layer) -> Span {
-  var span = Span { bends: [], least_reach: Int.max_value(), most_reach: 0 }
+fn add_bends(inner: Layer, outer: Layer, edit bends: List<Bend>) -> Span {
+  var span = Span {
+    first_bend: bends.size,
+    max_turn: -1,
+    least_reach: Int.max_value(),
+    most_reach: 0,
+  }
+
   loop {
-    arc = helix.arc(inner, outer, span.bends.size)
+    arc = helix.arc(inner, outer, span.max_turn + 1)
     if arc.curvature > max_curvature { return span }
     reach = (arc.length << reach_bits) / arc.lead_in
-    span.bends.push(Bend {
-      length: i32(arc.length),
-      reach: u16(reach),
-      curvature: i16(arc.curvature),
-    })
-
+    bends.push(Bend { length: i32(arc.length), reach: u16(reach), curvature: i16(arc.curvature) })
+    span.max_turn += 1
     span.least_reach = min(span.least_reach, reach)
     span.most_reach = max(span.most_reach, reach)
   }
@@ -57,12 +77,11 @@ pub inline fn highest_z(z: Int, reach: Int) -> Int {
   z + (((z + max_vertex_z) * reach) >> reach_bits) + z_tolerance
 }
 
-pub fn Span.max_turn(self) -> Int { @bends.size - 1 }
-
 // Returns the path between two hits, if a particle from the collision could have left both.
 pub inline fn Span.shape(self, start: Hit, end: Hit) -> Shape? {
   turn = detector.turn(start.angle, end.angle)
-  bend = try @bends.get(turn.abs())
+  if turn.abs() > @max_turn { return none }
+  bend = tables.bends[@first_bend + turn.abs()]
   if end.z < lowest_z(start.z, bend.reach) or end.z > highest_z(start.z, bend.reach) { return none }
 
   Shape {
