@@ -1,5 +1,5 @@
 import ./detector { Hit }
-import ./samples { trail }
+import ./samples { grid_of, trail }
 import ./sectors
 import ./simulation { Particle }
 
@@ -8,7 +8,7 @@ const particle = Particle { direction: 0.97, curvature: 1.5, vertex_z: 3000.0, s
 // Takes away each list of hits in turn, and returns the hit numbers of the last candidates, and
 // how many chains were offered.
 fn offers_after(hits: [Hit], losses: [List<Int>]) -> (List<List<Int>>, Int) {
-  grid = Grid(hits)
+  grid = grid_of(hits)
   var automaton = Automaton(grid, sectors.search(grid, 1).batches), lost = List<Int>()
   var found = automaton.grow()
   for loss in losses {

@@ -1,5 +1,6 @@
 // The invented detector: concentric cylinders around the beam line, in a uniform magnetic field
 // that runs along it. Lengths are in micrometers, and angles are in millidegrees.
+import arrays
 
 pub const layer_count = 10
 pub const full_turn = 360_000
@@ -15,6 +16,16 @@ pub type Z = i32 where -half_length <= it <= half_length
 pub type Curvature = Decimal(4)
 
 pub data Hit { number: Int, layer: Layer, angle: Angle, z: Z }
+
+// A hit whose layer is known from where it's kept. It takes two thirds of the memory.
+pub data Point { number: Int, angle: Angle, z: Z }
+
+pub fn Hit.point(self) -> Point { Point { number: @number, angle: @angle, z: @z } }
+
+// Some of a collision's hits, in any order.
+pub data Layers { points: [List<Point>; layer_count] = arrays.filled_by(_ => List<Point>()) }
+
+pub fn Layers.add(edit self, hit: Hit) { @points[hit.layer].push(hit.point()) }
 
 pub fn radius(layer: Layer) -> Int { 100_000 + 50_000 * Int(layer) }
 

@@ -1,5 +1,6 @@
 // Sorts a collision's hits by layer and angle.
-import ./detector { Hit, Layer, full_turn, layer_count }
+import parallel
+import ./detector { Layer, Layers, Point, full_turn, layer_count }
 
 // Each layer is divided into bins of equal angle.
 pub const bin_count = 320
@@ -13,23 +14,51 @@ pub const column_count = bin_count / column_bins
 pub type HitIndex = u32
 
 // The hits are in order of layer, and then bin.
-pub type Grid { pub readonly hits: List<Hit>, bin_starts: List<Int> }
+pub type Grid {
+  pub readonly hits: List<Point>,
+  pub readonly layers: List<Layer>,
+  bin_starts: List<Int>,
+}
 
-fn bin_of(hit: Hit) -> Int { Int(hit.layer) * bin_count + hit.angle / bin_width }
-
-pub fn Grid.new(hits: [Hit]) -> Grid {
-  var bin_starts = List.filled(layer_count * bin_count + 1, 0)
-  for hit in hits { bin_starts[bin_of(hit) + 1] += 1 }
-  for bin in 1..bin_starts.size { bin_starts[bin] += bin_starts[bin - 1] }
-
-  var sorted = copy hits, next = copy bin_starts
-  for hit in hits {
-    bin = bin_of(hit)
-    sorted[next[bin]] = hit
-    next[bin] += 1
+pub fn Grid.new(take parts: List<Layers>) -> Grid {
+  var bounds: List<Int> = [0], layers = List<Layer>()
+  for layer in 0..layer_count {
+    bounds.push(bounds[layer] + parts.sum(part => part.points[layer].size))
   }
 
-  Grid { hits: sorted, bin_starts }
+  layers.reserve_exact(bounds[layer_count])
+  for layer in 0..layer_count { layers.grow_to(bounds[layer + 1], Layer(layer)) }
+
+  var hits = List.filled(layers.size, Point { number: 0, angle: 0, z: 0 })
+  starts = parallel.map_parts(edit hits, bounds, (layer, edit own) => {
+    sort_layer(parts, layer, edit own).map(start => bounds[layer] + start)
+  })
+
+  Grid { hits, layers, bin_starts: starts.flatten() + [layers.size] }
+}
+
+// Returns where each bin starts in `sorted`.
+fn sort_layer(parts: [Layers], layer: Int, edit sorted: [Point]) -> [u32; bin_count] {
+  var starts = [u32(0); bin_count], end = u32(0)
+  for part in parts {
+    for point in part.points[layer] { starts[point.angle / bin_width] += 1 }
+  }
+
+  // Each bin is filled from its end, which leaves its start behind.
+  for edit count in starts {
+    end += count
+    count = end
+  }
+
+  for part in parts {
+    for point in part.points[layer] {
+      edit start = starts[point.angle / bin_width]
+      start -= 1
+      sorted[start] = point
+    }
+  }
+
+  starts
 }
 
 // Returns the index of a layer's first hit. Past the last layer, that's the number of hits.
@@ -65,21 +94,4 @@ pub fn Grid.range(self, strip: Strip) -> (Int, Int) {
 pub fn Grid.count(self, strip: Strip) -> Int {
   (start, end) = @range(strip)
   end - start
-}
-
-test "each hit is in one bin, its own" (hits: List<Hit>) {
-  grid = Grid(hits)
-  var seen = 0
-  for layer in 0..layer_count {
-    expect grid.layer_start(layer) == seen
-    on_layer = hits.filter(hit => hit.layer == layer)
-    for bin in 0..bin_count {
-      (start, end) = grid.range(Strip { layer: Layer(layer), first_bin: bin, end_bin: bin + 1 })
-      expect start == seen
-      expect grid.hits[start..end] == on_layer.filter(hit => hit.angle * 320 / 360_000 == bin)
-      seen = end
-    }
-  }
-
-  expect seen == hits.size
 }

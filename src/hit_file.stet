@@ -2,7 +2,8 @@
 must not panic
 
 import parallel
-import ./detector { Angle, Hit, Layer, Z }
+import ./detector { Angle, Hit, Layer, Layers, Z }
+import ./usual_lines { Block }
 
 pub table Problem | message: Str {
   field_count     | "expected four fields: NUMBER LAYER ANGLE Z"
@@ -21,48 +22,128 @@ pub fn Error.message(self) -> Text {
   }
 }
 
-// Returns the hits in order of their numbers, so nothing later depends on the order of the lines.
-pub fn parse(text: [u8], piece_size: Size = 1 << 16) -> List<Hit> {
-  claim if succeeds {
-    every i in 1..result.size { result[i - 1].number < result[i].number }
-  }
-
-  var hits = parallel.map(pieces(text, piece_size), piece => parse_piece(text, piece)).flatten()
-  hits.sort_by_int(hit => hit.number)
-  for i in 1..hits.size {
-    if hits[i - 1].number == hits[i].number { fail Error.repeated_number(hits[i].number) }
-  }
-
-  hits
+// Takes a file a few lines at a time, so that the whole of its text is never in memory.
+pub type Parser {
+  piece_size: Size,  // How much text each thread takes at once.
+  parts: List<Layers> = [],
+  line_count: Int = 0,
+  error: Error? = none,
 }
 
-// Some whole lines of the file, and the offset at which they start.
-data Piece { start: Size, lines: [u8] }
+pub fn Parser.new(piece_size: Size = 1 << 15) -> Parser { Parser { piece_size } }
 
-fn pieces(text: [u8], least_size: Size) -> List<Piece> {
-  var pieces = List<Piece>(), start = 0
+// The text has to be whole lines. Only the file's last line may be without its ending.
+pub fn Parser.add(edit self, text: [u8]) {
+  if @error is not none { return }
+  for parsed in take parallel.map(pieces(text, @piece_size), parse_piece) {
+    @line_count = @line_count.saturating_add(parsed.line_count)
+    if parsed.problem is some(problem) {
+      @error = Error.bad_line(@line_count, problem)
+      return
+    }
+
+    @parts.push(take parsed.hits)
+  }
+}
+
+pub fn Parser.finish(take self) -> List<Layers> {
+  if @error is some(error) { fail error }
+  if least_repeated_number(@parts) is some(number) { fail Error.repeated_number(number) }
+  take @parts
+}
+
+// Cuts the text after line endings.
+fn pieces(text: [u8], least_size: Size) -> List<[u8]> {
+  var pieces = List<[u8]>(), start = 0
   while start < text.size {
     middle = min(start + least_size, text.size)
-    end = middle + text[middle..].find_or_end('\n')
-    pieces.push(Piece { start, lines: text[start..end] })
-    start = end + 1
+    end = min(middle + text[middle..].find_or_end('\n') + 1, text.size)
+    pieces.push(text[start..end])
+    start = end
   }
 
   pieces
 }
 
-fn parse_piece(text: [u8], piece: Piece) -> List<Hit> {
-  var hits = List<Hit>()
-  for index, line in piece.lines.split('\n') {
-    parsed = parse_line(line) catch problem {
-      earlier_lines = text.first_items(piece.start).count(byte => byte == '\n')
-      fail Error.bad_line(earlier_lines + index + 1, problem)
+// If there's a problem, it's on the last line that was counted.
+data Parsed { hits: Layers = Layers {}, line_count: Size = 0, problem: Problem? = none }
+
+fn parse_piece(text: [u8]) -> Parsed {
+  var parsed = Parsed {}, block = Block(), at: Size = 0
+  for edit points in parsed.hits.points { points.reserve_exact(text.size / usual_bytes_per_point) }
+
+  while at < text.size {
+    (count, end) = block.split(text, at)
+    if count > 0 and block.add_to(edit parsed.hits, count) {
+      parsed.line_count += count
+      at = end
+      continue
     }
 
-    if parsed is some(hit) { hits.push(hit) }
+    // These lines are unusual, or one of them is wrong.
+    loop {
+      line_end = at + text[at..].find_or_end('\n')
+      parsed.line_count += 1
+      hit = parse_line(text[at..line_end]) catch problem {
+        parsed.problem = problem
+        return parsed
+      }
+
+      if hit is some(found) { parsed.hits.add(found) }
+      at = line_end + 1
+      if at >= end { break }
+    }
   }
 
-  hits
+  parsed
+}
+
+// A layer has a tenth of the lines, which take about 22 bytes. This leaves room for a few more.
+const usual_bytes_per_point = 190
+
+// Hits are only sorted if their numbers end in the same bits as another's, which few do.
+fn least_repeated_number(parts: [Layers]) -> Int? {
+  var hit_count = 0
+  for part in parts {
+    for points in part.points { hit_count += points.size }
+  }
+
+  word_count = 1 << (hit_count / 8).bit_width()
+  var seen = List.filled(word_count, u64(0)), clashes = List<Int>()
+  for part in parts {
+    for points in part.points {
+      for point in points {
+        edit word = seen[(point.number >> 6) & (word_count - 1)]
+        bit = u64(1) << (point.number & 63)
+        if word & bit != 0 { clashes.push(point.number) }
+        word |= bit
+      }
+    }
+  }
+
+  if clashes.is_empty() { return none }
+
+  seen.fill(0)
+  for number in clashes {
+    seen[(number >> 6) & (word_count - 1)] |= u64(1) << (number & 63)
+  }
+
+  var suspects = List<Int>()
+  for part in parts {
+    for points in part.points {
+      for point in points {
+        word = seen[(point.number >> 6) & (word_count - 1)]
+        if (word >> (point.number & 63)) & 1 != 0 { suspects.push(point.number) }
+      }
+    }
+  }
+
+  suspects.sort_by_int(number => number)
+  for i in 1..suspects.size {
+    if suspects[i - 1] == suspects[i] { return suspects[i] }
+  }
+
+  none
 }
 
 // Returns none for a line that's blank or only has a comment.

@@ -1,14 +1,19 @@
 // The record of which hits belong to which track. Every track gets into the result through
 // `Ledger.award`, so the rules below hold whatever the search proposes.
-import ./detector { Hit }
+import ./detector { Layer }
 import ./grid { HitIndex }
 
 pub data Entry { hits: List<HitIndex>, roughness: u16 }
 
-pub type Ledger { pub readonly hits: [Hit], pub readonly tracks: List<Entry>, is_used: List<Bool> }
-  claim @is_used.size == @hits.size
+// `layers` has each hit's layer.
+pub type Ledger {
+  pub readonly layers: [Layer],
+  pub readonly tracks: List<Entry>,
+  is_used: List<Bool>,
+}
+  claim @is_used.size == @layers.size
   // Each track moves outward, with at most one hit on a layer.
-  claim every track in @tracks { is_outward(@hits, track.hits) }
+  claim every track in @tracks { is_outward(@layers, track.hits) }
   // No hit belongs to two tracks.
   claim every later, track in @tracks {
     every earlier in 0..later {
@@ -18,9 +23,9 @@ pub type Ledger { pub readonly hits: [Hit], pub readonly tracks: List<Entry>, is
   // The hits that are marked as used are exactly those in a track.
   claim every hit in 0..@is_used.size { @is_used[hit] == is_in_a_track(@tracks, hit) }
 
-spec fn is_outward(hits: [Hit], track: [HitIndex]) -> Bool {
-  (every hit in track { hit < hits.size })
-    and every i in 1..track.size { hits[track[i - 1]].layer < hits[track[i]].layer }
+spec fn is_outward(layers: [Layer], track: [HitIndex]) -> Bool {
+  (every hit in track { hit < layers.size })
+    and every i in 1..track.size { layers[track[i - 1]] < layers[track[i]] }
 }
 
 spec fn is_in_a_track(tracks: [Entry], hit: Int) -> Bool {
@@ -29,10 +34,10 @@ spec fn is_in_a_track(tracks: [Entry], hit: Int) -> Bool {
   }
 }
 
-pub fn Ledger.new(hits: [Hit]) -> Ledger {
-  claim result.hits == hits and result.tracks.is_empty()
+pub fn Ledger.new(layers: [Layer]) -> Ledger {
+  claim result.layers == layers and result.tracks.is_empty()
 
-  Ledger { hits, tracks: [], is_used: List.filled(hits.size, false) }
+  Ledger { layers, tracks: [], is_used: List.filled(layers.size, false) }
 }
 
 pub fn Ledger.is_free(self, hit: HitIndex) -> Bool { not @is_used[hit] }
@@ -40,11 +45,9 @@ pub fn Ledger.is_free(self, hit: HitIndex) -> Bool { not @is_used[hit] }
 // Adds a track. It's a bug in the search if the track would break a rule, so that panics.
 pub fn Ledger.award(edit self, take track: Entry) {
   require every hit in track.hits { hit < @is_used.size and not @is_used[hit] }
-  require every i in 1..track.hits.size {
-    @hits[track.hits[i - 1]].layer < @hits[track.hits[i]].layer
-  }
+  require every i in 1..track.hits.size { @layers[track.hits[i - 1]] < @layers[track.hits[i]] }
 
-  claim @tracks == old @tracks + [old track] and @hits == old @hits
+  claim @tracks == old @tracks + [old track] and @layers == old @layers
 
   for hit in track.hits { @is_used[hit] = true }
 
@@ -53,8 +56,8 @@ pub fn Ledger.award(edit self, take track: Entry) {
 
 pub fn Ledger.unused(self) -> List<Int> {
   // It lists every hit that's in no track, once, and nothing else.
-  claim every hit in 0..@hits.size { result.has(hit) == not is_in_a_track(@tracks, hit) }
-  claim every hit in result { 0 <= hit < @hits.size }
+  claim every hit in 0..@layers.size { result.has(hit) == not is_in_a_track(@tracks, hit) }
+  claim every hit in result { 0 <= hit < @layers.size }
   claim every i in 1..result.size { result[i - 1] < result[i] }
 
   var unused = List<Int>()

@@ -1,13 +1,11 @@
 import sim
 import tasks
-import ./detector { Layer }
 
-const hits: List<Hit> =
-  List.filled_by(6, number => Hit { number, layer: Layer(number / 2), angle: 0, z: 0 })
+const layers: List<Layer> = [0, 0, 1, 1, 2, 2]
 
 // Returns the unused hits after awarding each track.
 fn unused_after(tracks: [List<HitIndex>]) -> List<Int> {
-  var ledger = Ledger(hits)
+  var ledger = Ledger(layers)
   for track in tracks { ledger.award(Entry { hits: track, roughness: 0 }) }
 
   ledger.unused()

@@ -1,5 +1,5 @@
 import ./detector { Hit }
-import ./samples { rotated, trail }
+import ./samples { grid_of, rotated, trail }
 import ./sectors
 import ./simulation { Particle }
 import ./span { Bend, Span, highest_z, lowest_z }
@@ -8,7 +8,7 @@ const particle = Particle { direction: 0.99, curvature: 1.5, vertex_z: 3000.0, s
 
 // Returns the numbers of each link's three hits.
 fn linked(hits: [Hit]) -> List<(Int, Int, Int)> {
-  grid = Grid(hits)
+  grid = grid_of(hits)
   var found = List<(Int, Int, Int)>()
   for batch in sectors.search(grid, 1).batches {
     for link in batch.links {
@@ -47,7 +47,7 @@ test "a hit with too many links keeps those with no gaps, then the smoothest, th
 
 test "the links of simulated particles have the roughness of a chi-square" {
   collision = simulation.collide(1, 3000)
-  grid = Grid(collision.deposits.filter(it => it.particle is not none).map(it => it.hit))
+  grid = grid_of(collision.deposits.filter(it => it.particle is not none).map(it => it.hit))
   all = sectors.search(grid, 1).batches.flat_map(batch => batch.links)
   expect all.size > 7000
   expect 170 < all.sum(link => Int(link.roughness)) / all.size < 215

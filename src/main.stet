@@ -2,7 +2,8 @@ import cli
 import cores
 import io
 import system
-import ./hit_file
+import ./grid { Grid }
+import ./hit_file { Parser }
 import ./reconstruction
 import ./report
 import ./simulation
@@ -30,17 +31,33 @@ Command is cli.Cli
 fn find(file: cli.FileOrDash?, options: Find) -> u8 {
   if options.threads is some(count) { cores.at_most(count) }
 
-  text = io.reader_or_stdin(file?.path()).read_all() catch e { return io.report(2, "tracks: {e}") }
-  hits = hit_file.parse(text) catch e {
+  parser = read_hits(file) catch e { return io.report(2, "tracks: {e}") }
+  hits = parser.finish() catch e {
     return io.report(1, "tracks: {system.unquoted_line(e.message())}")
   }
 
-  found = reconstruction.reconstruct(hits, sector_count: cores.count())
+  found = reconstruction.reconstruct(Grid(hits), sector_count: cores.count())
   for warning in report.warnings(found.crowding) {
     Log.line("tracks: warning: {system.unquoted_line(warning)}")
   }
 
   print(report.text(found))
+}
+
+const read_size = 1 << 18
+
+fn read_hits(file: cli.FileOrDash?) -> Parser {
+  var input = io.reader_or_stdin(file?.path()), parser = Parser(), wanted = read_size
+  while input.fill(wanted) >= wanted {
+    text = input.buffered()
+    end = (text.find_last('\n') else -1) + 1
+    parser.add(text[..end])
+    wanted = max(read_size, 2 * (text.size - end))  // A line can be of any length.
+    input.skip(end)
+  }
+
+  parser.add(input.buffered())
+  parser
 }
 
 fn simulate(options: Simulate) -> u8 {

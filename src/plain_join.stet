@@ -1,5 +1,5 @@
 // Joins the hits of a strip to their partners a pair at a time, however crowded they are.
-import ./detector { Hit, Layer, layer_count }
+import ./detector { Point, Layer, layer_count }
 import ./grid { Grid, HitIndex, Strip, bin_count, bin_width }
 import ./segments { Segments, max_examined, max_partners }
 import ./span { Span, highest_z, lowest_z, max_gap }
@@ -8,7 +8,7 @@ import ./span { Span, highest_z, lowest_z, max_gap }
 const wedge_bins = 5
 const wedge_width = wedge_bins * bin_width
 
-data Entry { hit: Hit, index: HitIndex }
+data Entry { hit: Point, index: HitIndex }
 
 // The wedges of one outer layer that a strip's hits can reach, each in order of z.
 type Wedges {
@@ -44,7 +44,7 @@ fn Wedges.new(grid: Grid, strip: Strip, gap: Int) -> Wedges {
 }
 
 // Adds the hit's segments to `found`, or adds none and returns false if the layer is too crowded.
-fn Wedges.join(self, hit: Hit, edit found: Segments) -> Bool {
+fn Wedges.join(self, hit: Point, edit found: Segments) -> Bool {
   low = min(lowest_z(hit.z, @span.least_reach), lowest_z(hit.z, @span.most_reach))
   high = max(highest_z(hit.z, @span.least_reach), highest_z(hit.z, @span.most_reach))
   angle = Int(hit.angle) - @first * wedge_width

@@ -1,7 +1,7 @@
 import arrays
 import ./detector { Angle, Hit, Layer, Z }
 import ./plain_join
-import ./samples { patch, rotated }
+import ./samples { grid_of, patch, rotated }
 
 // Returns the segments of a strip's hits, as their hits, curvatures and slopes.
 fn listed(grid: Grid, strip: Strip, found: Segments) -> List<(Int, HitIndex, i16, i16)> {
@@ -28,7 +28,7 @@ fn expect_same_as_plain(grid: Grid, strip: Strip, edit joiner: Joiner) -> Int {
 }
 
 test "a crowded patch has the plain segments" {
-  grid = Grid(patch(each(0..3)))
+  grid = grid_of(patch(each(0..3)))
   var joiner = Joiner {}, count = 0
   for column in -3..3 {
     for layer in reverse 0..layer_count {
@@ -54,7 +54,7 @@ fn expect_edges_found(layer: Int, gap: Int, angle: Angle, z: Z, turns: [Int]) {
 
   var joiner = Joiner {}
   strip = Strip(angle / (column_bins * bin_width), layer)
-  _ = expect_same_as_plain(Grid(hits), strip, edit joiner)
+  _ = expect_same_as_plain(grid_of(hits), strip, edit joiner)
 }
 
 test "the rough test passes the pairs at the edges of a hit's reach" (

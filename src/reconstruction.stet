@@ -26,16 +26,15 @@ pub data Reconstruction { tracks: List<Track>, unused: List<Int>, crowding: Crow
 // No two of the hits may have the same number. The result doesn't depend on `sector_count`, which
 // is best set to the number of threads.
 pub fn reconstruct(
-  hits: [Hit],
+  grid: Grid,
   rounds: Size = round_count,
   sector_count: Int = 1,
 ) -> Reconstruction {
-  grid = Grid(hits)
   found = sectors.search(grid, sector_count)
-  var automaton = Automaton(grid, take found.batches), ledger = Ledger(grid.hits)
+  var automaton = Automaton(grid, take found.batches), ledger = Ledger(grid.layers)
   unsettled_candidates = settle(edit automaton, edit ledger, rounds)
 
-  var tracks = parallel.map(ledger.tracks, entry => track_for(entry, grid.hits))
+  var tracks = parallel.map(ledger.tracks, entry => track_for(entry, grid))
   tracks.sort_by_int(track => track.hits[0])
 
   var unused = ledger.unused().map(hit => grid.hits[hit].number)
@@ -57,7 +56,7 @@ fn settle(edit automaton: Automaton, edit ledger: Ledger, rounds: Size) -> Int {
   for _ in 0..rounds {
     candidates = offers.candidates
     if candidates.is_empty() { break }
-    for winner in competition.winners(candidates, ledger.hits.size) {
+    for winner in competition.winners(candidates, ledger.layers.size) {
       ledger.award(Entry {
         hits: candidates[winner].hits(),
         roughness: candidates[winner].score.roughness,
@@ -70,8 +69,14 @@ fn settle(edit automaton: Automaton, edit ledger: Ledger, rounds: Size) -> Int {
   offers.count
 }
 
-fn track_for(entry: Entry, all_hits: [Hit]) -> Track {
-  hits = entry.hits.map(hit => all_hits[hit])
+fn track_for(entry: Entry, grid: Grid) -> Track {
+  hits = entry.hits.map(hit => Hit {
+    number: grid.hits[hit].number,
+    layer: grid.layers[hit],
+    angle: grid.hits[hit].angle,
+    z: grid.hits[hit].z,
+  })
+
   Track {
     hits: hits.map(hit => hit.number),
     curvature: helix.fit_curvature(hits),

@@ -1,10 +1,11 @@
 import random
+import ./detector { Hit }
 import ./model
-import ./samples { jet, patch, piled_jet, rotated, trail }
+import ./samples { grid_of, jet, patch, piled_jet, rotated, trail }
 import ./simulation { Particle }
 
 fn hits_of_tracks(hits: [Hit]) -> List<List<Int>> {
-  reconstruct(hits, sector_count: 32).tracks.map(track => track.hits)
+  reconstruct(grid_of(hits), sector_count: 32).tracks.map(track => track.hits)
 }
 
 const particle = Particle { direction: 0.0, curvature: 2.0, vertex_z: -4000.0, slope: 1.1 }
@@ -26,7 +27,7 @@ test "a track that runs along a boundary appears once, and whole" {
 
 test "too few hits make no track" {
   count = each(0, 1, 4)
-  expect reconstruct(trail(particle)[..count])
+  expect reconstruct(grid_of(trail(particle)[..count]))
     == Reconstruction { tracks: [], unused: List.filled_by(count, n => n), crowding: Crowding {} }
 }
 
@@ -86,7 +87,7 @@ test "each hit appears once, and each track moves outward" (seed: Int, strays: L
   var hits = jet(seed) + strays
   for number, edit hit in hits { hit.number = number }
 
-  found = reconstruct(hits)
+  found = reconstruct(grid_of(hits))
   expect (found.tracks.flat_map(track => track.hits) + found.unused).sorted()
     == hits.map(hit => hit.number)
   for track in found.tracks {
@@ -103,12 +104,12 @@ test "neither the order of the hits nor where the sectors fall changes anything"
 ) {
   var moved = jet(seed).map(hit => rotated(hit, turn)), rng = random.new(seed)
   rng.shuffle(edit moved)
-  expect reconstruct(moved, sector_count: 1 + turn % 5) == reconstruct(jet(seed))
+  expect reconstruct(grid_of(moved), sector_count: 1 + turn % 5) == reconstruct(grid_of(jet(seed)))
 }
 
 fn expect_same_as_model(hits: [Hit], rounds: Size = round_count) {
-  found = reconstruct(hits, rounds)
-  expect reconstruct(hits, rounds, sector_count: 32) == found
+  found = reconstruct(grid_of(hits), rounds)
+  expect reconstruct(grid_of(hits), rounds, sector_count: 32) == found
   chains =
     found.tracks.map(track => model.Chain { numbers: track.hits, roughness: track.roughness })
   expect (chains, found.crowding) == model.tracks_after(rounds, hits)

@@ -1,11 +1,38 @@
 // Hits for the other modules' tests.
 import random
-import ./detector { Angle, Hit, Layer, Z, full_turn, layer_count }
+import ./detector { Angle, Hit, Layer, Layers, Z, full_turn, layer_count }
+import ./grid { Grid }
 import ./simulation { Particle }
 
 // Returns a particle's hit on each layer, numbered upward from `first_number`.
 pub fn trail(particle: Particle, first_number: Int = 0) -> List<Hit> {
   List.filled_by(layer_count, layer => particle.exact_hit(first_number + layer, Layer(layer)))
+}
+
+// Splits the hits into parts, as the reader does.
+pub fn parts_of(hits: [Hit]) -> List<Layers> {
+  hits.chunks(16).map(chunk => {
+    var part = Layers {}
+    for hit in chunk { part.add(hit) }
+
+    part
+  })
+}
+
+pub fn grid_of(hits: [Hit]) -> Grid { Grid(parts_of(hits)) }
+
+// Returns the parts' hits in order of their numbers.
+pub fn hits_in(parts: [Layers]) -> List<Hit> {
+  var hits = List<Hit>()
+  for part in parts {
+    for layer, points in part.points {
+      for it in points {
+        hits.push(Hit { number: it.number, layer: Layer(layer), angle: it.angle, z: it.z })
+      }
+    }
+  }
+
+  hits.sorted_by(hit => hit.number)
 }
 
 pub fn rotated(hit: Hit, turn: Int) -> Hit {

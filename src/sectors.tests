@@ -1,5 +1,5 @@
 import ./detector { Hit, Z }
-import ./samples { jet, trail }
+import ./samples { grid_of, jet, trail }
 import ./segments { void }
 import ./simulation { Particle }
 import ./span { Span, highest_z, lowest_z }
@@ -14,7 +14,7 @@ fn plain_segments(hits: [Hit]) -> List<Joined> {
     for end in hits {
       gap = Int(end.layer) - start.layer
       if gap is not 1 | 2 { continue }
-      shape = Span(start.layer, gap).shape(start, end) else continue
+      shape = Span(start.layer, gap).shape(start.point(), end.point()) else continue
       all.push(Joined {
         inner: start.number,
         outer: end.number,
@@ -29,7 +29,7 @@ fn plain_segments(hits: [Hit]) -> List<Joined> {
 
 // Returns the segments of every column, and how many hits gave up on a layer.
 fn joined(hits: [Hit]) -> (List<Joined>, Int) {
-  grid = Grid(hits)
+  grid = grid_of(hits)
   var sector = Search(grid), all = List<Joined>()
   for column in 0..column_count { sector.join_column(column) }
 
@@ -125,9 +125,9 @@ test "a hit gives up on a layer where it would look through too many hits" {
 
 test "sectors have about the same number of hits, and none is empty" {
   ring = List.filled_by(320, n => Hit { number: n, layer: 3, angle: u32(1125 * n), z: 0 })
-  expect sector_bounds(Grid(ring), 4) == [0, 8, 16, 24, 32]
-  expect sector_bounds(Grid(ring), 1000).size == 33
-  expect sector_bounds(Grid(ring[100..140]), 2) == [0, 12, 32]
-  expect sector_bounds(Grid(ring[100..110]), 4) == [0, 32]
-  expect sector_bounds(Grid([]), 4) == [0, 32]
+  expect sector_bounds(grid_of(ring), 4) == [0, 8, 16, 24, 32]
+  expect sector_bounds(grid_of(ring), 1000).size == 33
+  expect sector_bounds(grid_of(ring[100..140]), 2) == [0, 12, 32]
+  expect sector_bounds(grid_of(ring[100..110]), 4) == [0, 32]
+  expect sector_bounds(grid_of([]), 4) == [0, 32]
 }

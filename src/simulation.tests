@@ -1,3 +1,5 @@
+import ./samples
+
 test "a particle's hits lie on its circle" {
   // A circle with a radius of 0.5 m has turned by 60 degrees when it's 0.5 m from the beam line.
   // So the hit is 30 degrees around, after a path of pi/6 m.
@@ -15,8 +17,9 @@ test "a collision has as many hits as were asked for, and its file reads back" (
   collision = collide(seed, hit_count)
   expect collision.deposits.size == hit_count
   expect collision.deposits.count(deposit => deposit.particle is none) == hit_count / 20
-  expect hit_file.parse(collision.file(shows_truth))
-    == collision.deposits.map(deposit => deposit.hit)
+  var parser = hit_file.Parser()
+  parser.add(collision.file(shows_truth))
+  expect samples.hits_in(parser.finish()) == collision.deposits.map(deposit => deposit.hit)
 }
 
 test "the seed chooses the collision" {

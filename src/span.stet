@@ -1,5 +1,5 @@
 // Which pairs of hits a particle from the collision could have left, for each pair of layers.
-import ./detector { Hit, Layer, layer_count, max_vertex_z }
+import ./detector { Point, Layer, layer_count, max_vertex_z }
 import ./helix
 
 // A segment may skip a layer, since a layer sometimes misses a particle.
@@ -78,7 +78,7 @@ pub inline fn highest_z(z: Int, reach: Int) -> Int {
 }
 
 // Returns the path between two hits, if a particle from the collision could have left both.
-pub inline fn Span.shape(self, start: Hit, end: Hit) -> Shape? {
+pub inline fn Span.shape(self, start: Point, end: Point) -> Shape? {
   turn = detector.turn(start.angle, end.angle)
   if turn.abs() > @max_turn { return none }
   bend = tables.bends[@first_bend + turn.abs()]

@@ -20,6 +20,11 @@ for seed in 1 2 10 23; do
   awk '!/^#/ { print $1, $2, ($3 + 123457) % 360000, $4 }' hits | "$PROGRAM" find | cmp - tracks
 done
 
+# A line can be longer than what's read at once, and a mistake is found on the right line.
+{ awk 'BEGIN { for (i = 0; i < 100000; i++) printf "# comment "; print "" }'; cat hits; } > long
+"$PROGRAM" find long | cmp - tracks
+echo '1 2 3' | cat long - | "$PROGRAM" find 2>&1 | grep -q '^tracks: line 100003: expected four'
+
 if [ -e /dev/full ]; then
   code=0
   "$PROGRAM" find hits > /dev/full 2> errors || code=$?
