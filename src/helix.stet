@@ -4,7 +4,9 @@
 //
 // Everything is worked out in integers, so every computer gets the same answer. Sines, ratios and
 // radians are fixed-point numbers, and a curvature is a count of `Curvature`'s units.
-import ./detector { Curvature, Hit, Layer, full_turn, radius }
+part fit
+
+import ./detector { Layer, full_turn, radius }
 
 const fraction_bits = 30
 const one = 1 << fraction_bits
@@ -26,63 +28,23 @@ pub data Arc {
 pub fn arc(inner: Layer, outer: Layer, turn: Int) -> Arc {
   require inner < outer
 
-  angle = radians(turn.abs())
+  (chord, curvature) = chord_and_curvature(inner, outer, turn.abs())
+  Arc {
+    curvature: curvature * turn.sign(),
+    length: times(arc_ratio(sine(radians(turn.abs()))), chord),
+    lead_in: times(arc_ratio(deflection_sine(curvature, inner)), radius(inner)),
+  }
+}
+
+inline fn chord_and_curvature(inner: Layer, outer: Layer, turn: Int) -> (Int, Int) {
+  angle = radians(turn)
   side = 2 * sine(angle / 2)
   depth = radius(outer) - radius(inner)
   chord = (depth * depth + times(side, radius(inner)) * times(side, radius(outer))).isqrt()
 
   // By the law of sines, in the triangle that the beam line makes with the arc's ends.
-  curvature = rounded_quotient(sine(angle) * sine_denominator, chord * sine_numerator)
-  Arc {
-    curvature: curvature * turn.sign(),
-    length: times(arc_ratio(sine(angle)), chord),
-    lead_in: times(arc_ratio(deflection_sine(curvature, inner)), radius(inner)),
-  }
+  (chord, rounded_quotient(sine(angle) * sine_denominator, chord * sine_numerator))
 }
-
-// Returns the curvature of the circle from the beam line that fits a track's hits best, by least
-// squares. The circle through the first and the last is so close that two linear steps are enough.
-pub fn fit_curvature(hits: [Hit]) -> Curvature {
-  require hits.size >= 2
-
-  (first, last) = (hits[0], hits[hits.size - 1])
-  guess = arc(first.layer, last.layer, detector.turn(first.angle, last.angle)).curvature
-  Curvature.units(improved_fit(hits, improved_fit(hits, guess)))
-}
-
-fn improved_fit(hits: [Hit], guess: Int) -> Int {
-  probe = 500
-
-  // This fits a line to how far each hit is from the guess (y), against how far a probe's change in
-  // curvature would move it (x). Both are angles, so a hit weighs as the square of its radius.
-  var sum = 0, sum_x = 0, sum_y = 0, sum_xx = 0, sum_xy = 0
-  for hit in hits {
-    x = microradians(
-      deflection(guess + probe / 2, hit.layer) - deflection(guess - probe / 2, hit.layer)
-    )
-    y = microradians(
-      radians(detector.turn(hits[0].angle, hit.angle)) - deflection(guess, hit.layer)
-    )
-    weight = (radius(hit.layer) / 10_000).pow(2)
-    sum += weight
-    sum_x += weight * x
-    sum_y += weight * y
-    sum_xx += weight * x * x
-    sum_xy += weight * x * y
-  }
-
-  covariance = sum_xy - sum_x * sum_y / sum
-  variance = sum_xx - sum_x * sum_x / sum
-  guess + rounded_quotient(probe * covariance, variance)
-}
-
-// Returns the angle from a path's first direction to where it meets a layer, in radians.
-fn deflection(curvature: Int, layer: Layer) -> Int {
-  x = deflection_sine(curvature, layer)
-  times(arc_ratio(x), x)
-}
-
-fn microradians(angle: Int) -> Int { times(angle, 1_000_000) }
 
 fn times(fraction: Int, value: Int) -> Int { (fraction * value + one / 2) >> fraction_bits }
 

@@ -1,3 +1,5 @@
+import arrays
+import ./detector { Hit }
 import ./samples { rotated, trail }
 import ./simulation { Particle }
 
@@ -37,6 +39,92 @@ test "an arc agrees with a circle that's drawn in floating point" {
         expect (F64(found.lead_in) - lead_in).abs() < 3.0
       }
     }
+  }
+}
+
+// The fit for one track at a time, with no vectors.
+fn plain_fit(hits: [Hit]) -> Curvature {
+  require hits.size >= 2
+
+  (first, last) = (hits[0], hits[hits.size - 1])
+  guess = arc(first.layer, last.layer, detector.turn(first.angle, last.angle)).curvature
+  Curvature.units(plain_improved_fit(hits, plain_improved_fit(hits, guess)))
+}
+
+fn plain_improved_fit(hits: [Hit], guess: Int) -> Int {
+  probe = 500
+
+  // This fits a line to how far each hit is from the guess (y), against how far a probe's change in
+  // curvature would move it (x). Both are angles, so a hit weighs as the square of its radius.
+  var sum = 0, sum_x = 0, sum_y = 0, sum_xx = 0, sum_xy = 0
+  for hit in hits {
+    x = microradians(
+      deflection(guess + probe / 2, hit.layer) - deflection(guess - probe / 2, hit.layer)
+    )
+    y = microradians(
+      radians(detector.turn(hits[0].angle, hit.angle)) - deflection(guess, hit.layer)
+    )
+    weight = (radius(hit.layer) / 10_000).pow(2)
+    sum += weight
+    sum_x += weight * x
+    sum_y += weight * y
+    sum_xx += weight * x * x
+    sum_xy += weight * x * y
+  }
+
+  covariance = sum_xy - sum_x * sum_y / sum
+  variance = sum_xx - sum_x * sum_x / sum
+  guess + rounded_quotient(probe * covariance, variance)
+}
+
+// Returns the angle from a path's first direction to where it meets a layer, in radians.
+fn deflection(curvature: Int, layer: Layer) -> Int {
+  x = deflection_sine(curvature, layer)
+  times(arc_ratio(x), x)
+}
+
+fn microradians(angle: Int) -> Int { times(angle, 1_000_000) }
+
+fn add_trail(edit fit: Fit, lane: Int, hits: [Hit]) {
+  for hit in hits {
+    fit.add_hit(lane, hit.layer, detector.turn(hits[0].angle, hit.angle))
+  }
+}
+
+fn fit_curvature(hits: [Hit]) -> Curvature {
+  var fit = Fit()
+  add_trail(edit fit, 0, hits)
+  found = fit.curvatures(1)[0]
+  expect found == plain_fit(hits)
+  found
+}
+
+test "tracks that are fitted side by side have their plain fits" (
+  tracks: List<(i16, u16, [i8; 10])>,
+) {
+  var fit = Fit(), expected = List<Curvature>()
+  for lane, (step, missed, shifts) in tracks.first_items(fit_lanes) {
+    hits = trail(Particle {
+      direction: 0.97,
+      curvature: F64(step) / 15_000.0,
+      vertex_z: 0.0,
+      slope: 0.0,
+    })
+      .filter(hit => hit.layer == 4 or hit.layer == 6 or (missed >> hit.layer) & 1 == 0)
+      .map(hit => rotated(hit, shifts[hit.layer]))
+    add_trail(edit fit, lane, hits)
+    expected.push(plain_fit(hits))
+  }
+
+  expect fit.curvatures(expected.size)[..expected.size] == expected
+}
+
+test "a row of deflections is exact, for every curvature that a track can have" {
+  set_time_limit(120s)
+  layer = Layer(each(0, 5, 9))
+  for first in -24_000..24_000 by fit_lanes {
+    found = deflections(arrays.filled_by(k => i32(first + k)), 0, layer)
+    for k in 0..fit_lanes { expect found[k] == deflection(first + k, layer) }
   }
 }
 

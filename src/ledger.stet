@@ -1,9 +1,16 @@
 // The record of which hits belong to which track. Every track gets into the result through
 // `Ledger.award`, so the rules below hold whatever the search proposes.
-import ./detector { Layer }
+import ./detector { Layer, layer_count }
 import ./grid { HitIndex }
 
-pub data Entry { hits: List<HitIndex>, roughness: u16 }
+// Its hits fill the first `length` slots.
+pub data Entry {
+  slots: [HitIndex; layer_count],
+  length: u8 where it <= layer_count,
+  roughness: u16,
+}
+
+pub fn Entry.hits(self) -> [HitIndex] { @slots[..@length] }
 
 // `layers` has each hit's layer.
 pub type Ledger {
@@ -13,11 +20,11 @@ pub type Ledger {
 }
   claim @is_used.size == @layers.size
   // Each track moves outward, with at most one hit on a layer.
-  claim every track in @tracks { is_outward(@layers, track.hits) }
+  claim every track in @tracks { is_outward(@layers, track.hits()) }
   // No hit belongs to two tracks.
   claim every later, track in @tracks {
     every earlier in 0..later {
-      every hit in track.hits { not @tracks[earlier].hits.has(hit) }
+      every hit in track.hits() { not @tracks[earlier].hits().has(hit) }
     }
   }
   // The hits that are marked as used are exactly those in a track.
@@ -30,7 +37,7 @@ spec fn is_outward(layers: [Layer], track: [HitIndex]) -> Bool {
 
 spec fn is_in_a_track(tracks: [Entry], hit: Int) -> Bool {
   any track in tracks {
-    any member in track.hits { member == hit }
+    any member in track.hits() { member == hit }
   }
 }
 
@@ -44,12 +51,14 @@ pub fn Ledger.is_free(self, hit: HitIndex) -> Bool { not @is_used[hit] }
 
 // Adds a track. It's a bug in the search if the track would break a rule, so that panics.
 pub fn Ledger.award(edit self, take track: Entry) {
-  require every hit in track.hits { hit < @is_used.size and not @is_used[hit] }
-  require every i in 1..track.hits.size { @layers[track.hits[i - 1]] < @layers[track.hits[i]] }
+  require every hit in track.hits() { hit < @is_used.size and not @is_used[hit] }
+  require every i in 1..track.hits().size {
+    @layers[track.hits()[i - 1]] < @layers[track.hits()[i]]
+  }
 
   claim @tracks == old @tracks + [old track] and @layers == old @layers
 
-  for hit in track.hits { @is_used[hit] = true }
+  for hit in track.hits() { @is_used[hit] = true }
 
   @tracks.push(track)
 }

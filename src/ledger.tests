@@ -6,7 +6,11 @@ const layers: List<Layer> = [0, 0, 1, 1, 2, 2]
 // Returns the unused hits after awarding each track.
 fn unused_after(tracks: [List<HitIndex>]) -> List<Int> {
   var ledger = Ledger(layers)
-  for track in tracks { ledger.award(Entry { hits: track, roughness: 0 }) }
+  for track in tracks {
+    var entry = Entry { slots: [0; layer_count], length: u8(track.size), roughness: 0 }
+    entry.slots[..track.size].copy_from(track)
+    ledger.award(entry)
+  }
 
   ledger.unused()
 }

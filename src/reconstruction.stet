@@ -1,17 +1,23 @@
 // Turns a collision's hits into tracks: segments, links, and then rounds of growth and competition.
-import parallel
 import ./automaton { Automaton }
-import ./competition
-import ./detector { Curvature, Hit }
+import ./competition { Candidate }
+import ./detector { Curvature, layer_count }
 import ./grid { Grid }
-import ./helix
+import ./helix { Fit, fit_lanes }
 import ./ledger { Entry, Ledger }
 import ./sectors
 
 pub const round_count = 16
 
-// Its hits are their numbers, from the innermost outward.
-pub data Track { hits: List<Int>, curvature: Curvature, roughness: Int }
+pub data Track {
+  slots: [Int; layer_count] = [0; layer_count],
+  length: u8 where it <= layer_count = 0,
+  roughness: u16 = 0,
+  curvature: Curvature = Curvature.units(0),
+}
+
+// Returns the numbers of its hits, from the innermost outward.
+pub fn Track.hits(self) -> [Int] { @slots[..@length] }
 
 // Counts of where the search was cut short, so that tracks may have been missed.
 pub data Crowding {
@@ -34,8 +40,11 @@ pub fn reconstruct(
   var automaton = Automaton(grid, take found.batches), ledger = Ledger(grid.layers)
   unsettled_candidates = settle(edit automaton, edit ledger, rounds)
 
-  var tracks = parallel.map(ledger.tracks, entry => track_for(entry, grid))
-  tracks.sort_by_int(track => track.hits[0])
+  var entries = ledger.tracks.map(entry => entry), tracks = List.filled(entries.size, Track {})
+  entries.sort_by_int(entry => grid.hits[entry.slots[0]].number)
+  tracks.parallel_chunks(fit_lanes, (first, edit own) => {
+    fill_tracks(entries[first..first + own.size], grid, edit own)
+  })
 
   var unused = ledger.unused().map(hit => grid.hits[hit].number)
   unused.sort_by_int(number => number)
@@ -57,10 +66,8 @@ fn settle(edit automaton: Automaton, edit ledger: Ledger, rounds: Size) -> Int {
     candidates = offers.candidates
     if candidates.is_empty() { break }
     for winner in competition.winners(candidates, ledger.layers.size) {
-      ledger.award(Entry {
-        hits: candidates[winner].hits(),
-        roughness: candidates[winner].score.roughness,
-      })
+      Candidate { slots, score, .. } = candidates[winner]
+      ledger.award(Entry { slots, length: score.length, roughness: score.roughness })
     }
 
     offers = automaton.regrow(hit => ledger.is_free(hit))
@@ -69,17 +76,19 @@ fn settle(edit automaton: Automaton, edit ledger: Ledger, rounds: Size) -> Int {
   offers.count
 }
 
-fn track_for(entry: Entry, grid: Grid) -> Track {
-  hits = entry.hits.map(hit => Hit {
-    number: grid.hits[hit].number,
-    layer: grid.layers[hit],
-    angle: grid.hits[hit].angle,
-    z: grid.hits[hit].z,
-  })
-
-  Track {
-    hits: hits.map(hit => hit.number),
-    curvature: helix.fit_curvature(hits),
-    roughness: entry.roughness,
+// Takes up to `fit_lanes` entries, and a track for each.
+fn fill_tracks(entries: [Entry], grid: Grid, edit tracks: [Track]) {
+  var fit = Fit()
+  for lane, entry in entries {
+    edit track = tracks[lane]
+    (track.length, track.roughness) = (entry.length, entry.roughness)
+    first_angle = grid.hits[entry.slots[0]].angle
+    for i, hit in entry.hits() {
+      track.slots[i] = grid.hits[hit].number
+      fit.add_hit(lane, grid.layers[hit], detector.turn(first_angle, grid.hits[hit].angle))
+    }
   }
+
+  curvatures = fit.curvatures(entries.size)
+  for lane, edit track in tracks { track.curvature = curvatures[lane] }
 }

@@ -5,7 +5,7 @@ import ./samples { grid_of, jet, patch, piled_jet, rotated, trail }
 import ./simulation { Particle }
 
 fn hits_of_tracks(hits: [Hit]) -> List<List<Int>> {
-  reconstruct(grid_of(hits), sector_count: 32).tracks.map(track => track.hits)
+  reconstruct(grid_of(hits), sector_count: 32).tracks.map(track => track.hits().list())
 }
 
 const particle = Particle { direction: 0.0, curvature: 2.0, vertex_z: -4000.0, slope: 1.1 }
@@ -88,12 +88,12 @@ test "each hit appears once, and each track moves outward" (seed: Int, strays: L
   for number, edit hit in hits { hit.number = number }
 
   found = reconstruct(grid_of(hits))
-  expect (found.tracks.flat_map(track => track.hits) + found.unused).sorted()
+  expect (found.tracks.flat_map(track => track.hits().list()) + found.unused).sorted()
     == hits.map(hit => hit.number)
   for track in found.tracks {
-    expect track.hits.size >= 5
-    for i in 1..track.hits.size {
-      expect hits[track.hits[i - 1]].layer < hits[track.hits[i]].layer
+    expect track.hits().size >= 5
+    for i in 1..track.hits().size {
+      expect hits[track.hits()[i - 1]].layer < hits[track.hits()[i]].layer
     }
   }
 }
@@ -111,7 +111,7 @@ fn expect_same_as_model(hits: [Hit], rounds: Size = round_count) {
   found = reconstruct(grid_of(hits), rounds)
   expect reconstruct(grid_of(hits), rounds, sector_count: 32) == found
   chains =
-    found.tracks.map(track => model.Chain { numbers: track.hits, roughness: track.roughness })
+    found.tracks.map(track => model.Chain { numbers: track.hits(), roughness: track.roughness })
   expect (chains, found.crowding) == model.tracks_after(rounds, hits)
 }
 

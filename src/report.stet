@@ -6,7 +6,7 @@ pub fn text(found: Reconstruction) -> Text {
   var text = ""
   for track in found.tracks {
     text.add("track curvature {track.curvature} roughness {track.roughness} hits")
-    for hit in track.hits { text.add(" {hit}") }
+    for hit in track.hits() { text.add(" {hit}") }
 
     text.push('\n')
   }
