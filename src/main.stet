@@ -61,11 +61,15 @@ fn read_hits(file: cli.FileOrDash?) -> Parser {
 }
 
 fn simulate(options: Simulate) -> u8 {
-  print(simulation.collide(options.seed, options.hits).file(options.truth))
+  print([simulation.collide(options.seed, options.hits).file(options.truth).into_bytes()])
 }
 
-fn print(text: Str) -> u8 {
-  io.with_stdout(add => add(text)) catch e { return io.report(3, "tracks: output was lost: {e}") }
+fn print(parts: [List<u8>]) -> u8 {
+  io.with_stdout(add => {
+    for part in parts { add(part) }
+  }) catch e {
+    return io.report(3, "tracks: output was lost: {e}")
+  }
 
   0
 }

@@ -26,7 +26,7 @@ pub data Crowding {
   unsettled_candidates: Int = 0,
 }
 
-// The tracks are in order of their first hits' numbers, and the unused hits are in order too.
+// The tracks and the unused hits are in no particular order.
 pub data Reconstruction { tracks: List<Track>, unused: List<Int>, crowding: Crowding }
 
 // No two of the hits may have the same number. The result doesn't depend on `sector_count`, which
@@ -40,15 +40,12 @@ pub fn reconstruct(
   var automaton = Automaton(grid, take found.batches), ledger = Ledger(grid.layers)
   unsettled_candidates = settle(edit automaton, edit ledger, rounds)
 
-  var entries = ledger.tracks.map(entry => entry), tracks = List.filled(entries.size, Track {})
-  entries.sort_by_int(entry => grid.hits[entry.slots[0]].number)
+  var tracks = List.filled(ledger.tracks.size, Track {})
   tracks.parallel_chunks(fit_lanes, (first, edit own) => {
-    fill_tracks(entries[first..first + own.size], grid, edit own)
+    fill_tracks(ledger.tracks[first..first + own.size], grid, edit own)
   })
 
-  var unused = ledger.unused().map(hit => grid.hits[hit].number)
-  unused.sort_by_int(number => number)
-
+  unused = ledger.unused().map(hit => grid.hits[hit].number)
   crowding = Crowding {
     unjoined_hits: found.unjoined_hits,
     partly_linked_hits: found.partly_linked_hits,

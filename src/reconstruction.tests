@@ -4,8 +4,15 @@ import ./model
 import ./samples { grid_of, jet, patch, piled_jet, rotated, trail }
 import ./simulation { Particle }
 
+fn in_order(grid: Grid, rounds: Size = round_count, sector_count: Int = 1) -> Reconstruction {
+  var found = reconstruct(grid, rounds, sector_count)
+  found.tracks.sort_by(track => track.hits()[0])
+  found.unused.sort()
+  found
+}
+
 fn hits_of_tracks(hits: [Hit]) -> List<List<Int>> {
-  reconstruct(grid_of(hits), sector_count: 32).tracks.map(track => track.hits().list())
+  in_order(grid_of(hits), sector_count: 32).tracks.map(track => track.hits().list())
 }
 
 const particle = Particle { direction: 0.0, curvature: 2.0, vertex_z: -4000.0, slope: 1.1 }
@@ -27,7 +34,7 @@ test "a track that runs along a boundary appears once, and whole" {
 
 test "too few hits make no track" {
   count = each(0, 1, 4)
-  expect reconstruct(grid_of(trail(particle)[..count]))
+  expect in_order(grid_of(trail(particle)[..count]))
     == Reconstruction { tracks: [], unused: List.filled_by(count, n => n), crowding: Crowding {} }
 }
 
@@ -87,7 +94,7 @@ test "each hit appears once, and each track moves outward" (seed: Int, strays: L
   var hits = jet(seed) + strays
   for number, edit hit in hits { hit.number = number }
 
-  found = reconstruct(grid_of(hits))
+  found = in_order(grid_of(hits))
   expect (found.tracks.flat_map(track => track.hits().list()) + found.unused).sorted()
     == hits.map(hit => hit.number)
   for track in found.tracks {
@@ -104,12 +111,12 @@ test "neither the order of the hits nor where the sectors fall changes anything"
 ) {
   var moved = jet(seed).map(hit => rotated(hit, turn)), rng = random.new(seed)
   rng.shuffle(edit moved)
-  expect reconstruct(grid_of(moved), sector_count: 1 + turn % 5) == reconstruct(grid_of(jet(seed)))
+  expect in_order(grid_of(moved), sector_count: 1 + turn % 5) == in_order(grid_of(jet(seed)))
 }
 
 fn expect_same_as_model(hits: [Hit], rounds: Size = round_count) {
-  found = reconstruct(grid_of(hits), rounds)
-  expect reconstruct(grid_of(hits), rounds, sector_count: 32) == found
+  found = in_order(grid_of(hits), rounds)
+  expect in_order(grid_of(hits), rounds, sector_count: 32) == found
   chains =
     found.tracks.map(track => model.Chain { numbers: track.hits(), roughness: track.roughness })
   expect (chains, found.crowding) == model.tracks_after(rounds, hits)

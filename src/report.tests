@@ -1,0 +1,53 @@
+import arrays
+import ./detector { Curvature }
+
+fn plain_text(found: Reconstruction) -> Text {
+  var text = ""
+  for track in found.tracks.sorted_by(track => track.slots[0]) {
+    text.add("track curvature {track.curvature} roughness {track.roughness} hits")
+    for hit in track.hits() { text.add(" {hit}") }
+
+    text.push('\n')
+  }
+
+  for hit in found.unused.sorted() { text.add("unused {hit}\n") }
+
+  text
+}
+
+fn expect_same_as_plain(tracks: [Track], unused: [Int]) {
+  found = Reconstruction { tracks, unused, crowding: Crowding {} }
+  expect text(found, part_size: 3).flatten() == plain_text(found).bytes
+}
+
+// Gives numbers of every length.
+fn number_for(bits: u64, shift: u8) -> Int { Int((bits >> 1) >> (shift % 64)) }
+
+test "the output is what plain formatting gives" (
+  picks: List<([(u64, u8); 10], u8, u16, i32)>,
+  unused: List<(u64, u8)>,
+) {
+  tracks = picks.map(((hits, length, roughness, units)) => Track {
+    slots: arrays.map(hits, ((bits, shift)) => number_for(bits, shift)),
+    length: 5 + length % 6,
+    roughness,
+    curvature: Curvature.units(units % 40_000),
+  })
+
+  expect_same_as_plain(tracks, unused.map(((bits, shift)) => number_for(bits, shift)))
+}
+
+test "numbers next to each power of ten are printed in full" {
+  power = 10.pow(each(0..=18))
+  slots = [power - 1, power, power + 1, 0, Int.max_value(), power, power, power, power, power]
+  curvature = Curvature.units(each(-10_000, -1, 0, 9999))
+  expect_same_as_plain([Track { slots, length: 10, roughness: 65_535, curvature }], slots)
+}
+
+test "digits are right in both halves of a word" {
+  for half in 0..10_000 {
+    for number in [10_000 * half, 10_000 * half + 9999, 99_990_000 + half] {
+      expect (digits_of(u64(number)) | zeros).le_bytes()[..] == number.zero_pad(8).bytes
+    }
+  }
+}
