@@ -3,7 +3,6 @@
 // neighbors' chains by a link. The steps move inward, so those neighbors have already settled. A
 // thread only writes its own batch's cells, so chains cross sector boundaries without any pieces to
 // merge.
-import hint
 import parallel
 import ./competition { Candidate, Score }
 import ./detector { Layer, layer_count }
@@ -15,9 +14,8 @@ pub const min_track_length = 5
 // A batch has at most this many hits, so that 16 bits can number their cells.
 pub const max_batch_size = 512
 
-// Leads from one of a batch's cells to a segment that continues it. At first, `next` is the hit
-// where that segment ends. The automaton changes it to the segment's SegmentId.
-pub data Link { next: u32, cell: u16, roughness: u16 }
+// Leads from one of a batch's cells to the segment that goes on from there to the hit `last`.
+pub data Link { last: HitIndex, cell: u16, roughness: u16 }
 
 // The cells and links that start at some consecutive hits of one layer, in order of those hits.
 pub data Batch {
@@ -32,47 +30,63 @@ pub data Batch {
 // so it has no cell. Its id is the number of cells plus its outer hit.
 type SegmentId = u32
 
-// Each link adds `link_merit` less its roughness, so the longer chain has the greater merit, and
-// then the smoother. A chain with no links has none, and its `next` means nothing.
-data Chain { merit: u32 = 0, next: SegmentId = 0 }
+// A chain is its merit, above the id of its second segment. Each link adds `link_merit` less its
+// roughness, so the longer chain is the greater, and then the smoother. With no links, it's 0.
+type Chain = u64
 
 const link_merit = 1 << 16
 
-fn Chain.length(self) -> Int { 2 + Int(@merit).ceil_div(link_merit) }
+inline fn merit_of(chain: Chain) -> u32 { u32(chain >> 32) }
 
-fn Chain.roughness(self) -> Int { (@length() - 2) * link_merit - @merit }
+inline fn next_of(chain: Chain) -> SegmentId { u32.wrap(chain) }
+
+inline fn is_long_enough(chain: Chain) -> Bool {
+  merit_of(chain) > (min_track_length - 3) * link_merit
+}
 
 // What the automaton reads and never changes.
 type Graph {
   grid: read Grid,
   cell_count: u32,
-  outers: List<HitIndex>,  // Each cell's outer hit, and then `search_width` spare items.
+  starts: List<SegmentId>,  // The cells of hit `h` are `starts[h]..starts[h + 1]`.
+  outers: List<HitIndex>,   // Each cell's outer hit, and then `search_width` spare items.
 }
 
 const search_width = 8
 
 inline fn Graph.outer(self, segment: SegmentId) -> HitIndex {
-  if segment < @cell_count { @outers[segment] } else { segment - @cell_count }
+  from_cell = @outers[min(segment, @cell_count)]
+  if segment < @cell_count { from_cell } else { segment -% @cell_count }
+}
+
+// Returns the id of the segment between two hits.
+fn Graph.segment(self, inner: HitIndex, outer: HitIndex) -> SegmentId {
+  (start, end) = (@starts[inner], @starts[inner + 1])
+  if @outers[start..end].find(outer) is some(offset) {
+    start + u32(offset)
+  } else {
+    @cell_count + outer
+  }
 }
 
 // Says which of two segments from one hit is preferred, if their chains have the same merit.
 fn Graph.wins_tie(self, segment: SegmentId, rival: SegmentId) -> Bool {
-  hint.no_inline()
   @grid.hits[@outer(segment)].number < @grid.hits[@outer(rival)].number
 }
 
-// A batch, as the automaton keeps it. It only has the links whose three hits are all still free.
+// A batch, as the automaton keeps it.
 type Group {
   layer: Layer,
   first_hit: HitIndex,
   first_cell: SegmentId,
   inners: List<u16>,
-  links: List<Link>,
+  links: List<Link>,      // Those whose three hits are all still free.
+  is_stale: Bool = true,  // Whether its cells have to be emptied before they grow.
   leaders: List<Leader> = [],
 }
 
 // The best cell of a hit, with a chain that's long enough for a track.
-data Leader { hit: HitIndex, cell: SegmentId, next: SegmentId }
+data Leader { next: SegmentId, cell: u16, inner: u16 }
 
 pub type Automaton {
   graph: Graph,
@@ -83,55 +97,32 @@ pub type Automaton {
 // The batches have to be in order of their hits.
 pub fn Automaton.new(grid: Grid, take batches: List<Batch>) -> Automaton {
   cell_count = batches.sum(batch => batch.outers.size)
-  var outers = List<HitIndex>(), groups = List<Group>()
-  outers.reserve_exact(cell_count + search_width)
-  for batch in take batches {
-    Batch { layer, first_hit, inners, links, .. } = batch
-    groups.push(Group { layer, first_hit, first_cell: SegmentId(outers.size), inners, links })
-    outers.extend(batch.outers)
-  }
+  if u32.of(cell_count + grid.hits.size) is none { panic("every segment has an id") }
 
-  outers.grow_by(search_width, 0)
-  graph = Graph { grid, cell_count: u32(cell_count), outers }
-  starts = cell_starts(groups, graph)
-  groups.parallel_each((_, edit group) => group.find_neighbors(graph, starts))
-  Automaton { graph, groups, chains: List.filled(cell_count + 1, Chain {}) }
-}
+  var cell_bounds: List<Int> = [0]
+  for i, batch in batches { cell_bounds.push(cell_bounds[i] + batch.outers.size) }
 
-// The cells of hit `h` are `result[h]..result[h + 1]`.
-fn cell_starts(groups: [Group], graph: Graph) -> List<SegmentId> {
-  var starts = List.filled(graph.grid.hits.size + 1, SegmentId(0))
-  bounds = groups.map(group => Int(group.first_hit)) + [starts.size]
-  parallel.parts(edit starts, bounds, (index, edit own) => {
-    for inner in groups[index].inners { own[inner] += 1 }
+  var outers = List.filled(cell_count + search_width, HitIndex(0))
+  parallel.parts(edit outers, cell_bounds, (i, edit own) => own.copy_from(batches[i].outers))
 
-    var next = groups[index].first_cell
+  var starts = List.filled(grid.hits.size + 1, SegmentId(0))
+  hit_bounds = batches.map(batch => Int(batch.first_hit)) + [starts.size]
+  parallel.parts(edit starts, hit_bounds, (i, edit own) => {
+    own.fill(0)  // A fresh page that's read before it's written costs two faults.
+    for inner in batches[i].inners { own[inner] += 1 }
+
+    var next = SegmentId(cell_bounds[i])
     for edit start in own { (start, next) = (next, next + start) }
   })
 
-  starts
-}
-
-// Changes each link's `next` from a hit to a segment.
-simd fn Group.find_neighbors(edit self, graph: Graph, starts: [SegmentId]) {
-  middles = graph.outers[@first_cell..]
-  for edit link in @links {
-    middle = Int(middles[link.cell])
-    (start, end) = (Int(starts[middle]), Int(starts[middle + 1]))
-    last = link.next
-    row = graph.outers[start..start + search_width]
-    var matches = u32(1) << search_width
-    for k in 0..search_width {
-      matches |= if row[k] == last { u32(1) << k } else { 0 }
-    }
-
-    var cell = start + matches.trailing_zeros()
-    if end - start > search_width {
-      cell = start + (graph.outers[start..end].find(last) else end)
-    }
-
-    link.next = if cell < end { SegmentId.wrap(cell) } else { graph.cell_count + last }
+  var groups = List<Group>()
+  for i, batch in take batches {
+    Batch { layer, first_hit, inners, links, .. } = take batch
+    groups.push(Group { layer, first_hit, first_cell: SegmentId(cell_bounds[i]), inners, links })
   }
+
+  graph = Graph { grid, cell_count: u32(cell_count), starts, outers }
+  Automaton { graph, groups, chains: List.filled(cell_count + 1, 0) }
 }
 
 // Each hit offers the best chain that starts there, if it's long enough for a track. `count` counts
@@ -153,22 +144,30 @@ pub fn Automaton.regrow(edit self, is_free: pure fn(HitIndex) -> Bool) -> Offers
 }
 
 fn Group.drop_links(edit self, graph: Graph, is_free: pure fn(HitIndex) -> Bool) {
-  @links.retain(link => {
-    is_free(@first_hit + @inners[link.cell])
-      and is_free(graph.outers[@first_cell + link.cell])
-      and is_free(graph.outer(link.next))
+  @is_stale = not @links.is_empty()
+  (inners, outers, first_hit) = (@inners[..], graph.outers[@first_cell..], Int(@first_hit))
+  @links = @links.filter(link => {
+    is_free(HitIndex.wrap(first_hit + inners[link.cell]))
+      and is_free(outers[link.cell])
+      and is_free(link.last)
   })
 }
 
 fn Automaton.step(edit self, layer: Layer) {
   start = @groups.partition_point(group => group.layer < layer)
   end = @groups.partition_point(group => group.layer <= layer)
-  first_settled = Int(@groups.get(end)?.first_cell else @graph.cell_count)
-  bounds = @groups[start..end].map(group => Int(group.first_cell)) + [first_settled]
+  first_settled = @groups.get(end)?.first_cell else @graph.cell_count
+  bounds = @groups[start..end].map(group => Int(group.first_cell)) + [Int(first_settled)]
   leaders = @chains.edit_split(first_settled, (edit unsettled, edit settled) => {
     parallel.map_parts(edit unsettled, bounds, (index, edit own) => {
       group = @groups[start + index]
-      group.lengthen(@graph, edit own, settled, first_settled)
+      if group.is_stale { own.fill(0) }
+      middles = @graph.outers[group.first_cell..][..own.size]
+      if not lengthen_quickly(group.links, middles, @graph, edit own, settled) {
+        own.fill(0)
+        lengthen(group.links, middles, @graph, edit own, settled)
+      }
+
       group.find_leaders(@graph, own)
     })
   })
@@ -176,94 +175,160 @@ fn Automaton.step(edit self, layer: Layer) {
   for index, found in take leaders { @groups[start + index].leaders = found }
 }
 
-// `settled` has the chains of the cells from `first_settled` on.
-fn Group.lengthen(self, graph: Graph, edit own: [Chain], settled: [Chain], first_settled: Int) {
-  own.fill(Chain {})
-  for link in @links {
-    rest = settled[min(link.next - first_settled, settled.size - 1)]
-    chain = Chain { merit: rest.merit + (link_merit - u32(link.roughness)), next: link.next }
-    best = own[link.cell]
-    own[link.cell] = if chain.merit > best.merit { chain } else { best }
-    if chain.merit == best.merit and graph.wins_tie(chain.next, best.next) {
-      own[link.cell] = chain
+inline fn linked(link: Link, next: SegmentId, rest: Chain) -> Chain {
+  (u64(merit_of(rest) +% link_merit -% u32(link.roughness)) << 32) | u64(next)
+}
+
+// Gives each cell its best chain. `middles` and `own` are the cells' outer hits and their chains,
+// and `settled` is the end of the list of chains.
+fn lengthen(links: [Link], middles: [HitIndex], graph: Graph, edit own: [Chain], settled: [Chain]) {
+  first_settled = graph.cell_count + 1 - settled.size
+  for link in links {
+    next = graph.segment(middles[link.cell], link.last)
+    chain = linked(link, next, settled[min(next, graph.cell_count) - first_settled])
+    edit best = own[link.cell]
+    if merit_of(chain) != merit_of(best) {
+      best = max(best, chain)
+    } else if graph.wins_tie(next, next_of(best)) {
+      best = chain
     }
   }
+}
+
+// The same, but it gives up and returns false at a tie, or at a hit with over `search_width` cells.
+simd fn lengthen_quickly(
+  links: [Link],
+  middles: [HitIndex],
+  graph: Graph,
+  edit own: [Chain],
+  settled: [Chain],
+) -> Bool {
+  require middles.size == own.size, graph.starts.size > 0
+
+  (starts, ends, outers) =
+    (graph.starts[..graph.starts.size - 1], graph.starts[1..], graph.outers[..])
+  cell_count = graph.cell_count
+  first_settled = u32(cell_count + 1 - settled.size)
+  for link in links {
+    middle = middles[link.cell]
+    (start, end) = (Int(starts[middle]), Int(ends[middle]))
+    if end > start + search_width { return false }
+
+    row = outers[start..start + search_width]
+    var matches: u32 = 0
+    for k in 0..search_width {
+      matches |= if row[k] == link.last { u32(1) << k } else { 0 }
+    }
+
+    cell = start + matches.trailing_zeros()
+    next = if cell < end { SegmentId.wrap(cell) } else { cell_count +% link.last }
+    chain = linked(link, next, settled[min(next, cell_count) -% first_settled])
+    if merit_of(chain) == merit_of(own[link.cell]) { return false }
+    own[link.cell] = max(own[link.cell], chain)
+  }
+
+  true
 }
 
 fn Group.find_leaders(self, graph: Graph, own: [Chain]) -> List<Leader> {
-  var leaders = List<Leader>()
-  if @layer > layer_count - min_track_length or @links.is_empty() { return leaders }
-  var best_merit = u32(0)
-  for offset, chain in own {
-    if chain.merit <= (min_track_length - 3) * link_merit { continue }
-    leader = Leader {
-      hit: @first_hit + @inners[offset],
-      cell: @first_cell + u32(offset),
-      next: chain.next,
+  if @layer > layer_count - min_track_length or @links.is_empty() { return [] }
+
+  // The cells of a hit come together, so each one either starts a new leader or challenges the
+  // last.
+  var leaders = [Leader { next: 0, cell: 0, inner: 0 }; max_batch_size + 1], count: Size = 0
+  var best: Chain = 0, best_cell = 0, last_inner = -1
+  inners = @inners[..own.size]
+  for cell, chain in own {
+    if not is_long_enough(chain) { continue }
+    inner = inners[cell]
+    is_new = inner != last_inner
+    last_inner = inner
+    count += Int(is_new)
+    to_beat = if is_new { 0 } else { merit_of(best) }
+    var wins = merit_of(chain) > to_beat
+    if merit_of(chain) == to_beat {
+      wins = graph.wins_tie(@first_cell + u32(cell), @first_cell + u32(best_cell))
     }
 
-    if edit leaders.last() is some(best) and best.hit == leader.hit {
-      if chain.merit > best_merit
-          or (chain.merit == best_merit and graph.wins_tie(leader.cell, best.cell)) {
-        best = leader
-        best_merit = chain.merit
-      }
-    } else {
-      leaders.push(leader)
-      best_merit = chain.merit
-    }
+    best_cell = if wins { cell } else { best_cell }
+    best = if wins { chain } else { best }
+    leaders[count] = Leader { next: next_of(best), cell: u16.wrap(best_cell), inner }
   }
 
-  leaders
+  leaders[1..count + 1]
 }
 
-// What's known of a cell, as the leaders become candidates.
-type Mark = plain | outbid | bidding | tail
+// A leader that becomes a candidate.
+data Bidder { hit: HitIndex, cell: SegmentId }
 
 fn Automaton.offers(self) -> Offers {
-  var marks = List.filled(@chains.size, Mark.plain), bidders = List<Leader>(), count = 0
+  // A cell's leader comes after those of the inner layers, which may have outbid it.
+  var is_outbid = List.filled(@chains.size, false), bidders = List<Bidder>(), count = 0
+  var has_bidder = List.filled(@graph.starts.size, false)
   for group in @groups {
     count += group.leaders.size
     for leader in group.leaders {
-      marks[leader.next] = :outbid
-      if marks[leader.cell] is :outbid { continue }
-      marks[leader.cell] = :bidding
-      bidders.push(leader)
+      is_outbid[leader.next] = true
+      cell = group.first_cell + leader.cell
+      if is_outbid[cell] { continue }
+      hit = group.first_hit + leader.inner
+      has_bidder[hit] = true
+      bidders.push(Bidder { hit, cell })
     }
   }
 
-  for tails in parallel.map(@groups, group => group.continuations(marks)) {
-    for cell in tails { marks[cell] = :tail }
+  var candidates = List.filled(bidders.size, Candidate {})
+  candidates.parallel_chunks(walk_size, (first, edit own) => {
+    @follow_chains(bidders[first..first + own.size], edit own)
+  })
+
+  for entries in parallel.map(@groups, group => group.links_through(@graph, has_bidder)) {
+    for (middle, last) in entries {
+      edit candidate = candidates[bidders.partition_point(bidder => bidder.hit < middle)]
+      if candidate.slots[1] == last { candidate.is_tail = true }
+    }
   }
 
-  candidates = parallel.map(bidders, leader => @candidate(leader, marks[leader.cell] is :tail))
   Offers { candidates, count }
 }
 
-// Returns the bidding cells that the group's links lead to.
-fn Group.continuations(self, marks: [Mark]) -> List<SegmentId> {
-  var found = List<SegmentId>()
+// Returns the last two hits of each link whose middle one has a bidder.
+fn Group.links_through(self, graph: Graph, has_bidder: [Bool]) -> List<(HitIndex, HitIndex)> {
+  var found = List<(HitIndex, HitIndex)>()
+  if @layer >= layer_count - min_track_length { return found }
+  middles = graph.outers[@first_cell..]
   for link in @links {
-    if marks[min(Int(link.next), marks.size - 1)] is :bidding { found.push(link.next) }
+    if has_bidder[middles[link.cell]] { found.push((middles[link.cell], link.last)) }
   }
 
   found
 }
 
-fn Automaton.candidate(self, leader: Leader, is_tail: Bool) -> Candidate {
-  chain = @chains[leader.cell]
-  score = Score {
-    length: u8(chain.length()),
-    roughness: u16(chain.roughness()),
-    hit_number: @graph.grid.hits[leader.hit].number,
+// This many chains are followed side by side, so that their waits for memory overlap.
+const walk_size = 64
+
+fn Automaton.follow_chains(self, bidders: [Bidder], edit candidates: [Candidate]) {
+  require bidders.size == candidates.size, bidders.size <= walk_size
+
+  var segments = [SegmentId(0); walk_size]
+  for i, bidder in bidders {
+    merit = Int(merit_of(@chains[bidder.cell]))
+    link_count = merit.ceil_div(link_merit)
+    candidates[i].score = Score {
+      length: u8(link_count + 2),
+      roughness: u16(link_count * link_merit - merit),
+      hit_number: @graph.grid.hits[bidder.hit].number,
+    }
+
+    candidates[i].slots[0] = bidder.hit
+    segments[i] = bidder.cell
   }
 
-  var slots = [leader.hit; layer_count], segment = leader.cell
-  for edit slot in slots[1..score.length - 1] {
-    slot = @graph.outers[segment]
-    segment = @chains[segment].next
+  // The slots past a chain's end are filled too, with hits that mean nothing.
+  for slot in 1..layer_count {
+    for i, edit candidate in candidates {
+      candidate.slots[slot] = @graph.outer(segments[i])
+      segments[i] = next_of(@chains[min(segments[i], @graph.cell_count)])
+    }
   }
-
-  slots[score.length - 1] = @graph.outer(segment)
-  Candidate { score, slots, is_tail }
 }

@@ -24,7 +24,11 @@ pub fn Score.beats(self, other: Score) -> Bool {
 // A tail is a chain that could still be lengthened inward. It bids, so that nothing weaker takes
 // its hits, but it can't win. If it could, a track whose inner hits lean toward a neighbor for one
 // round would be cut in two.
-pub data Candidate { score: Score, slots: [HitIndex; layer_count], is_tail: Bool = false }
+pub data Candidate {
+  score: Score = Score { length: 0, roughness: 0, hit_number: 0 },
+  slots: [HitIndex; layer_count] = [0; layer_count],
+  is_tail: Bool = false,
+}
 
 pub fn Candidate.hits(self) -> [HitIndex] { @slots[..@score.length] }
 
@@ -61,7 +65,7 @@ pub fn winners(candidates: [Candidate], hit_count: Size) -> List<Int> {
   var won = List<Int>()
   for index, candidate in candidates {
     if candidate.is_tail { continue }
-    if candidate.hits().all(hit => bidders[hit] == u32(index)) { won.push(index) }
+    if candidate.hits().all(hit => bidders[hit] == index + 1) { won.push(index) }
   }
 
   won
@@ -75,21 +79,20 @@ spec fn beats_all_rivals(candidates: [Candidate], own: Int) -> Bool {
   }
 }
 
-// Returns the index of each hit's best bidder.
-fn best_bidders(candidates: [Candidate], hit_count: Size) -> List<u32?> {
+// Returns the index of each hit's best bidder plus one, or 0 if it has none.
+fn best_bidders(candidates: [Candidate], hit_count: Size) -> List<u32> {
   claim result.size == hit_count and are_bidders(result, candidates)
   claim every candidate in candidates {
     is_matched(result, candidates, candidate.hits(), candidate.score)
   }
 
-  var bidders = List<u32?>.filled(hit_count, none)
+  var bidders = List.filled(hit_count, u32(0))
   for index, candidate in candidates {
     for hit in candidate.hits() {
-      if bidders[hit] is some(rival) and not candidate.score.beats(candidates[rival].score) {
-        continue
+      rival = Int(bidders[hit]) - 1
+      if rival < 0 or candidate.score.beats(candidates[rival].score) {
+        bidders[hit] = u32(index + 1)
       }
-
-      bidders[hit] = u32(index)
     }
   }
 
@@ -97,25 +100,24 @@ fn best_bidders(candidates: [Candidate], hit_count: Size) -> List<u32?> {
 }
 
 // Whoever holds a hit has bid for it.
-spec fn are_bidders(bidders: [u32?], candidates: [Candidate]) -> Bool {
+spec fn are_bidders(bidders: [u32], candidates: [Candidate]) -> Bool {
   every hit, bidder in bidders {
-    if bidder is some(index) {
-      index < candidates.size and any own in candidates[index].hits() { own == hit }
+    if bidder > 0 {
+      bidder <= candidates.size and any own in candidates[bidder - 1].hits() { own == hit }
     }
   }
 }
 
 // Each of these hits is held by a candidate that's at least as good as `score`.
 spec fn is_matched(
-  bidders: [u32?],
+  bidders: [u32],
   candidates: [Candidate],
   hits: [HitIndex],
   score: Score,
 ) -> Bool {
   every hit in hits {
     hit < bidders.size
-      and bidders[hit] is some(index)
-      and index < candidates.size
-      and not score.beats(candidates[index].score)
+      and 0 < bidders[hit] <= candidates.size
+      and not score.beats(candidates[bidders[hit] - 1].score)
   }
 }

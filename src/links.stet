@@ -44,7 +44,7 @@ data Block {
   matches: [u32; block_size] = [0; block_size],
   first_nexts: [u32; block_size] = [0; block_size],
 
-  links: [Link; link_capacity] = [Link { next: 0, cell: 0, roughness: 0 }; link_capacity],
+  links: [Link; link_capacity] = [Link { last: 0, cell: 0, roughness: 0 }; link_capacity],
   link_count: Size = 0,
   inners: [u16; block_size] = [0; block_size],
   outers: [HitIndex; block_size] = [0; block_size],
@@ -89,7 +89,7 @@ pub fn Linker.link(
       }
 
       cell = u16(batch.inners.size - 1)
-      batch.links.push(Link { next: segments.outers[pair.next], cell, roughness: pair.roughness })
+      batch.links.push(Link { last: segments.outers[pair.next], cell, roughness: pair.roughness })
     }
   }
 
@@ -234,7 +234,7 @@ simd fn Block.judge(
           Int(segments.curvatures[next]) - curvature,
           segments.slopes[next] -% slope,
         )
-        @links[link_count] = Link { next: last, cell, roughness: u16.wrap(roughness) }
+        @links[link_count] = Link { last, cell, roughness: u16.wrap(roughness) }
         link_count += Int(roughness <= max_roughness)
         if nexts == 1 << 31 {
           rest += 1

@@ -13,7 +13,7 @@ fn linked(hits: [Hit]) -> List<(Int, Int, Int)> {
   for batch in sectors.search(grid, 1).batches {
     for link in batch.links {
       (inner, middle) = (batch.first_hit + batch.inners[link.cell], batch.outers[link.cell])
-      found.push((grid.hits[inner].number, grid.hits[middle].number, grid.hits[link.next].number))
+      found.push((grid.hits[inner].number, grid.hits[middle].number, grid.hits[link.last].number))
     }
   }
 

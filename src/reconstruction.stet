@@ -37,8 +37,8 @@ pub fn reconstruct(
   sector_count: Int = 1,
 ) -> Reconstruction {
   found = sectors.search(grid, sector_count)
-  var automaton = Automaton(grid, take found.batches), ledger = Ledger(grid.layers)
-  unsettled_candidates = settle(edit automaton, edit ledger, rounds)
+  var ledger = Ledger(grid.layers)
+  unsettled_candidates = settle(Automaton(grid, take found.batches), edit ledger, rounds)
 
   var tracks = List.filled(ledger.tracks.size, Track {})
   tracks.parallel_chunks(fit_lanes, (first, edit own) => {
@@ -57,7 +57,7 @@ pub fn reconstruct(
 
 // In each round the winners take their hits, and chains regrow through what's left. Returns how
 // many candidates remain after the last round.
-fn settle(edit automaton: Automaton, edit ledger: Ledger, rounds: Size) -> Int {
+fn settle(take automaton: Automaton, edit ledger: Ledger, rounds: Size) -> Int {
   var offers = automaton.grow()
   for _ in 0..rounds {
     candidates = offers.candidates
