@@ -1,11 +1,12 @@
 // Links each segment to the ones that continue it, with the same curvature and the same slope.
 import arrays
+import hint
 import masks
 import ./automaton { Batch, Link }
 import ./detector { Layer }
 import ./grid { Grid, HitIndex }
 import ./roughness { Tolerance, Weights, max_roughness, weights }
-import ./segments { Segments, is_within, max_partners, row_size, void }
+import ./segments { Segments, is_within, max_partners, row_size, set_bits, void }
 
 // Only this many links may start at one hit, so that piles of hits can't swamp the automaton.
 pub const max_links = 64
@@ -43,6 +44,8 @@ data Block {
   // stands for all the successors from there on.
   matches: [u32; block_size] = [0; block_size],
   first_nexts: [u32; block_size] = [0; block_size],
+  matched: [u16; block_size + 8] = [0; block_size + 8],
+  cell_segments: [u8; block_size] = [0; block_size],
 
   links: [Link; link_capacity] = [Link { last: 0, cell: 0, roughness: 0 }; link_capacity],
   link_count: Size = 0,
@@ -182,7 +185,7 @@ simd fn Block.find_matches(
 
   for i, slope in segments.slopes[first..first + size] { most_slopes[i] = slope +% tolerance.kink }
 
-  @matches.fill(0)
+  if size < block_size { @matches.fill(0) }
   (dropped, last_start) = (u32(segments.dropped), segments.curvatures.size - row_size)
   for i, outer in segments.outers[first..first + size] {
     at = Int(segments.starts[outer] -% dropped)
@@ -195,6 +198,10 @@ simd fn Block.find_matches(
     @matches[i] = near & first_bits[segments.counts[outer]]
     @first_nexts[i] = u32(at)
   }
+
+  for i, curvature in segments.curvatures[first..first + size] {
+    @matches[i] = if curvature == void { 0 } else { @matches[i] }
+  }
 }
 
 // Makes links of the matches that are smooth enough. Returns false if there isn't room for them.
@@ -206,52 +213,69 @@ simd fn Block.judge(
   inners: [u16],
   first_cell: u16,
 ) -> Bool {
-  require inners.size <= block_size, first + inners.size <= segments.outers.size
+  require inners.size <= block_size
   require segments.slopes.size == segments.outers.size,
     segments.curvatures.size == segments.outers.size
 
-  var link_count: Size = 0, cell_count: Size = 0
-  for part in 0..inners.size by 64 {
-    var matched = masks.bitmask_x64(k => @matches[part + k] != 0)
-    while matched != 0 {
-      i = part + masks.first_set_bit(matched)
-      matched = masks.clear_first_set_bit(matched)
-      (curvature, slope, outer) =
-        (segments.curvatures[first + i], segments.slopes[first + i], segments.outers[first + i])
-      if curvature == void { continue }
-      if link_count > link_capacity - 2 * max_partners { return false }
-
-      skips = Int(outer >= rules.later_layers[0])
-      further = rules.later_layers[1 + skips]
-      cell = first_cell +% u16.wrap(cell_count)
-      first_next = Int(@first_nexts[i])
-      count_before = link_count
-      var nexts = @matches[i], rest = 0
-      loop {
-        next = first_next + rest + nexts.trailing_zeros()
-        last = segments.outers[next]
-        roughness = rules.weights[2 * skips + Int(last >= further)].roughness(
-          Int(segments.curvatures[next]) - curvature,
-          segments.slopes[next] -% slope,
-        )
-        @links[link_count] = Link { last, cell, roughness: u16.wrap(roughness) }
-        link_count += Int(roughness <= max_roughness)
-        if nexts == 1 << 31 {
-          rest += 1
-          if rest + 31 >= segments.counts[outer] { break }
-        } else {
-          nexts &= nexts -% 1
-          if nexts == 0 { break }
-        }
-      }
-
-      @inners[cell_count] = inners[i]
-      @outers[cell_count] = outer
-      cell_count += Int(link_count > count_before)
+  // The segments that matched are listed first, so that the loop below has less to remember.
+  var match_count: Size = 0
+  for part in 0..block_size by 8 {
+    var matched: u32 = 0
+    for k in 0..8 {
+      matched |= if @matches[part + k] != 0 { u32(1) << k } else { 0 }
     }
+
+    for k in 0..8 {
+      @matched[match_count + k] = set_bits[matched & 255][k] +% u16.wrap(part)
+    }
+
+    match_count += matched.count_ones()
   }
 
-  (@link_count, @cell_count) = (link_count, cell_count)
+  (curvatures, slopes, outers) = (segments.curvatures[..], segments.slopes[..], segments.outers[..])
+  var link_count: Size = 0, cell = first_cell
+  for position in @matched[..match_count] {
+    i = u8.wrap(position)
+    (curvature, slope, outer) = (curvatures[first + i], slopes[first + i], outers[first + i])
+    if link_count > link_capacity - 2 * max_partners { return false }
+
+    skips = Int(outer >= rules.later_layers[0])
+    (further, pair) = (rules.later_layers[1 + skips], rules.weights[2 * skips..2 * skips + 2])
+    first_next = Int(@first_nexts[i])
+    count_before = link_count
+    var nexts = @matches[i]
+    loop {
+      next = first_next + nexts.trailing_zeros()
+      last = outers[next]
+      roughness = pair[Int(last >= further)].roughness(
+        Int(curvatures[next]) - curvature,
+        slopes[next] -% slope,
+      )
+      @links[link_count] = Link { last, cell, roughness: u16.wrap(roughness) }
+      link_count += Int(roughness <= max_roughness)
+      nexts &= nexts -% 1
+      if nexts == 0 { break }
+    }
+
+    if @matches[i] >> (row_size - 1) != 0 {
+      hint.cold_path()
+      for next in first_next + row_size..first_next + segments.counts[outer] {
+        roughness = rules.roughness(segments, first + i, next)
+        @links[link_count] = Link { last: outers[next], cell, roughness: u16.wrap(roughness) }
+        link_count += Int(roughness <= max_roughness)
+      }
+    }
+
+    @cell_segments[u8.wrap(cell -% first_cell)] = i
+    cell +%= u16(link_count > count_before)
+  }
+
+  (@link_count, @cell_count) = (link_count, cell -% first_cell)
+  own_outers = outers[first..first + inners.size]
+  for index, i in @cell_segments[..@cell_count] {
+    (@inners[index], @outers[index]) = (inners[i], own_outers[i])
+  }
+
   true
 }
 

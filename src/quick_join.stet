@@ -6,9 +6,9 @@
 // are then measured exactly.
 import hint
 import masks
-import ./detector { half_length, layer_count, max_vertex_z }
+import ./detector { Point, half_length, layer_count, max_vertex_z }
 import ./grid { Grid, HitIndex, Strip, bin_count, bin_width, column_bins }
-import ./segments { Segments, is_within, max_examined, max_partners, row_size, void }
+import ./segments { Segments, is_within, max_examined, max_partners, row_size, set_bits, void }
 import ./span {
   Bend, Span, all_bends, highest_z, lowest_z, max_gap, reach_bits, slope_scale, z_tolerance,
 }
@@ -17,9 +17,9 @@ import ./span {
 const height_bits = 6
 const bucket_bits = 5
 const max_height = (half_length >> height_bits) + 1
-const bucket_count = ((2 * max_height) >> bucket_bits) + 1
+const bucket_count = 23 * row_size - 1  // That covers the detector, and one more makes whole rows.
 
-inline fn bucket_of(height: i32) -> u16 { u16.wrap((height + max_height) >> bucket_bits) }
+inline fn bucket_of(height: i32) -> u16 { u16.wrap((height +% max_height) >> bucket_bits) }
 
 // There are two windows, for the even layers and the odd ones. A lane is a position in either. Each
 // has a row to spare, for a height that nothing is near.
@@ -96,36 +96,75 @@ fn Joiner.fill_window(edit self, grid: Grid, column: Int, layer: Int) -> Bool {
   strips = [left.last_bins(margin), own, right.first_bins(margin)]
 
   // Each bucket is counted and then filled from its end, which leaves its start behind.
-  edit starts = @bucket_starts[side]
-  starts.fill(0)
+  @bucket_starts[side].fill(0)
   for strip in strips {
     (start, end) = grid.range(strip)
-    for hit in grid.hits[start..end] { starts[bucket_of(hit.z >> height_bits)] += 1 }
+    count_buckets(grid.hits[start..end], edit @bucket_starts[side])
   }
 
-  var end_lane = u16(side * window_size)
-  for edit count in starts {
-    end_lane += count
-    count = end_lane
-  }
-
+  end_lane = accumulate(edit @bucket_starts[side], u16(side * window_size))
   for strip in strips {
     (start, end) = grid.range(strip)
     origin = (strip.first_bin.floor_mod(bin_count) - strip.first_bin + own.first_bin) * bin_width
-    for offset, hit in grid.hits[start..end] {
-      edit lane = starts[bucket_of(hit.z >> height_bits)]
-      lane -= 1
-      angle = doubled(Int(hit.angle) - origin)
-      @angles[lane] = angle
-      @heights[lane] = i16(hit.z >> height_bits)
-      @spots[lane] = u64(u32.wrap(hit.z)) | (u64(u16.wrap(angle)) << 32)
-      @hits[lane] = HitIndex(start + offset)
-    }
+    @place(grid.hits[start..end], HitIndex(start), i32(origin), side)
   }
 
+  @round_spots(side * window_size, end_lane)
   @heights[end_lane..end_lane + row_size].fill(i16.max_value())
   @contents[side] = own
   true
+}
+
+fn count_buckets(hits: [Point], edit counts: [u16; bucket_count + 1]) {
+  hint.no_inline()
+  for hit in hits { counts[bucket_of(hit.z >> height_bits)] +%= 1 }
+}
+
+// Adds `start` and all the counts before it to each count, and returns the last sum. It adds four
+// at a time, since no sum carries out of its 16 bits.
+simd fn accumulate(edit counts: [u16; bucket_count + 1], start: u16) -> u16 {
+  var sum = start
+  for at in 0..bucket_count + 1 by row_size {
+    var row = [u16(0); row_size]
+    for k in 0..row_size { row[k] = counts[at + k] }
+    for step in 0..5 {
+      before = row
+      for k in 0..row_size {
+        row[k] = before[k] +% if k >= 1 << step { before[(k - (1 << step)) & 31] } else { 0 }
+      }
+    }
+
+    for k in 0..row_size { counts[at + k] = row[k] +% sum }
+    sum +%= row[row_size - 1]
+  }
+
+  sum
+}
+
+fn Joiner.place(edit self, hits: [Point], first: HitIndex, origin: i32, side: Int) {
+  require 0 <= side < 2
+
+  hint.no_inline()
+
+  var index = first
+  for hit in hits {
+    edit start = @bucket_starts[side][bucket_of(hit.z >> height_bits)]
+    lane = start -% 1
+    start = lane
+    @spots[lane] = u64(u32.wrap(hit.z)) | (u64.wrap(Int(hit.angle) - origin) <<% 33)
+    @hits[lane] = index
+    index +%= 1
+  }
+}
+
+// Works out the lanes' angles and heights from their spots.
+simd fn Joiner.round_spots(edit self, first: Size, end: Size) {
+  var at = first
+  while at < end and at <= lane_count - row_size {
+    for k in 0..row_size { @angles[at + k] = i16.wrap(@spots[at + k] >> 32) }
+    for k in 0..row_size { @heights[at + k] = i16.wrap(@spots[at + k] >> height_bits) }
+    at += row_size
+  }
 }
 
 // A window is 25 degrees wide, which is under the 32 at which these would wrap around to meet.
@@ -207,23 +246,6 @@ inline fn Targets.new(zs: [i32; row_size], parabola: Parabola) -> Targets {
   }
 
   targets
-}
-
-// The positions of each byte's set bits.
-const set_bits: [[u16; 8]; 256] = set_bits_by_byte()
-
-fn set_bits_by_byte() -> [[u16; 8]; 256] {
-  var all = [[u16(0); 8]; 256]
-  for byte, edit places in all {
-    var count = 0
-    for bit in 0..8 {
-      if (byte >> bit) & 1 == 0 { continue }
-      places[count] = u16(bit)
-      count += 1
-    }
-  }
-
-  all
 }
 
 // Lists the pairs that pass the rough test, for up to a row of hits, and tells `found` where their

@@ -83,8 +83,11 @@ fn search_sector(grid: Grid, first: Int, end: Int) -> Found {
     }
 
     sector.link_column(column)
-    sector.segments.drop_first(previous_size)
-    previous_size = own_size
+    previous_size += own_size
+    if (column - first) % 2 == 1 {
+      sector.segments.drop_first(previous_size - own_size)
+      previous_size = own_size
+    }
   }
 
   take sector.found

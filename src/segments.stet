@@ -22,6 +22,23 @@ pub inline fn is_within(value: i16, low: i16, width: u16) -> Bool {
   u16.wrap(value -% low) <= width
 }
 
+// The positions of each byte's set bits.
+pub const set_bits: [[u16; 8]; 256] = set_bits_by_byte()
+
+fn set_bits_by_byte() -> [[u16; 8]; 256] {
+  var all = [[u16(0); 8]; 256]
+  for byte, edit places in all {
+    var count = 0
+    for bit in 0..8 {
+      if (byte >> bit) & 1 == 0 { continue }
+      places[count] = u16(bit)
+      count += 1
+    }
+  }
+
+  all
+}
+
 // A segment is a position in the first three lists. Those of one hit come together.
 //
 // Only the low 16 bits of a slope are kept. Two segments that meet at a hit both point to the
@@ -37,7 +54,13 @@ pub data Segments {
 }
 
 pub fn Segments.new(hit_count: Size) -> Segments {
-  Segments { starts: List.filled(hit_count, 0), counts: List.filled(hit_count, 0) }
+  var segments = Segments { starts: List.filled(hit_count, 0), counts: List.filled(hit_count, 0) }
+
+  // That's enough for an ordinary collision, which saves copying them as they grow.
+  segments.curvatures.reserve_exact(hit_count)
+  segments.slopes.reserve_exact(hit_count)
+  segments.outers.reserve_exact(hit_count)
+  segments
 }
 
 // Returns the position of a hit's first segment, and the position after its last.
