@@ -4,6 +4,7 @@
 part of helix
 
 import arrays
+import hint
 import ./detector { Curvature, layer_count }
 
 pub const fit_lanes = 16
@@ -28,27 +29,73 @@ pub inline fn Fit.add_hit(edit self, lane: Int, layer: Layer, turn: Int) {
 
 // Returns the curvatures of the first `count` tracks, each of which needs two hits or more.
 pub fn Fit.curvatures(self, count: Size) -> [Curvature; fit_lanes] {
-  var guesses: Row = [0; fit_lanes]
-  for lane in 0..count {
-    var first = 0, last = layer_count - 1
-    while @weights[first][lane] == 0 { first += 1 }
-    while @weights[last][lane] == 0 { last -= 1 }
-
-    turn = Int(@turns[last][lane])
-    guesses[lane] = i32(chord_and_curvature(Layer(first), Layer(last), turn.abs()).1 * turn.sign())
-  }
-
   var angles = @turns
-  for edit row in angles {
-    for edit angle in row { angle = i32(radians(angle)) }
-  }
+  to_radians(edit angles)
 
+  var guesses = @first_guesses(angles, count)
   for _ in 0..2 {
-    sums = sums_for(guesses, angles, @weights)
+    var sums = Sums {}
+    for layer in 0..layer_count {
+      sums.add_layer(Layer(layer), guesses, angles[layer], @weights[layer])
+    }
+
     for lane in 0..count { guesses[lane] += i32(sums.step(lane)) }
   }
 
   arrays.map(guesses, guess => Curvature.units(guess))
+}
+
+// A track turns by about 33 degrees at most.
+const max_turn = 50_000
+
+// Does what `radians` does, in steps that fit in 32 bits.
+simd fn to_radians(edit turns: [Row; layer_count]) {
+  half_turn = u32(full_turn / 2)
+  var most = u32(0)
+  for edit row in turns {
+    for k in 0..fit_lanes {
+      size = u32.wrap(max(row[k], 0 -% row[k]))
+      most = max(most, size)
+      angle = i32.wrap(size *% u32(pi / half_turn) +% size *% u32(pi % half_turn) / half_turn)
+      row[k] = if row[k] < 0 { 0 -% angle } else { angle }
+    }
+  }
+
+  if most > max_turn { panic("a track can't turn that far") }
+}
+
+// Returns the curvature of the circle through each track's first hit and its last.
+simd fn Fit.first_guesses(self, angles: [Row; layer_count], count: Size) -> Row {
+  var firsts: Row = [0; fit_lanes], lasts: Row = [0; fit_lanes], turns: Row = [0; fit_lanes]
+  for layer in 0..layer_count {
+    inward = layer_count - 1 - layer
+    for k in 0..fit_lanes {
+      firsts[k] = if @weights[inward][k] != 0 { i32(inward) } else { firsts[k] }
+      lasts[k] = if @weights[layer][k] != 0 { i32(layer) } else { lasts[k] }
+      turns[k] = if @weights[layer][k] != 0 { angles[layer][k] } else { turns[k] }
+    }
+  }
+
+  var half_sines: Row = [0; fit_lanes], sines: Row = [0; fit_lanes], guesses: Row = [0; fit_lanes]
+  for k in 0..fit_lanes { half_sines[k] = lane_sine(max(turns[k], 0 -% turns[k]) >> 1) }
+  for k in 0..fit_lanes { sines[k] = lane_sine(max(turns[k], 0 -% turns[k])) }
+  for lane in 0..count {
+    chord = chord_for(Layer(firsts[lane]), Layer(lasts[lane]), half_sines[lane])
+    guesses[lane] = i32(curvature_for(sines[lane], chord) * turns[lane].sign())
+  }
+
+  guesses
+}
+
+// Does what `sine` does, for an angle from 0 to 1.
+inline fn lane_sine(angle: i32) -> i32 {
+  square = lane_times(angle, angle)
+  var ratio = one
+  for divisor in sine_divisors {
+    ratio = one - Int(u32.wrap(lane_times(ratio, square)) / divisor)
+  }
+
+  i32.wrap(lane_times(ratio, angle))
 }
 
 // A step fits a line to how far each hit is from the guess (y), against how far a probe's change in
@@ -73,27 +120,26 @@ fn Sums.step(self, lane: Int) -> Int {
 // segments can't curve by much more than 21,500.
 const max_guess = 30_000
 
-simd fn sums_for(guesses: Row, angles: [Row; layer_count], weights: [Row; layer_count]) -> Sums {
-  require every guess in guesses { -max_guess <= guess <= max_guess }
+simd fn Sums.add_layer(edit self, layer: Layer, guesses: Row, angles: Row, weights: Row) {
+  hint.no_inline()
 
-  var sums = Sums {}
-  for layer in 0..layer_count {
-    above = deflections(guesses, probe / 2, Layer(layer))
-    below = deflections(guesses, -probe / 2, Layer(layer))
-    middle = deflections(guesses, 0, Layer(layer))
-    for k in 0..fit_lanes {
-      x = lane_times(above[k] -% below[k], 1_000_000)
-      y = lane_times(Int(angles[layer][k]) -% middle[k], 1_000_000)
-      weighted_x = product(weights[layer][k], x)
-      sums.weight[k] +%= Int(weights[layer][k])
-      sums.x[k] +%= weighted_x
-      sums.y[k] +%= product(weights[layer][k], y)
-      sums.xx[k] +%= product(weighted_x, x)
-      sums.xy[k] +%= product(weighted_x, y)
-    }
+  var most: i32 = 0
+  for k in 0..fit_lanes { most = max(most, max(guesses[k], 0 -% guesses[k])) }
+  if most > max_guess { panic("a track can't curve that tightly") }
+
+  above = deflections(guesses, probe / 2, layer)
+  below = deflections(guesses, -probe / 2, layer)
+  middle = deflections(guesses, 0, layer)
+  for k in 0..fit_lanes {
+    x = lane_times(above[k] -% below[k], 1_000_000)
+    y = lane_times(Int(angles[k]) -% middle[k], 1_000_000)
+    weighted_x = product(weights[k], x)
+    @weight[k] +%= Int(weights[k])
+    @x[k] +%= weighted_x
+    @y[k] +%= product(weights[k], y)
+    @xx[k] +%= product(weighted_x, x)
+    @xy[k] +%= product(weighted_x, y)
   }
-
-  sums
 }
 
 // Vectors multiply 32-bit numbers in one step. These are for factors that are known to fit.

@@ -28,22 +28,26 @@ pub data Arc {
 pub fn arc(inner: Layer, outer: Layer, turn: Int) -> Arc {
   require inner < outer
 
-  (chord, curvature) = chord_and_curvature(inner, outer, turn.abs())
+  angle = radians(turn.abs())
+  chord = chord_for(inner, outer, sine(angle / 2))
+  curvature = curvature_for(sine(angle), chord)
   Arc {
     curvature: curvature * turn.sign(),
-    length: times(arc_ratio(sine(radians(turn.abs()))), chord),
+    length: times(arc_ratio(sine(angle)), chord),
     lead_in: times(arc_ratio(deflection_sine(curvature, inner)), radius(inner)),
   }
 }
 
-inline fn chord_and_curvature(inner: Layer, outer: Layer, turn: Int) -> (Int, Int) {
-  angle = radians(turn)
-  side = 2 * sine(angle / 2)
+// Takes the sine of half of the arc's turn.
+inline fn chord_for(inner: Layer, outer: Layer, half_sine: Int) -> Int {
+  side = 2 * half_sine
   depth = radius(outer) - radius(inner)
-  chord = (depth * depth + times(side, radius(inner)) * times(side, radius(outer))).isqrt()
+  (depth * depth + times(side, radius(inner)) * times(side, radius(outer))).isqrt()
+}
 
-  // By the law of sines, in the triangle that the beam line makes with the arc's ends.
-  (chord, rounded_quotient(sine(angle) * sine_denominator, chord * sine_numerator))
+// By the law of sines, in the triangle that the beam line makes with an arc's ends.
+inline fn curvature_for(turn_sine: Int, chord: Int) -> Int {
+  rounded_quotient(turn_sine * sine_denominator, chord * sine_numerator)
 }
 
 fn times(fraction: Int, value: Int) -> Int { (fraction * value + one / 2) >> fraction_bits }
@@ -60,13 +64,13 @@ fn deflection_sine(curvature: Int, layer: Layer) -> Int {
   curvature * radius(layer) * sine_numerator / sine_denominator
 }
 
+const sine_divisors: [u32; 5] = [10 * 11, 8 * 9, 6 * 7, 4 * 5, 2 * 3]
+
 // The Taylor series, which is good to 8 places for angles of up to a radian.
 fn sine(angle: Int) -> Int {
   square = times(angle, angle)
   var ratio = one
-  for divisor in [10 * 11, 8 * 9, 6 * 7, 4 * 5, 2 * 3] {
-    ratio = one - times(ratio, square) / divisor
-  }
+  for divisor in sine_divisors { ratio = one - times(ratio, square) / divisor }
 
   times(ratio, angle)
 }
