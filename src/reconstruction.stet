@@ -42,6 +42,11 @@ pub fn reconstruct(
 
   var tracks = List.filled(ledger.tracks.size, Track {})
   tracks.parallel_chunks(fit_lanes, (first, edit own) => {
+    // The next tracks' hits are scattered, so they are fetched while these are fitted.
+    for entry in ledger.tracks[first + own.size..].first_items(fit_lanes) {
+      for hit in entry.slots { grid.hits.prefetch(hit) }
+    }
+
     fill_tracks(ledger.tracks[first..first + own.size], grid, edit own)
   })
 

@@ -36,14 +36,19 @@ pub fn search(grid: Grid, sector_count: Int) -> Found {
   all
 }
 
+fn hit_count_of(grid: Grid, column: Int) -> Int {
+  var count = 0
+  for layer in 0..layer_count { count += grid.count(Strip(column, layer)) }
+
+  count
+}
+
 // Returns the columns at which sectors start, and then the number of columns. The sectors have
 // about the same number of hits, and there are fewer of them if the hits are bunched together.
 fn sector_bounds(grid: Grid, sector_count: Int) -> List<Int> {
   var bounds: List<Int> = [0], hits_before = 0, last_sector = 0
   for column in 0..column_count {
-    var hit_count = 0
-    for layer in 0..layer_count { hit_count += grid.count(Strip(column, layer)) }
-
+    hit_count = hit_count_of(grid, column)
     if hit_count == 0 { continue }
     sector = (hits_before + hit_count / 2) * min(sector_count, column_count) / grid.hits.size
     if sector > last_sector and hits_before > 0 { bounds.push(column) }
@@ -68,29 +73,34 @@ fn Search.new(grid: Grid) -> Search {
 
 fn search_sector(grid: Grid, first: Int, end: Int) -> Found {
   var sector = Search(grid)
+  if hit_count_of(grid, first) > 0 {
+    sector.join_margin(layer => Strip(first - 1, layer).last_bins(margin))
+  }
 
-  // Layer 0 is left out of the margins, since no link leads to it.
-  for layer in reverse 1..layer_count { _ = sector.join(Strip(first - 1, layer).last_bins(margin)) }
-
-  var previous_size = sector.segments.size
+  var own_start = sector.segments.size
   sector.join_column(first)
   for column in first..end {
-    own_size = sector.segments.size - previous_size
+    next_start = sector.segments.size
     if column + 1 < end {
       sector.join_column(column + 1)
-    } else {
-      for layer in reverse 1..layer_count { _ = sector.join(Strip(end, layer).first_bins(margin)) }
+    } else if hit_count_of(grid, column) > 0 {
+      sector.join_margin(layer => Strip(end, layer).first_bins(margin))
     }
 
     sector.link_column(column)
-    previous_size += own_size
-    if (column - first) % 2 == 1 {
-      sector.segments.drop_first(previous_size - own_size)
-      previous_size = own_size
-    }
+
+    // The earlier columns are done with. Dropping two at a time halves the moving.
+    dropped = if (column - first) % 2 == 1 { own_start } else { 0 }
+    sector.segments.drop_first(dropped)
+    own_start = next_start - dropped
   }
 
   take sector.found
+}
+
+// It leaves out layer 0, since no link leads there. The next sector counts the hits that give up.
+fn Search.join_margin(edit self, strip_on: fn(Int) -> Strip) {
+  for layer in reverse 1..layer_count { _ = @join(strip_on(layer)) }
 }
 
 // Adds the segments that start in a strip. Returns how many of its hits gave up on a layer.

@@ -82,6 +82,7 @@ pub fn Segments.make_room(edit self, count: Size) {
 }
 
 pub fn Segments.drop_first(edit self, count: Size) {
+  if count == 0 { return }
   @size -= count
   @dropped += count
   @curvatures.copy_items(count, 0, @size)
