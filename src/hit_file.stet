@@ -13,7 +13,7 @@ pub table Problem | message: Str {
   z               | "z has to be a whole number from -750000 to 750000"
 }
 
-pub type Error = bad_line(line_number: Int, Problem) | repeated_number(Int)
+pub type Error = bad_line(line_number: i128, Problem) | repeated_number(Int)
 
 pub fn Error.message(self) -> Text {
   match self {
@@ -26,28 +26,31 @@ pub fn Error.message(self) -> Text {
 pub type Parser {
   piece_size: Size,  // How much text each thread takes at once.
   parts: List<Layers> = [],
-  line_count: Int = 0,
-  error: Error? = none,
+  line_counts: List<Size> = [],
+  problem: Problem? = none,  // This is on the last line that was counted.
 }
 
 pub fn Parser.new(piece_size: Size = 1 << 15) -> Parser { Parser { piece_size } }
 
 // The text has to be whole lines. Only the file's last line may be without its ending.
 pub fn Parser.add(edit self, text: [u8]) {
-  if @error is not none { return }
+  if @problem is not none { return }
   for parsed in take parallel.map(pieces(text, @piece_size), parse_piece) {
-    @line_count = @line_count.saturating_add(parsed.line_count)
-    if parsed.problem is some(problem) {
-      @error = Error.bad_line(@line_count, problem)
-      return
-    }
-
+    @line_counts.push(parsed.line_count)
+    @problem = parsed.problem
+    if @problem is not none { return }
     @parts.push(take parsed.hits)
   }
 }
 
 pub fn Parser.finish(take self) -> List<Layers> {
-  if @error is some(error) { fail error }
+  if @problem is some(problem) {
+    var line_number: i128 = 0
+    for count in @line_counts { line_number += count }
+
+    fail Error.bad_line(line_number, problem)
+  }
+
   if least_repeated_number(@parts) is some(number) { fail Error.repeated_number(number) }
   take @parts
 }
@@ -73,6 +76,8 @@ fn parse_piece(text: [u8]) -> Parsed {
   for edit points in parsed.hits.points { points.reserve_exact(text.size / usual_bytes_per_point) }
 
   while at < text.size {
+    invariant parsed.line_count <= at
+
     (count, end) = block.split(text, at)
     if count > 0 and block.add_to(edit parsed.hits, count) {
       parsed.line_count += count
@@ -82,6 +87,8 @@ fn parse_piece(text: [u8]) -> Parsed {
 
     // These lines are unusual, or one of them is wrong.
     loop {
+      invariant parsed.line_count <= at < text.size
+
       line_end = at + text[at..].find_or_end('\n')
       parsed.line_count += 1
       hit = parse_line(text[at..line_end]) catch problem {
@@ -103,12 +110,14 @@ const usual_bytes_per_point = 190
 
 // Hits are only sorted if their numbers end in the same bits as another's, which few do.
 fn least_repeated_number(parts: [Layers]) -> Int? {
-  var hit_count = 0
+  var hit_count: i128 = 0
   for part in parts {
     for points in part.points { hit_count += points.size }
   }
 
-  word_count = 1 << (hit_count / 8).bit_width()
+  // There are 8 to 16 bits for each hit. Any size would be right, and a larger one has fewer
+  // clashes.
+  word_count = 1 << Int(min(hit_count / 8, 1 << 30)).bit_width()
   var seen = List.filled(word_count, u64(0)), clashes = List<Int>()
   for part in parts {
     for points in part.points {

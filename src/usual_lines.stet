@@ -19,14 +19,14 @@ pub type Block {
   angles: [u64; block_size] = [0; block_size],
   distances: [u64; block_size] = [0; block_size],  // These are z without its sign.
   minus_signs: [u32; block_size] = [0; block_size],
-  layers: [u8; block_size] = [0; block_size],
+  layers: [Layer; block_size] = [0; block_size],
 }
 
 pub fn Block.new() -> Block { Block {} }
 
 // Takes in the usual lines from `start` on, as many as fit. Returns their count and where they end.
 pub simd fn Block.split(edit self, text: [u8], start: Size) -> (Count, Size) {
-  claim start <= result.1 <= max(start, text.size)
+  claim start + result.0 <= result.1 <= max(start, text.size)
 
   var at = start, count: Count = 0
   while count < block_size and at + row_size + word_size <= text.size {
@@ -52,7 +52,7 @@ pub simd fn Block.split(edit self, text: [u8], start: Size) -> (Count, Size) {
     }
 
     @numbers[count] = digits_at(line, 0, first)
-    @layers[count] = line[first + 1] & 15
+    @layers[count] = Layer.of(line[first + 1] -% '0') else break
     @angles[count] = digits_at(line, first + 3, angle_size)
     @distances[count] = digits_at(line, end - distance_size, distance_size)
     @minus_signs[count] = others
