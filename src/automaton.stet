@@ -56,7 +56,7 @@ const search_width = 8
 
 inline fn Graph.outer(self, segment: SegmentId) -> HitIndex {
   from_cell = @outers[min(segment, @cell_count)]
-  if segment < @cell_count { from_cell } else { segment -% @cell_count }
+  if segment < @cell_count { from_cell } else { segment - @cell_count }
 }
 
 // Returns the id of the segment between two hits.
@@ -145,11 +145,9 @@ pub fn Automaton.regrow(edit self, is_free: pure fn(HitIndex) -> Bool) -> Offers
 
 fn Group.drop_links(edit self, graph: Graph, is_free: pure fn(HitIndex) -> Bool) {
   @is_stale = not @links.is_empty()
-  (inners, outers, first_hit) = (@inners[..], graph.outers[@first_cell..], Int(@first_hit))
+  (inners, outers, first_hit) = (@inners[..], graph.outers[@first_cell..], @first_hit)
   @links = @links.filter(link => {
-    is_free(HitIndex.wrap(first_hit + inners[link.cell]))
-      and is_free(outers[link.cell])
-      and is_free(link.last)
+    is_free(first_hit + inners[link.cell]) and is_free(outers[link.cell]) and is_free(link.last)
   })
 }
 
@@ -176,7 +174,7 @@ fn Automaton.step(edit self, layer: Layer) {
 }
 
 inline fn linked(link: Link, next: SegmentId, rest: Chain) -> Chain {
-  (u64(merit_of(rest) +% link_merit -% u32(link.roughness)) << 32) | u64(next)
+  (u64(merit_of(rest) + (link_merit - u32(link.roughness))) << 32) | u64(next)
 }
 
 // Gives each cell its best chain. `middles` and `own` are the cells' outer hits and their chains,
@@ -221,8 +219,9 @@ simd fn lengthen_quickly(
     }
 
     cell = start + matches.trailing_zeros()
-    next = if cell < end { SegmentId.wrap(cell) } else { cell_count +% link.last }
-    chain = linked(link, next, settled[min(next, cell_count) -% first_settled])
+    no_cell = cell_count + link.last
+    next = if cell < end { SegmentId(cell) } else { no_cell }
+    chain = linked(link, next, settled[min(next, cell_count) - first_settled])
     if merit_of(chain) == merit_of(own[link.cell]) { return false }
     own[link.cell] = max(own[link.cell], chain)
   }
@@ -252,7 +251,7 @@ fn Group.find_leaders(self, graph: Graph, own: [Chain]) -> List<Leader> {
 
     best_cell = if wins { cell } else { best_cell }
     best = if wins { chain } else { best }
-    leaders[count] = Leader { next: next_of(best), cell: u16.wrap(best_cell), inner }
+    leaders[count] = Leader { next: next_of(best), cell: u16(best_cell), inner }
   }
 
   leaders[1..count + 1]

@@ -44,9 +44,12 @@ data Block {
   // stands for all the successors from there on.
   matches: [u32; block_size] = [0; block_size],
   first_nexts: [u32; block_size] = [0; block_size],
+
+  // The positions of the segments that have any matches, and then of those that have any links.
   matched: [u16; block_size + 8] = [0; block_size + 8],
   cell_segments: [u8; block_size] = [0; block_size],
 
+  // What the block adds to its batch.
   links: [Link; link_capacity] = [Link { last: 0, cell: 0, roughness: 0 }; link_capacity],
   link_count: Size = 0,
   inners: [u16; block_size] = [0; block_size],
@@ -140,10 +143,10 @@ fn Linker.link_quickly(
 simd fn list_inners(counts: [u8], edit inners: [u16]) {
   var at: Size = 0
   for hit, count in counts {
-    end = at + count
+    (inner, end) = (u16(hit), at + count)
     loop {
       edit row = inners[at..at + row_size]
-      for k in 0..row_size { row[k] = u16.wrap(hit) }
+      for k in 0..row_size { row[k] = inner }
 
       at += row_size
       if at >= end { break }
@@ -168,6 +171,7 @@ simd fn Block.find_matches(
   require segments.slopes.size == segments.curvatures.size,
     segments.counts.size == segments.starts.size
 
+  // Anything is within the last lane's widths, so its bit is set if there's a successor there.
   var bend_widths = [2 * u16(tolerance.bend); row_size]
   var kink_widths = [2 * u16(tolerance.kink); row_size]
   for k in 0..row_size {
@@ -188,7 +192,7 @@ simd fn Block.find_matches(
   if size < block_size { @matches.fill(0) }
   (dropped, last_start) = (u32(segments.dropped), segments.curvatures.size - row_size)
   for i, outer in segments.outers[first..first + size] {
-    at = Int(segments.starts[outer] -% dropped)
+    at = Int(segments.starts[outer] - dropped)
     if at > last_start { panic("a row is spare") }
     (curvature, slope) = (most_curvatures[i], most_slopes[i])
     near = masks.bitmask_x32(
@@ -225,24 +229,22 @@ simd fn Block.judge(
       matched |= if @matches[part + k] != 0 { u32(1) << k } else { 0 }
     }
 
-    for k in 0..8 {
-      @matched[match_count + k] = set_bits[matched & 255][k] +% u16.wrap(part)
-    }
+    for k in 0..8 { @matched[match_count + k] = set_bits[matched][k] | u16(part) }
 
     match_count += matched.count_ones()
   }
 
   (curvatures, slopes, outers) = (segments.curvatures[..], segments.slopes[..], segments.outers[..])
-  var link_count: Size = 0, cell = first_cell
+  var link_count: Size = 0, cell_count: Size = 0
   for position in @matched[..match_count] {
-    i = u8.wrap(position)
+    i = u8(position)
     (curvature, slope, outer) = (curvatures[first + i], slopes[first + i], outers[first + i])
     if link_count > link_capacity - 2 * max_partners { return false }
 
     skips = Int(outer >= rules.later_layers[0])
     (further, pair) = (rules.later_layers[1 + skips], rules.weights[2 * skips..2 * skips + 2])
     first_next = Int(@first_nexts[i])
-    count_before = link_count
+    (cell, count_before) = (u16(first_cell + cell_count), link_count)
     var nexts = @matches[i]
     loop {
       next = first_next + nexts.trailing_zeros()
@@ -251,9 +253,11 @@ simd fn Block.judge(
         Int(curvatures[next]) - curvature,
         slopes[next] -% slope,
       )
+
+      // A link that's too rough, and may not fit in 16 bits, is overwritten by the next.
       @links[link_count] = Link { last, cell, roughness: u16.wrap(roughness) }
       link_count += Int(roughness <= max_roughness)
-      nexts &= nexts -% 1
+      nexts = u32(masks.clear_first_set_bit(nexts))
       if nexts == 0 { break }
     }
 
@@ -261,16 +265,17 @@ simd fn Block.judge(
       hint.cold_path()
       for next in first_next + row_size..first_next + segments.counts[outer] {
         roughness = rules.roughness(segments, first + i, next)
-        @links[link_count] = Link { last: outers[next], cell, roughness: u16.wrap(roughness) }
-        link_count += Int(roughness <= max_roughness)
+        if roughness > max_roughness { continue }
+        @links[link_count] = Link { last: outers[next], cell, roughness: u16(roughness) }
+        link_count += 1
       }
     }
 
-    @cell_segments[u8.wrap(cell -% first_cell)] = i
-    cell +%= u16(link_count > count_before)
+    @cell_segments[cell_count] = i
+    cell_count += Int(link_count > count_before)
   }
 
-  (@link_count, @cell_count) = (link_count, cell -% first_cell)
+  (@link_count, @cell_count) = (link_count, cell_count)
   own_outers = outers[first..first + inners.size]
   for index, i in @cell_segments[..@cell_count] {
     (@inners[index], @outers[index]) = (inners[i], own_outers[i])

@@ -6,7 +6,7 @@
 // are then measured exactly.
 import hint
 import masks
-import ./detector { Point, half_length, layer_count, max_vertex_z }
+import ./detector { Point, Z, half_length, layer_count, max_vertex_z }
 import ./grid { Grid, HitIndex, Strip, bin_count, bin_width, column_bins }
 import ./segments { Segments, is_within, max_examined, max_partners, row_size, set_bits, void }
 import ./span {
@@ -19,7 +19,7 @@ const bucket_bits = 5
 const max_height = (half_length >> height_bits) + 1
 const bucket_count = 23 * row_size - 1  // That covers the detector, and one more makes whole rows.
 
-inline fn bucket_of(height: i32) -> u16 { u16.wrap((height +% max_height) >> bucket_bits) }
+inline fn bucket_of(height: i32) -> u16 { u16((height + max_height) >> bucket_bits) }
 
 // There are two windows, for the even layers and the odd ones. A lane is a position in either. Each
 // has a row to spare, for a height that nothing is near.
@@ -45,7 +45,7 @@ pub data Joiner {
   // For each pair that has passed the rough test.
   lanes: [u16; pair_capacity] = [0; pair_capacity],
   inner_angles: [i16; pair_capacity] = [0; pair_capacity],
-  inner_zs: [i32; pair_capacity] = [0; pair_capacity],
+  inner_zs: [Z; pair_capacity] = [0; pair_capacity],
 
   // For each pair of the block that's being measured.
   ends: [u64; block_size] = [0; block_size],
@@ -117,11 +117,11 @@ fn Joiner.fill_window(edit self, grid: Grid, column: Int, layer: Int) -> Bool {
 
 fn count_buckets(hits: [Point], edit counts: [u16; bucket_count + 1]) {
   hint.no_inline()
-  for hit in hits { counts[bucket_of(hit.z >> height_bits)] +%= 1 }
+  for hit in hits { counts[bucket_of(hit.z >> height_bits)] += 1 }
 }
 
-// Adds `start` and all the counts before it to each count, and returns the last sum. It adds four
-// at a time, since no sum carries out of its 16 bits.
+// Adds `start` and all the counts before it to each count, and returns the last sum. A window is
+// too small for a sum to wrap.
 simd fn accumulate(edit counts: [u16; bucket_count + 1], start: u16) -> u16 {
   var sum = start
   for at in 0..bucket_count + 1 by row_size {
@@ -146,14 +146,12 @@ fn Joiner.place(edit self, hits: [Point], first: HitIndex, origin: i32, side: In
 
   hint.no_inline()
 
-  var index = first
-  for hit in hits {
+  for offset, hit in hits {
     edit start = @bucket_starts[side][bucket_of(hit.z >> height_bits)]
-    lane = start -% 1
+    lane = start - 1
     start = lane
-    @spots[lane] = u64(u32.wrap(hit.z)) | (u64.wrap(Int(hit.angle) - origin) <<% 33)
-    @hits[lane] = index
-    index +%= 1
+    @spots[lane] = u64(u32.wrap(hit.z)) | (u64(u16.wrap(doubled(Int(hit.angle) - origin))) << 32)
+    @hits[lane] = HitIndex(first + offset)
   }
 }
 
@@ -167,7 +165,8 @@ simd fn Joiner.round_spots(edit self, first: Size, end: Size) {
   }
 }
 
-// A window is 25 degrees wide, which is under the 32 at which these would wrap around to meet.
+// These wrap every 32.8 degrees. A hit is within 20 of any in its windows, so a turn that has
+// wrapped is still too large for a segment.
 inline fn doubled(angle: Int) -> i16 { i16.wrap(2 * angle) }
 
 inline fn high_product(a: i16, b: i16) -> i16 { i16((i32(a) * i32(b)) >> 16) }
@@ -220,7 +219,7 @@ data Targets {
   last_buckets: [u16; row_size],
 }
 
-inline fn Targets.new(zs: [i32; row_size], parabola: Parabola) -> Targets {
+inline fn Targets.new(zs: [Z; row_size], parabola: Parabola) -> Targets {
   var targets = Targets {
     bows: [0; row_size],
     lows: [0; row_size],
@@ -232,17 +231,17 @@ inline fn Targets.new(zs: [i32; row_size], parabola: Parabola) -> Targets {
   most_square = i32(square_of(parabola.max_turn))
   for k in 0..row_size {
     // Dropping some of z's bits first keeps the products within 32.
-    a = ((zs[k] >> 4) *% parabola.least_rest) >> (reach_bits - 4)
-    b = ((zs[k] >> 4) *% parabola.most_rest) >> (reach_bits - 4)
-    bow = ((zs[k] >> 8) *% parabola.gain) >> (reach_bits + height_bits - 8)
-    low = (zs[k] +% min(a, b) -% parabola.z_margin) >> height_bits
-    high = ((zs[k] +% max(a, b) +% parabola.z_margin) >> height_bits) +% 1
-    most_bow = (bow *% most_square) >> 16
-    targets.bows[k] = i16.wrap(bow)
-    targets.lows[k] = i16.wrap(low)
-    targets.widths[k] = u16.wrap(high -% low)
-    targets.first_buckets[k] = bucket_of((low +% min(most_bow, 0)).clamp(-max_height, max_height))
-    targets.last_buckets[k] = bucket_of((high +% max(most_bow, 0)).clamp(-max_height, max_height))
+    a = ((zs[k] >> 4) * parabola.least_rest) >> (reach_bits - 4)
+    b = ((zs[k] >> 4) * parabola.most_rest) >> (reach_bits - 4)
+    bow = ((zs[k] >> 8) * parabola.gain) >> (reach_bits + height_bits - 8)
+    low = (zs[k] + min(a, b) - parabola.z_margin) >> height_bits
+    high = ((zs[k] + max(a, b) + parabola.z_margin) >> height_bits) + 1
+    most_bow = (bow * most_square) >> 16
+    targets.bows[k] = i16(bow)
+    targets.lows[k] = i16(low)
+    targets.widths[k] = u16(high - low)
+    targets.first_buckets[k] = bucket_of((low + min(most_bow, 0)).clamp(-max_height, max_height))
+    targets.last_buckets[k] = bucket_of((high + max(most_bow, 0)).clamp(-max_height, max_height))
   }
 
   targets
@@ -261,7 +260,7 @@ simd fn Joiner.find_pairs(
 ) -> Int? {
   require 0 <= count <= row_size, 0 <= layer < layer_count
 
-  var zs = [i32(0); row_size], angles = [i16(0); row_size]
+  var zs = [Z(0); row_size], angles = [i16(0); row_size]
   for k, hit in grid.hits[first..first + count] {
     zs[k] = hit.z
     angles[k] = doubled(Int(hit.angle) - origin)
@@ -326,14 +325,8 @@ inline fn Joiner.add_partners(
       i => is_within(turns[i], 0 -% max_turn, u16.wrap(max_turn +% max_turn))
         & is_within(heights[i], low, width)
     )
-    for part in 0..4 {
-      byte = u8.wrap(passed >> (8 * part))
-      for i in 0..8 {
-        @lanes[end + i] = set_bits[byte][i] +% u16.wrap(lane + 8 * part)
-      }
-
-      end += byte.count_ones()
-    }
+    end = @add_lanes(end, u16(lane), u16.wrap(passed))
+    if end_lane > lane + 16 { end = @add_lanes(end, u16(lane + 16), u16(passed >> 16)) }
 
     if end - start > max_partners { return none }
     lane += row_size
@@ -341,14 +334,15 @@ inline fn Joiner.add_partners(
   }
 }
 
+// Adds a lane for each set bit, counting from `first`, and returns where the lanes then end.
 inline fn Joiner.add_lanes(edit self, start: Size, first: u16, bits: u16) -> Size {
-  require start + 16 <= pair_capacity
+  require start + 16 <= pair_capacity, first < lane_count
   claim start <= result <= start + 16
 
   (low, high) = (u8.wrap(bits), u8.wrap(bits >> 8))
   middle = start + low.count_ones()
-  for i in 0..8 { @lanes[start + i] = set_bits[low][i] +% first }
-  for i in 0..8 { @lanes[middle + i] = (set_bits[high][i] | 8) +% first }
+  for i in 0..8 { @lanes[start + i] = first + (set_bits[low][i] & 7) }
+  for i in 0..8 { @lanes[middle + i] = first + (set_bits[high][i] & 7) + 8 }
   middle + high.count_ones()
 }
 
@@ -390,7 +384,13 @@ fn Joiner.fetch_ends(edit self, first: Size, edit outers: [HitIndex]) {
   }
 }
 
-simd fn Joiner.index_bends(edit self, first: Size, size: Size, even_bends: u32, odd_bends: u32) {
+simd fn Joiner.index_bends(
+  edit self,
+  first: Size,
+  size: Size,
+  even_bends: BendIndex,
+  odd_bends: BendIndex,
+) {
   require size <= block_size, first + size <= pair_capacity
 
   var at: Size = 0
@@ -404,7 +404,9 @@ simd fn Joiner.index_bends(edit self, first: Size, size: Size, even_bends: u32, 
     for k in 0..row_size {
       first_bend = if @lanes[first + at + k] < window_size { even_bends } else { odd_bends }
       turn = u16.wrap(max(turns[k], 0 -% turns[k])) >> 1
-      @bend_indexes[at + k] = BendIndex(min(first_bend +% u32(turn), u32(bend_count - 1)))
+
+      // Only the leftovers past the last pair can be out of range.
+      @bend_indexes[at + k] = BendIndex(min(first_bend + u32(turn), u32(bend_count - 1)))
     }
 
     at += row_size
@@ -430,16 +432,16 @@ simd fn Joiner.shape(self, first: Size, edit curvatures: [i16], edit slopes: [i1
 
   var at: Size = 0
   while at + 16 <= slopes.size {
-    var zs = [i32(0); 16], rises = [i32(0); 16], lengths = [i32(0); 16], rests = [i32(0); 16]
+    var zs = [Z(0); 16], rises = [i32(0); 16], lengths = [i32(0); 16], rests = [i32(0); 16]
     for k in 0..16 { zs[k] = @inner_zs[first + at + k] }
-    for k in 0..16 { rises[k] = i32.wrap(@ends[at + k]) -% zs[k] }
+    for k in 0..16 { rises[k] = i32.wrap(@ends[at + k]) - zs[k] }
     for k in 0..16 { lengths[k] = i32.wrap(@bends[at + k]) }
     for k in 0..16 { rests[k] = i32.wrap(@bends[at + k] >> 32) }
     for k in 0..16 {
       (reach, curvature) = (rests[k] & 0xffff, rests[k] >> 16)
-      lowest = scaled(zs[k] -% max_vertex_z, reach) -% z_tolerance
-      highest = scaled(zs[k] +% max_vertex_z, reach) +% z_tolerance
-      signed = if i32(@turns[at + k]) < 0 { 0 -% curvature } else { curvature }
+      lowest = scaled(zs[k] - max_vertex_z, reach) - z_tolerance
+      highest = scaled(zs[k] + max_vertex_z, reach) + z_tolerance
+      signed = if i32(@turns[at + k]) < 0 { -curvature } else { curvature }
       rests[k] = if (rises[k] >= lowest) & (rises[k] <= highest) { signed } else { i32(void) }
     }
 
@@ -461,7 +463,7 @@ inline fn slope_of(rise: i32, length: i32) -> i32 {
 
 // Returns `z * reach >> reach_bits`, with no step that needs over 32 bits.
 inline fn scaled(z: i32, reach: i32) -> i32 {
-  (z >> reach_bits) *% reach +% (((z & ((1 << reach_bits) - 1)) *% reach) >> reach_bits)
+  (z >> reach_bits) * reach + (((z & ((1 << reach_bits) - 1)) * reach) >> reach_bits)
 }
 
 const packed_bends: List<u64> =

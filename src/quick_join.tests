@@ -75,7 +75,7 @@ test "the rough test has enough slack at every turn" {
   gap = each(1..=max_gap)
   for layer in 0..layer_count - gap {
     parabola = parabolas[layer][gap - 1]
-    zs: [i32; row_size] = arrays.filled_by(k => i32(48_387 * k - 750_000))
+    zs: [Z; row_size] = arrays.filled_by(k => Z(48_387 * k - 750_000))
     targets = Targets(zs, parabola)
     for turn, bend in Span(layer, gap).bends() {
       for k in turn % 4..row_size by 4 {
