@@ -4,14 +4,13 @@
 // The hits that a column can reach on an outer layer are put in a window, roughly in order of z. A
 // hit is compared with a row of them at once, in 16 bits and with some slack. The pairs that pass
 // are then measured exactly.
+part rough_pairs, exact_pairs
+
 import hint
-import masks
-import ./detector { Point, Z, half_length, layer_count, max_vertex_z }
+import ./detector { Point, Z, half_length, layer_count }
 import ./grid { Grid, HitIndex, Strip, bin_count, bin_width, column_bins }
-import ./segments { Segments, is_within, max_examined, max_partners, row_size, set_bits, void }
-import ./span {
-  Bend, Span, all_bends, highest_z, lowest_z, max_gap, reach_bits, slope_scale, z_tolerance,
-}
+import ./segments { Segments, max_examined, max_partners, row_size }
+import ./span { Span, max_gap }
 
 // A height is a z without its low bits, and a bucket is a range of heights.
 const height_bits = 6
@@ -168,307 +167,3 @@ simd fn Joiner.round_spots(edit self, first: Size, end: Size) {
 // These wrap every 32.8 degrees. A hit is within 20 of any in its windows, so a turn that has
 // wrapped is still too large for a segment.
 inline fn doubled(angle: Int) -> i16 { i16.wrap(2 * angle) }
-
-inline fn high_product(a: i16, b: i16) -> i16 { i16((i32(a) * i32(b)) >> 16) }
-
-// A tighter curve is a longer path, so it ends further along the beam. A span's reach is close to a
-// parabola in the turn: `gain * square >> 16`, plus something from `least_rest` to `most_rest`.
-data Parabola {
-  max_turn: i16,  // Doubled.
-  gain: i32,
-  least_rest: i32,
-  most_rest: i32,
-  z_margin: i32,  // How far the collision's position and measurement error can move the outer hit.
-}
-
-inline fn square_of(turn: i16) -> i16 { high_product(turn, turn) }
-
-const parabolas: List<List<Parabola>> = List.filled_by(
-  layer_count,
-  layer => List.filled_by(min(max_gap, layer_count - 1 - layer), i => Parabola(Span(layer, i + 1))),
-)
-
-fn Parabola.new(span: Span) -> Parabola {
-  max_turn = doubled(span.max_turn)
-  gain = ((span.most_reach - span.least_reach) << 16) / square_of(max_turn)
-  var least = Int.max_value(), most = 0
-  for turn, bend in span.bends() {
-    rest = bend.reach - ((gain * square_of(doubled(turn))) >> 16)
-    (least, most) = (min(least, rest), max(most, rest))
-  }
-
-  Parabola {
-    max_turn,
-    gain: i32(gain),
-    least_rest: i32(least),
-    most_rest: i32(most),
-    z_margin: i32(((max_vertex_z * span.most_reach) >> reach_bits) + z_tolerance + rounding_slack),
-  }
-}
-
-// More than the rounding in `Targets.new` can lose, in micrometers.
-const rounding_slack = 64
-
-// Where a row of hits can have partners on one layer. A partner's height, less `bow` times the
-// square of its turn, is from `low` to `low + width`.
-data Targets {
-  bows: [i16; row_size],
-  lows: [i16; row_size],
-  widths: [u16; row_size],
-  first_buckets: [u16; row_size],
-  last_buckets: [u16; row_size],
-}
-
-inline fn Targets.new(zs: [Z; row_size], parabola: Parabola) -> Targets {
-  var targets = Targets {
-    bows: [0; row_size],
-    lows: [0; row_size],
-    widths: [0; row_size],
-    first_buckets: [0; row_size],
-    last_buckets: [0; row_size],
-  }
-
-  most_square = i32(square_of(parabola.max_turn))
-  for k in 0..row_size {
-    // Dropping some of z's bits first keeps the products within 32.
-    a = ((zs[k] >> 4) * parabola.least_rest) >> (reach_bits - 4)
-    b = ((zs[k] >> 4) * parabola.most_rest) >> (reach_bits - 4)
-    bow = ((zs[k] >> 8) * parabola.gain) >> (reach_bits + height_bits - 8)
-    low = (zs[k] + min(a, b) - parabola.z_margin) >> height_bits
-    high = ((zs[k] + max(a, b) + parabola.z_margin) >> height_bits) + 1
-    most_bow = (bow * most_square) >> 16
-    targets.bows[k] = i16(bow)
-    targets.lows[k] = i16(low)
-    targets.widths[k] = u16(high - low)
-    targets.first_buckets[k] = bucket_of((low + min(most_bow, 0)).clamp(-max_height, max_height))
-    targets.last_buckets[k] = bucket_of((high + max(most_bow, 0)).clamp(-max_height, max_height))
-  }
-
-  targets
-}
-
-// Lists the pairs that pass the rough test, for up to a row of hits, and tells `found` where their
-// segments will be. Returns how many there are, or none if a hit might have too many partners.
-simd fn Joiner.find_pairs(
-  edit self,
-  grid: Grid,
-  first: Int,
-  count: Int,
-  layer: Int,
-  origin: Int,
-  edit found: Segments,
-) -> Int? {
-  require 0 <= count <= row_size, 0 <= layer < layer_count
-
-  var zs = [Z(0); row_size], angles = [i16(0); row_size]
-  for k, hit in grid.hits[first..first + count] {
-    zs[k] = hit.z
-    angles[k] = doubled(Int(hit.angle) - origin)
-  }
-
-  outer_layers = parabolas[layer]
-  if outer_layers.is_empty() {
-    for hit in first..first + count { found.set_range(hit, found.size, found.size) }
-    return 0
-  }
-
-  (near, far) = (outer_layers[0], outer_layers[outer_layers.size - 1])
-  (near_targets, far_targets) = (Targets(zs, near), Targets(zs, far))
-  var end: Size = 0
-  for k in 0..count {
-    start = end
-    end = try @add_partners(end, angles[k], near_targets, k, (layer + 1) % 2, near.max_turn)
-    if outer_layers.size > 1 {
-      end = try @add_partners(end, angles[k], far_targets, k, layer % 2, far.max_turn)
-    }
-
-    var at = start
-    loop {
-      (angle, z) = (angles[k], zs[k])
-      for i in 0..row_size { @inner_angles[at + i] = angle }
-      for i in 0..row_size { @inner_zs[at + i] = z }
-      at += row_size
-      if at >= end { break }
-    }
-
-    found.set_range(first + k, found.size + start, found.size + end)
-  }
-
-  end
-}
-
-// Adds to the lanes from `start` on, and returns where they then end.
-inline fn Joiner.add_partners(
-  edit self,
-  start: Size,
-  angle: i16,
-  targets: Targets,
-  k: Int,
-  side: Int,
-  max_turn: i16,
-) -> Size? {
-  var end = start, lane = Int(@bucket_starts[side][targets.first_buckets[k]])
-  end_lane = @bucket_starts[side][Int(targets.last_buckets[k]) + 1]
-  (bow, low, width) = (targets.bows[k], targets.lows[k], targets.widths[k])
-  loop {
-    if lane > lane_count - row_size or end > pair_capacity - row_size {
-      panic("there's a row to spare")
-    }
-
-    var turns = [i16(0); row_size], heights = [i16(0); row_size]
-    for i in 0..row_size { turns[i] = @angles[lane + i] -% angle }
-    for i in 0..row_size {
-      heights[i] = @heights[lane + i] -% high_product(square_of(turns[i]), bow)
-    }
-
-    passed = masks.bitmask_x32(
-      i => is_within(turns[i], 0 -% max_turn, u16.wrap(max_turn +% max_turn))
-        & is_within(heights[i], low, width)
-    )
-    end = @add_lanes(end, u16(lane), u16.wrap(passed))
-    if end_lane > lane + 16 { end = @add_lanes(end, u16(lane + 16), u16(passed >> 16)) }
-
-    if end - start > max_partners { return none }
-    lane += row_size
-    if lane >= end_lane { return end }
-  }
-}
-
-// Adds a lane for each set bit, counting from `first`, and returns where the lanes then end.
-inline fn Joiner.add_lanes(edit self, start: Size, first: u16, bits: u16) -> Size {
-  require start + 16 <= pair_capacity, first < lane_count
-  claim start <= result <= start + 16
-
-  (low, high) = (u8.wrap(bits), u8.wrap(bits >> 8))
-  middle = start + low.count_ones()
-  for i in 0..8 { @lanes[start + i] = first + (set_bits[low][i] & 7) }
-  for i in 0..8 { @lanes[middle + i] = first + (set_bits[high][i] & 7) + 8 }
-  middle + high.count_ones()
-}
-
-// Adds a segment to `found` for each pair, or a void one if it fails the exact test.
-fn Joiner.measure(edit self, count: Int, layer: Int, edit found: Segments) {
-  var first_bends = [u32(0); 2]
-  for gap in 1..=min(max_gap, layer_count - 1 - layer) {
-    first_bends[(layer + gap) % 2] = u32(Span(layer, gap).first_bend)
-  }
-
-  found.make_room(count + row_size)
-  for first in 0..count by block_size {
-    size = min(count - first, block_size).round_up(row_size)
-    to = found.size + first
-    @fetch_ends(first, edit found.outers[to..to + size])
-    @index_bends(first, size, first_bends[0], first_bends[1])
-    @fetch_bends(size)
-    @shape(first, edit found.curvatures[to..to + size], edit found.slopes[to..to + size])
-  }
-
-  found.size += count
-}
-
-// The steps of measuring take whole rows. What they work out past the last pair is never used.
-fn Joiner.fetch_ends(edit self, first: Size, edit outers: [HitIndex]) {
-  require outers.size <= block_size, first + outers.size <= pair_capacity
-
-  hint.no_inline()
-
-  var at: Size = 0
-  while at + 8 <= outers.size {
-    for k in 0..8 {
-      lane = @lanes[first + at + k]
-      @ends[at + k] = @spots[lane]
-      outers[at + k] = @hits[lane]
-    }
-
-    at += 8
-  }
-}
-
-simd fn Joiner.index_bends(
-  edit self,
-  first: Size,
-  size: Size,
-  even_bends: BendIndex,
-  odd_bends: BendIndex,
-) {
-  require size <= block_size, first + size <= pair_capacity
-
-  var at: Size = 0
-  while at + row_size <= size {
-    var turns = [i16(0); row_size]
-    for k in 0..row_size {
-      turns[k] = i16.wrap(@ends[at + k] >> 32) -% @inner_angles[first + at + k]
-    }
-
-    for k in 0..row_size { @turns[at + k] = turns[k] }
-    for k in 0..row_size {
-      first_bend = if @lanes[first + at + k] < window_size { even_bends } else { odd_bends }
-      turn = u16.wrap(max(turns[k], 0 -% turns[k])) >> 1
-
-      // Only the leftovers past the last pair can be out of range.
-      @bend_indexes[at + k] = BendIndex(min(first_bend + u32(turn), u32(bend_count - 1)))
-    }
-
-    at += row_size
-  }
-}
-
-fn Joiner.fetch_bends(edit self, size: Size) {
-  require size <= block_size
-
-  hint.no_inline()
-
-  var at: Size = 0
-  while at + 8 <= size {
-    for k in 0..8 { @bends[at + k] = packed_bends[@bend_indexes[at + k]] }
-    at += 8
-  }
-}
-
-simd fn Joiner.shape(self, first: Size, edit curvatures: [i16], edit slopes: [i16]) {
-  require slopes.size == curvatures.size,
-    slopes.size <= block_size,
-    first + slopes.size <= pair_capacity
-
-  var at: Size = 0
-  while at + 16 <= slopes.size {
-    var zs = [Z(0); 16], rises = [i32(0); 16], lengths = [i32(0); 16], rests = [i32(0); 16]
-    for k in 0..16 { zs[k] = @inner_zs[first + at + k] }
-    for k in 0..16 { rises[k] = i32.wrap(@ends[at + k]) - zs[k] }
-    for k in 0..16 { lengths[k] = i32.wrap(@bends[at + k]) }
-    for k in 0..16 { rests[k] = i32.wrap(@bends[at + k] >> 32) }
-    for k in 0..16 {
-      (reach, curvature) = (rests[k] & 0xffff, rests[k] >> 16)
-      lowest = scaled(zs[k] - max_vertex_z, reach) - z_tolerance
-      highest = scaled(zs[k] + max_vertex_z, reach) + z_tolerance
-      signed = if i32(@turns[at + k]) < 0 { -curvature } else { curvature }
-      rests[k] = if (rises[k] >= lowest) & (rises[k] <= highest) { signed } else { i32(void) }
-    }
-
-    for k in 0..16 { curvatures[at + k] = i16.wrap(rests[k]) }
-    for k in 0..16 { slopes[at + k] = i16.wrap(slope_of(rises[k], lengths[k])) }
-    at += 16
-  }
-}
-
-// Returns `rise * slope_scale / length`. Vectors can't divide integers, so it starts from an
-// estimate that's right or one too large, and corrects that by the remainder, which fits in 32
-// bits.
-inline fn slope_of(rise: i32, length: i32) -> i32 {
-  size = max(rise, 0 -% rise)
-  estimate = i32((F32(size) * F32(slope_scale) / F32(length) + 0.5).to_int_clamped(0, 1 << 30))
-  slope = estimate +% ((size *% slope_scale -% estimate *% length) >> 31)
-  if rise < 0 { 0 -% slope } else { slope }
-}
-
-// Returns `z * reach >> reach_bits`, with no step that needs over 32 bits.
-inline fn scaled(z: i32, reach: i32) -> i32 {
-  (z >> reach_bits) * reach + (((z & ((1 << reach_bits) - 1)) * reach) >> reach_bits)
-}
-
-const packed_bends: List<u64> =
-  all_bends().map(bend => u64(bend.length) | (u64(bend.reach) << 32) | (u64(bend.curvature) << 48))
-
-const bend_count = packed_bends.size
-
-type BendIndex = u32 where it < bend_count

@@ -2,6 +2,7 @@ import arrays
 import ./detector { Angle, Hit, Layer, Z }
 import ./plain_join
 import ./samples { grid_of, patch, rotated }
+import ./span { highest_z, lowest_z }
 
 // Returns the segments of a strip's hits, as their hits, curvatures and slopes.
 fn listed(grid: Grid, strip: Strip, found: Segments) -> List<(Int, HitIndex, i16, i16)> {
