@@ -1,6 +1,5 @@
 // The invented detector: concentric cylinders around the beam line, in a uniform magnetic field
 // that runs along it. Lengths are in micrometers, and angles are in millidegrees.
-import arrays
 
 pub const layer_count = 10
 pub const full_turn = 360_000
@@ -23,7 +22,7 @@ pub data Point { number: Int, angle: Angle, z: Z }
 pub fn Hit.point(self) -> Point { Point { number: @number, angle: @angle, z: @z } }
 
 // Some of a collision's hits, in any order.
-pub data Layers { points: [List<Point>; layer_count] = arrays.filled_by(_ => List<Point>()) }
+pub data Layers { points: [List<Point>; layer_count] = [List<Point>(); layer_count] }
 
 pub fn Layers.add(edit self, hit: Hit) { @points[hit.layer].push(hit.point()) }
 

@@ -29,8 +29,6 @@ fn Joiner.measure(edit self, count: Int, layer: Int, edit found: Segments) {
 fn Joiner.fetch_ends(edit self, first: Size, edit outers: [HitIndex]) {
   require outers.size <= block_size, first + outers.size <= pair_capacity
 
-  hint.no_inline()
-
   var at: Size = 0
   while at + 8 <= outers.size {
     for k in 0..8 {
@@ -74,8 +72,6 @@ simd fn Joiner.index_bends(
 
 fn Joiner.fetch_bends(edit self, size: Size) {
   require size <= block_size
-
-  hint.no_inline()
 
   var at: Size = 0
   while at + 8 <= size {

@@ -3,8 +3,6 @@
 // Several tracks are fitted side by side, one in each lane of a vector.
 part of helix
 
-import arrays
-import hint
 import ./detector { Curvature, layer_count }
 
 pub const fit_lanes = 16
@@ -42,7 +40,10 @@ pub fn Fit.curvatures(self, count: Size) -> [Curvature; fit_lanes] {
     for lane in 0..count { guesses[lane] += i32(sums.step(lane)) }
   }
 
-  arrays.map(guesses, guess => Curvature.units(guess))
+  var curvatures = [Curvature.units(0); fit_lanes]
+  for lane, guess in guesses { curvatures[lane] = Curvature.units(guess) }
+
+  curvatures
 }
 
 // A track turns by about 33 degrees at most.
@@ -121,8 +122,6 @@ fn Sums.step(self, lane: Int) -> Int {
 const max_guess = 30_000
 
 simd fn Sums.add_layer(edit self, layer: Layer, guesses: Row, angles: Row, weights: Row) {
-  hint.no_inline()
-
   var most: i32 = 0
   for k in 0..fit_lanes { most = max(most, max(guesses[k], 0 -% guesses[k])) }
   if most > max_guess { panic("a track can't curve that tightly") }
@@ -186,5 +185,5 @@ inline fn deflections(curvatures: Row, offset: i32, layer: Layer) -> [Int; fit_l
 
 // The series for `arc_ratio`, highest term first. Each is shifted and has the half for rounding, so
 // that one addition does both.
-const arc_ratio_terms: [u64; 14] =
-  arrays.filled_by(n => u64((arc_ratio_series[13 - n] << fraction_bits) + one / 2))
+const arc_ratio_terms: List<u64> =
+  arc_ratio_series.reversed().map(term => u64((term << fraction_bits) + one / 2))

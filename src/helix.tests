@@ -1,4 +1,3 @@
-import arrays
 import ./detector { Hit }
 import ./samples { rotated, trail }
 import ./simulation { Particle }
@@ -123,7 +122,10 @@ test "a row of deflections is exact, for every curvature that a track can have" 
   set_time_limit(120s)
   layer = Layer(each(0, 5, 9))
   for first in -24_000..24_000 by fit_lanes {
-    found = deflections(arrays.filled_by(k => i32(first + k)), 0, layer)
+    var curvatures: Row = [0; fit_lanes]
+    for k in 0..fit_lanes { curvatures[k] = i32(first + k) }
+
+    found = deflections(curvatures, 0, layer)
     for k in 0..fit_lanes { expect found[k] == deflection(first + k, layer) }
   }
 }

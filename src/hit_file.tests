@@ -112,3 +112,10 @@ test "lines are counted across the parts of a file, and the first bad one is nam
 
   expect parser.finish() fails :bad_line(4, :field_count)
 }
+
+test "usual lines are read the quick way, up to one that isn't" {
+  var block = Block(), hits = Layers {}
+  expect block.split("12345678 9 359999 -750000\n0 0 0 0\n1  0 0 0\n" + "\n".repeat(40), 0)
+    == (2, 34)
+  expect block.add_to(edit hits, 2) and hits_in([hits]).size == 2
+}

@@ -6,7 +6,6 @@
 // are then measured exactly.
 part rough_pairs, exact_pairs
 
-import hint
 import ./detector { Point, Z, half_length, layer_count }
 import ./grid { Grid, HitIndex, Strip, bin_count, bin_width, column_bins }
 import ./segments { Segments, max_examined, max_partners, row_size }
@@ -115,7 +114,6 @@ fn Joiner.fill_window(edit self, grid: Grid, column: Int, layer: Int) -> Bool {
 }
 
 fn count_buckets(hits: [Point], edit counts: [u16; bucket_count + 1]) {
-  hint.no_inline()
   for hit in hits { counts[bucket_of(hit.z >> height_bits)] += 1 }
 }
 
@@ -142,8 +140,6 @@ simd fn accumulate(edit counts: [u16; bucket_count + 1], start: u16) -> u16 {
 
 fn Joiner.place(edit self, hits: [Point], first: HitIndex, origin: i32, side: Int) {
   require 0 <= side < 2
-
-  hint.no_inline()
 
   for offset, hit in hits {
     edit start = @bucket_starts[side][bucket_of(hit.z >> height_bits)]

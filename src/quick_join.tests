@@ -1,4 +1,3 @@
-import arrays
 import ./detector { Angle, Hit, Layer, Z }
 import ./plain_join
 import ./samples { grid_of, patch, rotated }
@@ -76,7 +75,9 @@ test "the rough test has enough slack at every turn" {
   gap = each(1..=max_gap)
   for layer in 0..layer_count - gap {
     parabola = parabolas[layer][gap - 1]
-    zs: [Z; row_size] = arrays.filled_by(k => Z(48_387 * k - 750_000))
+    var zs = [Z(0); row_size]
+    for k in 0..row_size { zs[k] = Z(48_387 * k - 750_000) }
+
     targets = Targets(zs, parabola)
     for turn, bend in Span(layer, gap).bends() {
       for k in turn % 4..row_size by 4 {

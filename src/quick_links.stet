@@ -2,8 +2,6 @@
 // any hit might have too many.
 part of links
 
-import arrays
-import hint
 import masks
 import ./roughness { Tolerance }
 import ./segments { is_within, max_partners, row_size, set_bits }
@@ -87,7 +85,7 @@ simd fn list_inners(counts: [u8], edit inners: [u16]) {
 }
 
 // `first_bits[n]` has a bit for each of a hit's `n` segments that fits in a row.
-const first_bits: [u32; 256] = arrays.filled_by(n => u32((1 << min(n, row_size)) - 1))
+const first_bits: List<u32> = List.filled_by(256, n => u32((1 << min(n, row_size)) - 1))
 
 // Compares each of a block's segments with a row of its successors at once.
 simd fn Block.find_matches(
@@ -192,7 +190,6 @@ simd fn Block.judge(
     }
 
     if @matches[i] >> (row_size - 1) != 0 {
-      hint.cold_path()
       for next in first_next + row_size..first_next + segments.counts[outer] {
         roughness = rules.roughness(segments, first + i, next)
         if roughness > max_roughness { continue }

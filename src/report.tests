@@ -1,4 +1,3 @@
-import arrays
 import ./detector { Curvature }
 
 fn plain_text(found: Reconstruction) -> Text {
@@ -27,11 +26,16 @@ test "the output is what plain formatting gives" (
   picks: List<([(u64, u8); 10], u8, u16, i32)>,
   unused: List<(u64, u8)>,
 ) {
-  tracks = picks.map(((hits, length, roughness, units)) => Track {
-    slots: arrays.map(hits, ((bits, shift)) => number_for(bits, shift)),
-    length: 5 + length % 6,
-    roughness,
-    curvature: Curvature.units(units % 40_000),
+  tracks = picks.map(((hits, length, roughness, units)) => {
+    var track = Track {
+      length: 5 + length % 6,
+      roughness,
+      curvature: Curvature.units(units % 40_000),
+    }
+
+    for i, (bits, shift) in hits { track.slots[i] = number_for(bits, shift) }
+
+    track
   })
 
   expect_same_as_plain(tracks, unused.map(((bits, shift)) => number_for(bits, shift)))
