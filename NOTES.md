@@ -24,7 +24,7 @@
 - Three limits cut the search short. Each prints a warning with a count, and hits that they leave out
   of tracks are listed as unused. An ordinary simulated collision reaches none of them.
   - A hit isn't joined to a layer on which it has over 64 partners, or would have to look through
-    over 2,048 hits at a likely z in the nearby sectors.
+    over 2,048 hits at a likely z in the wedges that it can reach. A wedge is 1/64 of a turn.
   - At most 64 links start at one hit. Those that skip the fewest layers are kept, then the
     smoothest, then those with the lowest hit numbers.
   - Candidates that are left after the last round don't become tracks.

@@ -1,8 +1,9 @@
 # tracks
 
 Reconstructs the paths of particles in one crowded collision, from the hits that they left in an
-invented detector. It works only in integers, so the same hits give the same output on every
-computer and at any thread count. A hundred thousand hits take about 70 ms on four cores, and 50 MB.
+invented detector. Its results are exact integers, so the same hits give the same output on every
+computer and at any thread count. On a 1.9 GHz server, a hundred thousand hits take about 28 ms and
+17 MB on four cores, or 53 ms and 13 MB on one thread.
 
     stet build -o tmp/tracks
     tmp/tracks simulate --seed 7 > tmp/hits.txt    # 100,000 hits, or --hits N
@@ -39,39 +40,48 @@ output was lost. If hits are too crowded to search in full, `find` still succeed
 standard error (see NOTES.md).
 
 ## How it works
-1. **Segments** (src/segments.stet). In each of 64 sectors, a thread joins each hit to those one or
-   two layers further out that a particle from the collision could have reached. A segment belongs
-   to its inner hit's sector, so none is found twice.
+1. **Segments** (src/sectors.stet). Each thread takes a sector, and joins each hit to those one or
+   two layers further out that a particle from the collision could have reached.
 2. **Links** (src/links.stet). Two segments that meet at a hit are linked if their curvatures and
-   slopes agree, to a chi-square of 25.
-3. **Chains** (src/automaton.stet). A cellular automaton lengthens chains by one link in each step.
-   Each free hit then offers the best chain that starts there, if it has at least five hits.
+   slopes agree, to a chi-square of 25. A link belongs to its innermost hit's sector, so none is
+   found twice.
+3. **Chains** (src/automaton.stet). A cellular automaton lengthens chains by one link in each step,
+   from the outside in. Each free hit then offers the best chain that starts there, if it has at
+   least five hits.
 4. **Competition** (src/competition.stet). The longer chain is better, then the smoother, then the
    one with the lower hit numbers. A candidate becomes a track if it's the best bidder for all of its
    hits, and can't be lengthened inward.
 
 Steps 3 and 4 are repeated on the hits that are left, for 16 rounds.
 
+Reading, joining, linking and lengthening each have a quick way that uses vector instructions, and a
+plain way with the same answers. The plain way takes over for lines with comments or long numbers,
+for ties, and wherever hits are crowded enough to come near a limit.
+
 ## What's proved and what's tested
 **Proved**
 - In a round, no two winners share a hit, and no candidate wins a hit that a longer or smoother one
   wants. One that beats all of its rivals does win, unless it's marked as able to grow inward.
-- The reader doesn't panic on any bytes, and accepts no file in which two hits have the same number.
+- Parsing doesn't panic on any bytes.
 
 **Checked on every run.** Each track is checked as it enters a ledger (src/ledger.stet), and the
 program stops rather than record a bad one. It's proved that, with those checks, the ledger never
 has a hit in two tracks, its tracks move outward with at most one hit on a layer, and its unused
-hits are exactly those in no track. Sorting the hits into sectors beforehand, and printing the
+hits are exactly those in no track. Sorting the hits by layer beforehand, and printing the
 ledger afterward, are only tested.
 
 **Only tested**
-- Finding the segments, links and chains, and their scores. They're compared with a slow model that
-  has no sectors, on bundles of particles that straddle a boundary.
+- That a file is refused if two hits have the same number, and that each line is read rightly.
+- Finding the segments, links and chains, and their scores, and which chains need to bid. They're
+  compared with a slow model that has no sectors, on bundles of particles that straddle a boundary,
+  on crowded patches and on piles.
+- That the vector code for reading, joining, fitting and printing agrees with plain code, and that
+  large and odd collisions give the same bytes as before the program was tuned.
 - That a track which crosses a sector boundary appears once, and whole.
 - That full collisions give the same bytes on each number of threads, with their lines in another
   order, and when they're rotated. This has only been run on one computer, with four cores.
 - The curvatures, against floating-point geometry.
 - How well it does, against the simulator's truth. It finds about 99.9% of the particles, under 0.1%
   of its tracks are fake, and curvatures are good to about 0.001 / m.
-- That it finishes quickly, even if the hits pile up. The slowest hundred thousand that we could
-  contrive take about 9 s, and the largest take about 500 MB.
+- That it finishes quickly, even if the hits pile up. A hundred thousand hits in piles that are just
+  under the limits take 5 to 10 s, and about 120 MB.
