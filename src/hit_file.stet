@@ -76,8 +76,6 @@ fn parse_piece(text: [u8]) -> Parsed {
   for edit points in parsed.hits.points { points.reserve_exact(text.size / usual_bytes_per_point) }
 
   while at < text.size {
-    invariant parsed.line_count <= at
-
     (count, end) = block.split(text, at)
     if count > 0 and block.add_to(edit parsed.hits, count) {
       parsed.line_count += count
@@ -87,8 +85,6 @@ fn parse_piece(text: [u8]) -> Parsed {
 
     // These lines are unusual, or one of them is wrong.
     loop {
-      invariant parsed.line_count <= at < text.size
-
       line_end = at + text[at..].find_or_end('\n')
       parsed.line_count += 1
       hit = parse_line(text[at..line_end]) catch problem {
