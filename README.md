@@ -84,4 +84,4 @@ ledger afterward, are only tested.
 - How well it does, against the simulator's truth. It finds about 99.9% of the particles, under 0.1%
   of its tracks are fake, and curvatures are good to about 0.001 / m.
 - That it finishes quickly, even if the hits pile up. A hundred thousand hits in piles that are just
-  under the limits take 5 to 10 s, and about 120 MB.
+  under the limits took about 6 s and 120 MB.
