@@ -8,7 +8,11 @@ check() {
   awk "BEGIN { srand(1); for (i = 0; i < 100000; i++) print i, $1 }" > hits
   timeout 60 "$PROGRAM" find hits > tracks 2> warnings
   grep -q warning warnings
-  timeout 60 "$PROGRAM" find --threads 3 hits 2> /dev/null | cmp - tracks
+  for cores in 3 32; do
+    STET_CORES=$cores timeout 60 "$PROGRAM" find hits > again 2> warnings_again
+    cmp again tracks
+    cmp warnings_again warnings
+  done
 
   seq 0 99999 > numbers
   sed 's/.* hits //; s/unused //' tracks | tr ' ' '\n' | sort -n | cmp - numbers

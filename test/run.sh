@@ -2,6 +2,20 @@
 # Runs the built program, $PROGRAM, on collisions of full size. It starts in an empty folder.
 set -eu
 
+# Runs a command, which has to succeed, print `tracks` and give no warning.
+same_tracks() {
+  "$@" > again 2>&1
+  cmp again tracks
+}
+
+# Takes an exit code, and a command that has to end with it.
+exits_with() {
+  expected=$1 code=0
+  shift
+  "$@" || code=$?
+  [ "$code" = "$expected" ]
+}
+
 # In the collisions with seeds 10 and 23, a particle that grazes another was once found twice.
 for seed in 1 2 10 23; do
   "$PROGRAM" simulate --seed "$seed" --truth > hits
@@ -9,24 +23,32 @@ for seed in 1 2 10 23; do
   diff /dev/null warnings
   python3 "$(dirname "$0")/audit.py" hits tracks
 
-  # The program never starts more threads than the machine has cores.
-  for threads in 1 2 3 4 7 16; do
-    "$PROGRAM" find --threads "$threads" hits | cmp - tracks
+  # There's a sector for each core, up to 32. --threads can only lower the number of cores, so
+  # STET_CORES has the program act as it would on a larger machine.
+  for threads in $(seq 32) 256; do
+    same_tracks env STET_CORES=256 "$PROGRAM" find --threads "$threads" hits
   done
 
-  sort -k 3 hits | "$PROGRAM" find | cmp - tracks
+  sort -k 3 hits | same_tracks "$PROGRAM" find
 
   # Turning the whole collision moves every sector boundary.
-  awk '!/^#/ { print $1, $2, ($3 + 123457) % 360000, $4 }' hits | "$PROGRAM" find | cmp - tracks
+  awk '!/^#/ { print $1, $2, ($3 + 123457) % 360000, $4 }' hits > turned
+  same_tracks "$PROGRAM" find turned
+  same_tracks env STET_CORES=32 "$PROGRAM" find turned
 done
 
 # A line can be longer than what's read at once, and a mistake is found on the right line.
 { awk 'BEGIN { for (i = 0; i < 100000; i++) printf "# comment "; print "" }'; cat hits; } > long
-"$PROGRAM" find long | cmp - tracks
-echo '1 2 3' | cat long - | "$PROGRAM" find 2>&1 | grep -q '^tracks: line 100003: expected four'
+same_tracks "$PROGRAM" find long
+echo '1 2 3' | cat long - | exits_with 1 "$PROGRAM" find > output 2> errors
+diff /dev/null output
+grep -q '^tracks: line 100003: expected four' errors
+
+# A number is repeated, however far apart its two lines are.
+echo '0 9 0 0' | cat hits - | exits_with 1 "$PROGRAM" find > output 2> errors
+diff /dev/null output
+echo 'tracks: more than one hit has the number 0' | diff - errors
 
 if [ -e /dev/full ]; then
-  code=0
-  "$PROGRAM" find hits > /dev/full 2> errors || code=$?
-  [ "$code" = 3 ]
+  exits_with 3 "$PROGRAM" find hits > /dev/full 2> errors
 fi

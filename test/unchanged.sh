@@ -5,10 +5,12 @@ set -eu
 
 # Takes a seed, a number of hits, a kind from inputs.py and a checksum.
 check() {
-  "$PROGRAM" simulate --seed "$1" --hits "$2" | python3 "$(dirname "$0")/inputs.py" "$3" > hits
-  for threads in 1 4; do
-    sum=$("$PROGRAM" find --threads "$threads" hits 2>&1 | cksum | cut -d ' ' -f 1)
-    [ "$sum" = "$4" ] || { echo "$2 $3 hits have other tracks, at $threads threads"; exit 1; }
+  "$PROGRAM" simulate --seed "$1" --hits "$2" > simulated
+  python3 "$(dirname "$0")/inputs.py" "$3" < simulated > hits
+  for cores in 1 4 13 32; do
+    STET_CORES=$cores "$PROGRAM" find hits > output 2>&1
+    sum=$(cksum < output | cut -d ' ' -f 1)
+    [ "$sum" = "$4" ] || { echo "$2 $3 hits have other tracks, on $cores cores"; exit 1; }
   done
 }
 
