@@ -26,6 +26,19 @@ pub data Layers { points: [List<Point>; layer_count] = [List<Point>(); layer_cou
 
 pub fn Layers.add(edit self, hit: Hit) { @points[hit.layer].push(hit.point()) }
 
+// How many of the hits have this number.
+pub spec fn count_numbered(parts: [Layers], number: Int) -> Int {
+  parts.sum(part => count_on_layers(part.points, number))
+}
+
+pub spec fn count_on_layers(layers: [List<Point>], number: Int) -> Int {
+  layers.sum(points => count_among(points, number))
+}
+
+pub spec fn count_among(points: [Point], number: Int) -> Int {
+  points.count(point => point.number == number)
+}
+
 pub fn radius(layer: Layer) -> Int { 100_000 + 50_000 * Int(layer) }
 
 // Returns the signed angle from `start` to `end`, the short way around.

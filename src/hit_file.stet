@@ -2,7 +2,8 @@
 must not panic
 
 import parallel
-import ./detector { Angle, Hit, Layer, Layers, Z }
+import ./detector { Angle, Hit, Layer, Layers, Z, count_numbered }
+import ./repeats { least_repeated_number }
 import ./usual_lines { Block }
 
 pub table Problem | message: Str {
@@ -44,6 +45,18 @@ pub fn Parser.add(edit self, text: [u8]) {
 }
 
 pub fn Parser.finish(take self) -> List<Layers> {
+  // No two hits of a file that's accepted have the same number.
+  claim if succeeds {
+    result == old @parts and every number: Int { count_numbered(result, number) <= 1 }
+  }
+
+  // A file is only refused for a bad line, or for a number that really is repeated.
+  claim if old @problem is none {
+    succeeds or (fails :repeated_number(number) and count_numbered(old @parts, number) > 1)
+  }
+
+  claim if old @problem is not none { fails :bad_line(_, _) }
+
   if @problem is some(problem) {
     var line_number: i128 = 0
     for count in @line_counts { line_number += count }
@@ -103,53 +116,6 @@ fn parse_piece(text: [u8]) -> Parsed {
 
 // A layer has a tenth of the lines, which take about 22 bytes. This leaves room for a few more.
 const usual_bytes_per_point = 190
-
-// Hits are only sorted if their numbers end in the same bits as another's, which few do.
-fn least_repeated_number(parts: [Layers]) -> Int? {
-  var hit_count: i128 = 0
-  for part in parts {
-    for points in part.points { hit_count += points.size }
-  }
-
-  // There are 8 to 16 bits for each hit. Any size would be right, and a larger one has fewer
-  // clashes.
-  word_count = 1 << Int(min(hit_count / 8, 1 << 30)).bit_width()
-  var seen = List.filled(word_count, u64(0)), clashes = List<Int>()
-  for part in parts {
-    for points in part.points {
-      for point in points {
-        edit word = seen[(point.number >> 6) & (word_count - 1)]
-        bit = u64(1) << (point.number & 63)
-        if word & bit != 0 { clashes.push(point.number) }
-        word |= bit
-      }
-    }
-  }
-
-  if clashes.is_empty() { return none }
-
-  seen.fill(0)
-  for number in clashes {
-    seen[(number >> 6) & (word_count - 1)] |= u64(1) << (number & 63)
-  }
-
-  var suspects = List<Int>()
-  for part in parts {
-    for points in part.points {
-      for point in points {
-        word = seen[(point.number >> 6) & (word_count - 1)]
-        if (word >> (point.number & 63)) & 1 != 0 { suspects.push(point.number) }
-      }
-    }
-  }
-
-  suspects.sort_by_int(number => number)
-  for i in 1..suspects.size {
-    if suspects[i - 1] == suspects[i] { return suspects[i] }
-  }
-
-  none
-}
 
 // Returns none for a line that's blank or only has a comment.
 fn parse_line(line: [u8]) -> Hit? {
