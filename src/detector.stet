@@ -26,6 +26,12 @@ pub data Layers { points: [List<Point>; layer_count] = [List<Point>(); layer_cou
 
 pub fn Layers.add(edit self, hit: Hit) { @points[hit.layer].push(hit.point()) }
 
+pub spec fn points_on(parts: [Layers], layer: Int) -> [Point] {
+  require 0 <= layer < layer_count
+
+  parts.flat_map(part => part.points[layer])
+}
+
 // How many of the hits have this number.
 pub spec fn count_numbered(parts: [Layers], number: Int) -> Int {
   parts.sum(part => count_on_layers(part.points, number))
