@@ -1,7 +1,9 @@
 // The record of which hits belong to which track. Every track gets into the result through
 // `Ledger.award`, so the rules below hold whatever the search proposes.
+import ./automaton { min_track_length }
 import ./detector { Layer, layer_count }
 import ./grid { HitIndex }
+import ./span { max_gap }
 
 // Its hits fill the first `length` slots.
 pub data Entry {
@@ -19,8 +21,9 @@ pub type Ledger {
   is_used: List<Bool>,
 }
   claim @is_used.size == @layers.size
-  // Each track moves outward, with at most one hit on a layer.
+  // Each track moves outward, with at most one hit on a layer, and never skips two in a row.
   claim every track in @tracks { is_outward(@layers, track.hits()) }
+  claim every track in @tracks { track.length >= 5 }
   // No hit belongs to two tracks.
   claim every later, track in @tracks {
     every earlier in 0..later {
@@ -32,7 +35,7 @@ pub type Ledger {
 
 spec fn is_outward(layers: [Layer], track: [HitIndex]) -> Bool {
   (every hit in track { hit < layers.size })
-    and every i in 1..track.size { layers[track[i - 1]] < layers[track[i]] }
+    and every i in 1..track.size { 1 <= Int(layers[track[i]]) - layers[track[i - 1]] <= 2 }
 }
 
 spec fn is_in_a_track(tracks: [Entry], hit: Int) -> Bool {
@@ -53,8 +56,10 @@ pub fn Ledger.is_free(self, hit: HitIndex) -> Bool { not @is_used[hit] }
 pub fn Ledger.award(edit self, take track: Entry) {
   require every hit in track.hits() { hit < @is_used.size and not @is_used[hit] }
   require every i in 1..track.hits().size {
-    @layers[track.hits()[i - 1]] < @layers[track.hits()[i]]
+    1 <= Int(@layers[track.hits()[i]]) - @layers[track.hits()[i - 1]] <= max_gap
   }
+
+  require track.length >= min_track_length
 
   claim @tracks == old @tracks + [old track] and @layers == old @layers
 

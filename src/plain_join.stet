@@ -2,7 +2,7 @@
 import ./detector { Point, Layer, layer_count }
 import ./grid { Grid, HitIndex, Strip, bin_count, bin_width }
 import ./segments { Segments, max_examined, max_partners }
-import ./span { Span, highest_z, lowest_z, max_gap }
+import ./span { Gap, Span, highest_z, lowest_z, max_gap }
 
 // A hit looks through whole wedges, of which there are 64 in a turn.
 const wedge_bins = 5
@@ -17,7 +17,7 @@ type Wedges {
   entries: List<List<Entry>>,
 }
 
-fn Wedges.new(grid: Grid, strip: Strip, gap: Int) -> Wedges {
+fn Wedges.new(grid: Grid, strip: Strip, gap: Gap) -> Wedges {
   first_bin = strip.first_bin.floor_mod(bin_count)
   end_bin = first_bin + strip.end_bin - strip.first_bin
   span = Span(strip.layer, gap)

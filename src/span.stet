@@ -5,6 +5,9 @@ import ./helix
 // A segment may skip a layer, since a layer sometimes misses a particle.
 pub const max_gap = 2
 
+// How many layers a segment moves outward.
+pub type Gap = Int where 1 <= it <= max_gap
+
 // Both leave room for measurement error: the first above 2 / m, and the second at the outer hit.
 const max_curvature = 21_500
 pub const z_tolerance = 10 * detector.resolution
@@ -31,7 +34,7 @@ const tables = all_tables()
 // The bends of all the spans, one after another.
 pub fn all_bends() -> [Bend] { tables.bends }
 
-pub fn Span.new(layer: Int, gap: Int) -> Span { tables.spans[gap - 1][layer] }
+pub fn Span.new(layer: Int, gap: Gap) -> Span { tables.spans[gap - 1][layer] }
 
 pub fn Span.bends(self) -> [Bend] { tables.bends[@first_bend..@first_bend + @max_turn + 1] }
 
