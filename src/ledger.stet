@@ -32,8 +32,16 @@ pub type Ledger {
   }
   // The hits that are marked as used are exactly those in a track.
   claim every hit in 0..@is_used.size { @is_used[hit] == is_in_a_track(@tracks, hit) }
+  claim every hit: Int {
+    hits_of(@tracks).count_of(hit) == Int(@is_used.get(hit) == true)
+  }
 
-spec fn is_outward(layers: [Layer], track: [HitIndex]) -> Bool {
+// The hits of all the tracks, one after another.
+pub spec fn hits_of(tracks: [Entry]) -> [Int] {
+  tracks.flat_map(track => track.hits().map(hit => Int(hit)))
+}
+
+pub spec fn is_outward(layers: [Layer], track: [HitIndex]) -> Bool {
   (every hit in track { hit < layers.size })
     and every i in 1..track.size { 1 <= Int(layers[track[i]]) - layers[track[i - 1]] <= 2 }
 }
@@ -63,6 +71,8 @@ pub fn Ledger.award(edit self, take track: Entry) {
 
   claim @tracks == old @tracks + [old track] and @layers == old @layers
 
+  proof outward_hits_differ(@layers, track.hits())
+  prove hits_of(@tracks + [track]) == hits_of(@tracks) + track.hits().map(hit => Int(hit))
   for hit in track.hits() { @is_used[hit] = true }
 
   @tracks.push(track)
@@ -73,11 +83,31 @@ pub fn Ledger.unused(self) -> List<Int> {
   claim every hit in 0..@layers.size { result.has(hit) == not is_in_a_track(@tracks, hit) }
   claim every hit in result { 0 <= hit < @layers.size }
   claim every i in 1..result.size { result[i - 1] < result[i] }
+  claim is_permutation(hits_of(@tracks) + result, range_list(0, @layers.size))
 
   var unused = List<Int>()
   for hit, is_used in @is_used {
+    invariant every other: Int {
+      unused.count_of(other) == Int(0 <= other < hit and not @is_used[other])
+    }
+
     if not is_used { unused.push(hit) }
   }
 
+  prove every hit in hits_of(@tracks) + unused + range_list(0, @layers.size) {
+    range_list(0, @layers.size).count_of(hit) == Int(0 <= hit < @layers.size)
+  }
+
   unused
+}
+
+proof fn outward_hits_differ(layers: [Layer], track: [HitIndex]) {
+  require is_outward(layers, track)
+  claim every hit: Int {
+    track.map(own => Int(own)).count_of(hit) == Int(any own in track { own == hit })
+  }
+
+  prove every j in 0..track.size {
+    every i in 0..j { layers[track[i]] < layers[track[j]] }
+  }
 }

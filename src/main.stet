@@ -2,7 +2,6 @@ import cli
 import cores
 import io
 import system
-import ./grid { Grid }
 import ./hit_file { Parser }
 import ./reconstruction
 import ./report
@@ -36,7 +35,7 @@ fn find(file: cli.FileOrDash?, options: Find) -> u8 {
     return io.report(1, "tracks: {system.unquoted_line(e.message())}")
   }
 
-  found = reconstruction.reconstruct(Grid(hits), sector_count: cores.count())
+  found = reconstruction.reconstruct(hits, sector_count: cores.count())
   for warning in report.warnings(found.crowding) {
     Log.line("tracks: warning: {system.unquoted_line(warning)}")
   }

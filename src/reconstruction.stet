@@ -1,10 +1,12 @@
 // Turns a collision's hits into tracks: segments, links, and then rounds of growth and competition.
+part proofs/reconstruction
+
 import ./automaton { Automaton }
 import ./competition { Candidate }
-import ./detector { Curvature, layer_count }
+import ./detector { Curvature, Layers, count_among, count_numbered, layer_count, points_on }
 import ./grid { Grid }
 import ./helix { Fit, fit_lanes }
-import ./ledger { Entry, Ledger }
+import ./ledger { Entry, Ledger, hits_of, is_outward }
 import ./sectors
 
 pub const round_count = 16
@@ -29,28 +31,56 @@ pub data Crowding {
 // The tracks and the unused hits are in no particular order.
 pub data Reconstruction { tracks: List<Track>, unused: List<Int>, crowding: Crowding }
 
-// No two of the hits may have the same number. The result doesn't depend on `sector_count`, which
-// is best set to the number of threads.
+// All the numbers that it lists.
+pub spec fn Reconstruction.numbers(self) -> [Int] {
+  @tracks.flat_map(track => track.hits()) + @unused
+}
+
+// The rules that a reconstruction of the hits in `parts` has to keep.
+pub spec fn Reconstruction.is_sound(self, parts: [Layers]) -> Bool {
+  // Each hit is listed once, in a track or as unused, and nothing else is.
+  (every number: Int {
+    @numbers().count_of(number) == Int(count_numbered(parts, number) > 0)
+  }) and every track in @tracks { moves_outward(track.hits(), parts) }
+}
+
+// There are five hits or more, and each is one or two layers beyond the last.
+spec fn moves_outward(numbers: [Int], parts: [Layers]) -> Bool {
+  numbers.size >= 5 and every i in 1..numbers.size {
+    any outer in 0..layer_count {
+      any inner in max(outer - 2, 0)..outer {
+        is_on(inner, numbers[i - 1], parts) and is_on(outer, numbers[i], parts)
+      }
+    }
+  }
+}
+
+spec fn is_on(layer: Int, number: Int, parts: [Layers]) -> Bool {
+  0 <= layer < layer_count and any point in points_on(parts, layer) { point.number == number }
+}
+
+// The result doesn't depend on `sector_count`, which is best set to the number of threads.
 pub fn reconstruct(
-  grid: Grid,
+  take parts: List<Layers>,
   rounds: Size = round_count,
   sector_count: Int = 1,
 ) -> Reconstruction {
+  // Ties are settled by hit number, so they'd otherwise depend on the order of the hits.
+  proved require every number: Int { count_numbered(parts, number) <= 1 }
+  claim result.is_sound(old parts)
+
+  grid = Grid(parts)
   found = sectors.search(grid, sector_count)
   var ledger = Ledger(grid.layers)
   unsettled_candidates = settle(Automaton(grid, take found.batches), edit ledger, rounds)
+  tracks = tracks_for(ledger.tracks, grid)
+  unused_hits = ledger.unused()
+  unused = unused_hits.map(hit => grid.hits[hit].number)
+  proof numbers_are_the_grids(grid, ledger.tracks, tracks, unused_hits, unused)
+  prove every i, track in tracks { moves_outward(track.hits(), old parts) } by {
+    numbers_move_outward(old parts, grid, ledger.tracks[i], track)
+  }
 
-  var tracks = List.filled(ledger.tracks.size, Track {})
-  tracks.parallel_chunks(fit_lanes, (first, edit own) => {
-    // The next tracks' hits are scattered, so they are fetched while these are fitted.
-    for entry in ledger.tracks[first + own.size..].first_items(fit_lanes) {
-      for hit in entry.slots { grid.hits.prefetch(hit) }
-    }
-
-    fill_tracks(ledger.tracks[first..first + own.size], grid, edit own)
-  })
-
-  unused = ledger.unused().map(hit => grid.hits[hit].number)
   crowding = Crowding {
     unjoined_hits: found.unjoined_hits,
     partly_linked_hits: found.partly_linked_hits,
@@ -63,6 +93,8 @@ pub fn reconstruct(
 // In each round the winners take their hits, and chains regrow through what's left. Returns how
 // many candidates remain after the last round.
 fn settle(take automaton: Automaton, edit ledger: Ledger, rounds: Size) -> Int {
+  claim ledger.layers == old ledger.layers
+
   var offers = automaton.grow()
   for _ in 0..rounds {
     candidates = offers.candidates
@@ -78,10 +110,41 @@ fn settle(take automaton: Automaton, edit ledger: Ledger, rounds: Size) -> Int {
   offers.count
 }
 
+// The track has the entry's roughness, and the numbers of its hits.
+spec fn is_track_for(track: Track, entry: Entry, grid: Grid) -> Bool {
+  track.length == entry.length
+    and track.roughness == entry.roughness
+    and every i in 0..Int(entry.length) {
+      entry.slots[i] < grid.hits.size and track.slots[i] == grid.hits[entry.slots[i]].number
+    }
+}
+
+fn tracks_for(entries: [Entry], grid: Grid) -> List<Track> {
+  claim result.size == entries.size
+    and every i, track in result { is_track_for(track, entries[i], grid) }
+
+  var tracks = List.filled(entries.size, Track {})
+  tracks.parallel_chunks(fit_lanes, (first, edit own) => {
+    // The next tracks' hits are scattered, so they are fetched while these are fitted.
+    for entry in entries[first + own.size..].first_items(fit_lanes) {
+      for hit in entry.slots { grid.hits.prefetch(hit) }
+    }
+
+    fill_tracks(entries[first..first + own.size], grid, edit own)
+  })
+
+  tracks
+}
+
 // Takes up to `fit_lanes` entries, and a track for each.
 fn fill_tracks(entries: [Entry], grid: Grid, edit tracks: [Track]) {
+  require tracks.size == entries.size
+  claim every lane, track in tracks { is_track_for(track, entries[lane], grid) }
+
   var fit = Fit()
   for lane, entry in entries {
+    invariant every done in 0..lane { is_track_for(tracks[done], entries[done], grid) }
+
     edit track = tracks[lane]
     (track.length, track.roughness) = (entry.length, entry.roughness)
     first_angle = grid.hits[entry.slots[0]].angle

@@ -1,18 +1,18 @@
 import random
 import ./detector { Hit }
 import ./model
-import ./samples { grid_of, jet, patch, piled_jet, rotated, trail }
+import ./samples { jet, parts_of, patch, piled_jet, rotated, trail }
 import ./simulation { Particle }
 
-fn in_order(grid: Grid, rounds: Size = round_count, sector_count: Int = 1) -> Reconstruction {
-  var found = reconstruct(grid, rounds, sector_count)
+fn in_order(hits: [Hit], rounds: Size = round_count, sector_count: Int = 1) -> Reconstruction {
+  var found = reconstruct(parts_of(hits), rounds, sector_count)
   found.tracks.sort_by(track => track.hits()[0])
   found.unused.sort()
   found
 }
 
 fn hits_of_tracks(hits: [Hit]) -> List<List<Int>> {
-  in_order(grid_of(hits), sector_count: 32).tracks.map(track => track.hits().list())
+  in_order(hits, sector_count: 32).tracks.map(track => track.hits().list())
 }
 
 const particle = Particle { direction: 0.0, curvature: 2.0, vertex_z: -4000.0, slope: 1.1 }
@@ -34,7 +34,7 @@ test "a track that runs along a boundary appears once, and whole" {
 
 test "too few hits make no track" {
   count = each(0, 1, 4)
-  expect in_order(grid_of(trail(particle)[..count]))
+  expect in_order(trail(particle)[..count])
     == Reconstruction { tracks: [], unused: List.filled_by(count, n => n), crowding: Crowding {} }
 }
 
@@ -94,7 +94,7 @@ test "each hit appears once, and each track moves outward" (seed: Int, strays: L
   var hits = jet(seed) + strays
   for number, edit hit in hits { hit.number = number }
 
-  found = in_order(grid_of(hits))
+  found = in_order(hits)
   expect (found.tracks.flat_map(track => track.hits().list()) + found.unused).sorted()
     == hits.map(hit => hit.number)
   for track in found.tracks {
@@ -111,12 +111,12 @@ test "neither the order of the hits nor where the sectors fall changes anything"
 ) {
   var moved = jet(seed).map(hit => rotated(hit, turn)), rng = random.new(seed)
   rng.shuffle(edit moved)
-  expect in_order(grid_of(moved), sector_count: 1 + turn % 5) == in_order(grid_of(jet(seed)))
+  expect in_order(moved, sector_count: 1 + turn % 5) == in_order(jet(seed))
 }
 
 fn expect_same_as_model(hits: [Hit], rounds: Size = round_count) {
-  found = in_order(grid_of(hits), rounds)
-  expect in_order(grid_of(hits), rounds, sector_count: 32) == found
+  found = in_order(hits, rounds)
+  expect in_order(hits, rounds, sector_count: 32) == found
   chains =
     found.tracks.map(track => model.Chain { numbers: track.hits(), roughness: track.roughness })
   expect (chains, found.crowding) == model.tracks_after(rounds, hits)
