@@ -1,29 +1,100 @@
 // The words of the find command's output.
+part digits, proofs/report
+
 import parallel
-import ./detector { layer_count }
+import ./detector { Curvature, layer_count }
 import ./links
 import ./reconstruction { Crowding, Reconstruction, Track, round_count }
 
-// Returns the output in parts. The tracks are in order of their first hits' numbers, and then the
-// unused hits are in order too.
+// The output has a line for each track, in order of their first hits' numbers, and then one for
+// each unused hit, in order too.
+pub spec fn is_listing(output: [u8], found: Reconstruction) -> Bool {
+  any tracks: List<Track> {
+    is_in_order(tracks, found.tracks)
+      and output
+        == lines_for(tracks) + found.unused.sorted().flat_map(number => unused_line(number))
+  }
+}
+
+spec fn is_in_order(tracks: [Track], all: [Track]) -> Bool {
+  is_permutation(tracks, all)
+    and every i in 1..tracks.size { tracks[i - 1].slots[0] <= tracks[i].slots[0] }
+}
+
+spec fn lines_for(tracks: [Track]) -> [u8] { tracks.flat_map(track => line_for(track)) }
+
+spec fn line_for(track: Track) -> [u8] {
+  "track curvature ".bytes
+    + with_four_places(track.curvature.units)
+    + " roughness ".bytes
+    + decimal(track.roughness)
+    + " hits".bytes
+    + spaced(track.hits())
+    + ['\n']
+}
+
+spec fn with_four_places(units: Int) -> [u8] {
+  (if units < 0 { "-".bytes } else { "".bytes })
+    + decimal(units.abs() / 10_000)
+    + ['.']
+    + last_four_digits(units.abs())
+}
+
+spec fn last_four_digits(n: Int) -> [u8] {
+  require n >= 0
+
+  [u8(48 + n / 1000 % 10), u8(48 + n / 100 % 10), u8(48 + n / 10 % 10), u8(48 + n % 10)]
+}
+
+spec fn spaced(numbers: [Int]) -> [u8] {
+  numbers.flat_map(number => [' '] + signed_decimal(number))
+}
+
+spec fn unused_line(number: Int) -> [u8] { "unused ".bytes + signed_decimal(number) + ['\n'] }
+
+// Returns the output in parts.
 pub fn text(found: Reconstruction, part_size: Size = 512) -> List<List<u8>> {
+  claim is_listing(result.flat_map(part => part), found)
+
   (order, unused) =
     parallel.both_complete(() => order_of(found.tracks), () => unused_lines(found.unused))
-  var parts = parallel.map(order.chunks(part_size).list(), part => track_lines(found.tracks, part))
+  pieces = order.chunks(part_size).list()
+  var parts = parallel.map(pieces, piece => track_lines(found.tracks, piece))
+  prove pieces.flat_map(piece => piece) == order
+  proof parts_join(found.tracks, pieces, parts)
   parts.push(unused)
+  proof lists(parts.flat_map(part => part), found, picked(found.tracks, order))
   parts
 }
 
 fn order_of(tracks: [Track]) -> List<(Int, Int)> {
+  claim is_in_order(picked(tracks, result), tracks)
+
   var order = List.filled_by(tracks.size, index => (tracks[index].slots[0], index))
+  spec unsorted = order
+  prove picked(tracks, order) == tracks
   order.sort_by_int(((number, _)) => number)
+  prove every entry in order {
+    0 <= entry.1 < tracks.size and entry.0 == tracks[entry.1].slots[0]
+  }
+
+  proof permutation_map(order, unsorted, entry => tracks.get(entry.1) else Track {})
   order
 }
 
+spec fn picked(tracks: [Track], order: [(Int, Int)]) -> [Track] {
+  order.map(entry => tracks.get(entry.1) else Track {})
+}
+
 fn unused_lines(numbers: [Int]) -> List<u8> {
+  claim result == numbers.sorted().flat_map(number => unused_line(number))
+
   var sorted = copy numbers, lines = List<u8>()
   sorted.sort_by_int(number => number)
-  for number in sorted {
+  prove sorted == numbers.sorted()
+  for at, number in sorted {
+    invariant lines == sorted[..at].flat_map(done => unused_line(done))
+
     lines.extend("unused ")
     lines.extend_number(number, 10)
     lines.push('\n')
@@ -38,69 +109,79 @@ const max_line_size = 64 + 20 * layer_count
 type Line = [u8; max_line_size]
 
 simd fn track_lines(tracks: [Track], order: [(Int, Int)]) -> List<u8> {
+  claim result == lines_for(picked(tracks, order))
+
   var lines = List<u8>(), line: Line = [0; max_line_size]
   lines.reserve_exact(100 * order.size)
   for position, (_, index) in order {
+    invariant lines == lines_for(picked(tracks, order[..position]))
+
     if order.get(position + 4) is some((_, later)) { tracks.prefetch(later) }
 
-    track = tracks[index]
-    var digits = [u64(0); 16]
-    for k in 0..layer_count { digits[k] = u64.wrap(track.slots[k]) }
-    digits[layer_count] = u64(track.curvature.units.abs())
-    digits[layer_count + 1] = u64(track.roughness)
-    for k in 0..16 { digits[k] = digits_of(digits[k]) }
-
-    var end = put(edit line, 0, "track curvature -") - Int(track.curvature.units >= 0)
-    whole = digits[layer_count] & 0xffff_ffff
-    end = put_digits(edit line, end, whole << 32)
-    line[end] = '.'
-    line.store_le32(end + 1, u32.wrap((digits[layer_count] | zeros) >> 32))
-    end = put(edit line, end + 5, " roughness ")
-    end = put_digits(edit line, end, digits[layer_count + 1])
-    end = put(edit line, end, " hits")
-    for k, number in track.hits() {
-      line[end] = ' '
-      end = if number < max_short {
-        put_digits(edit line, end + 1, digits[k])
-      } else {
-        put_long(edit line, end + 1, number)
-      }
-    }
-
-    line[end] = '\n'
-    lines.extend(line[..end + 1])
+    end = put_track(edit line, tracks[index])
+    prove picked(tracks, order[..position + 1])
+      == picked(tracks, order[..position]) + [tracks[index]]
+    lines.extend(line[..end])
   }
 
   lines
 }
 
-// Each of these writes at `at`, and returns where it ended.
-inline fn put(edit line: Line, at: Size, text: [u8]) -> Size {
-  line[at..at + text.size].copy_from(text)
-  at + text.size
+// Each of these writes at `at`, or at the start, and returns where it ended.
+inline fn put_track(edit line: Line, track: Track) -> Size {
+  require -max_short < track.curvature.units < max_short
+  claim result <= max_line_size and line[..result] == line_for(track)
+
+  digits = digits_in(track)
+  var end = put(edit line, 0, "track curvature -") - Int(track.curvature.units >= 0)
+  prove line[..end]
+    == "track curvature ".bytes + if track.curvature.units < 0 { "-".bytes } else { "".bytes }
+  end = put_with_four_places(edit line, end, digits[layer_count])
+  prove line[..end] == "track curvature ".bytes + with_four_places(track.curvature.units)
+  end = put(edit line, end, " roughness ")
+  end = put_digits(edit line, end, digits[layer_count + 1])
+  end = put(edit line, end, " hits")
+  spec start = line[..end]
+  for k, number in track.hits() {
+    invariant end <= max_line_size and line[..end] == start + spaced(track.hits()[..k])
+
+    end = put(edit line, end, " ")
+    end = if 0 <= number < max_short {
+      put_digits(edit line, end, digits[k])
+    } else {
+      put_long(edit line, end, number)
+    }
+
+    prove spaced(track.hits()[..k + 1])
+      == spaced(track.hits()[..k]) + [' '] + signed_decimal(number)
+  }
+
+  put(edit line, end, "\n")
 }
 
-inline fn put_digits(edit line: Line, at: Size, digits: u64) -> Size {
-  skipped = (digits | (1 << 56)).trailing_zeros() / 8
-  line.store_le64(at, (digits | zeros) >> (8 * skipped))
-  at + 8 - skipped
-}
+// Returns the digits of a track's hits, and then those of its curvature and its roughness.
+inline fn digits_in(track: Track) -> [u64; 16] {
+  require -max_short < track.curvature.units < max_short
+  claim every k, number in track.slots {
+    if 0 <= number < max_short { spells(result[k], number) }
+  }
 
-fn put_long(edit line: Line, at: Size, number: Int) -> Size { put(edit line, at, "{number}") }
+  claim spells(result[layer_count], track.curvature.units.abs())
+  claim spells(result[layer_count + 1], track.roughness)
 
-const max_short = 100_000_000
-const zeros: u64 = 0x3030_3030_3030_3030
+  var numbers = [u64(0); 16], digits = [u64(0); 16]
+  for k in 0..layer_count { numbers[k] = u64.wrap(track.slots[k]) }
+  numbers[layer_count] = u64(track.curvature.units.abs())
+  numbers[layer_count + 1] = u64(track.roughness)
+  for k in 0..16 {
+    invariant every done in 0..k {
+      if numbers[done] < max_short { spells(digits[done], Int(numbers[done])) }
+    }
 
-// Returns the eight digits of a number that's below `max_short`, one in each byte, with the first
-// in the lowest. It halves them three times, and divides all the parts by one multiplication.
-inline fn digits_of(number: u64) -> u64 {
-  short = u64(u32.wrap(number))
-  high = (short * 109_951_163) >> 40
-  fours = high | ((short -% high * 10_000) <<% 32)
-  hundreds = ((fours *% 10_486) >> 20) & 0x0000_007f_0000_007f
-  pairs = hundreds | ((fours -% hundreds *% 100) <<% 16)
-  tens = ((pairs *% 103) >> 10) & 0x000f_000f_000f_000f
-  tens | ((pairs -% tens *% 10) <<% 8)
+    digits[k] = digits_of(numbers[k])
+  }
+
+  digits
 }
 
 // Returns a line for each way in which the search was cut short.
