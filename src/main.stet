@@ -28,6 +28,15 @@ data Simulate {
 Command is cli.Cli
 
 fn find(file: cli.FileOrDash?, options: Find) -> u8 {
+  // If it succeeds, all that it has printed is a sound reconstruction of the hits that it read.
+  claim if result == 0 {
+    any Parser.finish(_) returned hits {
+      any reconstruction.reconstruct(_, _, _) returned found {
+        found.is_sound(hits) and io.printed() is some(output) and report.is_listing(output, found)
+      }
+    }
+  }
+
   if options.threads is some(count) { cores.at_most(count) }
 
   parser = read_hits(file) catch e { return io.report(2, "tracks: {e}") }
@@ -64,6 +73,8 @@ fn simulate(options: Simulate) -> u8 {
 }
 
 fn print(parts: [List<u8>]) -> u8 {
+  claim if result == 0 { io.printed() == parts.flat_map(part => part) }
+
   io.with_stdout(add => {
     for part in parts { add(part) }
   }) catch e {
