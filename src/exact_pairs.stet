@@ -3,7 +3,7 @@
 part of quick_join
 
 import ./segments { void }
-import ./span { all_bends, slope_scale }
+import ./span { Bend, all_bends, slope_scale }
 
 // Adds a segment to `found` for each pair, or a void one if it fails the exact test.
 fn Joiner.measure(edit self, count: Int, layer: Int, edit found: Segments) {
@@ -93,11 +93,7 @@ simd fn Joiner.shape(self, first: Size, edit curvatures: [i16], edit slopes: [i1
     for k in 0..16 { lengths[k] = i32.wrap(@bends[at + k]) }
     for k in 0..16 { rests[k] = i32.wrap(@bends[at + k] >> 32) }
     for k in 0..16 {
-      (reach, curvature) = (rests[k] & 0xffff, rests[k] >> 16)
-      lowest = scaled(zs[k] - max_vertex_z, reach) - z_tolerance
-      highest = scaled(zs[k] + max_vertex_z, reach) + z_tolerance
-      signed = if i32(@turns[at + k]) < 0 { -curvature } else { curvature }
-      rests[k] = if (rises[k] >= lowest) & (rises[k] <= highest) { signed } else { i32(void) }
+      rests[k] = curvature_of(zs[k], rises[k], @turns[at + k], rests[k])
     }
 
     for k in 0..16 { curvatures[at + k] = i16.wrap(rests[k]) }
@@ -106,23 +102,49 @@ simd fn Joiner.shape(self, first: Size, edit curvatures: [i16], edit slopes: [i1
   }
 }
 
+// Returns a pair's curvature, or `void` if it doesn't point to the collision. `rest` is the upper
+// half of its packed bend.
+inline fn curvature_of(z: Z, rise: i32, turn: i16, rest: i32) -> i32 {
+  (reach, curvature) = (rest & 0xffff, rest >> 16)
+  lowest = scaled(z - max_vertex_z, reach) - z_tolerance
+  highest = scaled(z + max_vertex_z, reach) + z_tolerance
+  signed = if i32(turn) < 0 { -curvature } else { curvature }
+  if (rise >= lowest) & (rise <= highest) { signed } else { i32(void) }
+}
+
 // Returns `rise * slope_scale / length`. Vectors can't divide integers, so it starts from an
 // estimate that's right or one too large, and corrects that by the remainder, which fits in 32
 // bits.
 inline fn slope_of(rise: i32, length: i32) -> i32 {
+  spec is_in_range = -800_000 <= rise <= 800_000 and 50_000 <= length <= 130_000
+  claim if is_in_range { result == Int(rise) * slope_scale / length }
+
   size = max(rise, 0 -% rise)
-  estimate = i32((F32(size) * F32(slope_scale) / F32(length) + 0.5).to_int_clamped(0, 1 << 30))
+  estimate = estimated_slope(size, length)
   slope = estimate +% ((size *% slope_scale -% estimate *% length) >> 31)
   if rise < 0 { 0 -% slope } else { slope }
 }
 
-// Returns `z * reach >> reach_bits`, with no step that needs over 32 bits.
+inline fn estimated_slope(size: i32, length: i32) -> i32 {
+  claim if 0 <= size <= 800_000 and 50_000 <= length <= 130_000 {
+    -Int(length) <= Int(size) * slope_scale - Int(result) * length < length
+  }
+
+  i32((F32(size) * F32(slope_scale) / F32(length) + 0.5).to_int_clamped(0, 1 << 30))
+}
+
+// No step of this needs over 32 bits.
 inline fn scaled(z: i32, reach: i32) -> i32 {
+  claim result == (Int(z) * reach) >> reach_bits
+
   (z >> reach_bits) * reach + (((z & ((1 << reach_bits) - 1)) * reach) >> reach_bits)
 }
 
-const packed_bends: List<u64> =
-  all_bends().map(bend => u64(bend.length) | (u64(bend.reach) << 32) | (u64(bend.curvature) << 48))
+fn packed(bend: Bend) -> u64 {
+  u64(bend.length) | (u64(bend.reach) << 32) | (u64(bend.curvature) << 48)
+}
+
+const packed_bends: List<u64> = all_bends().map(packed)
 
 const bend_count = packed_bends.size
 

@@ -4,12 +4,12 @@
 // The hits that a column can reach on an outer layer are put in a window, roughly in order of z. A
 // hit is compared with a row of them at once, in 16 bits and with some slack. The pairs that pass
 // are then measured exactly.
-part rough_pairs, exact_pairs
+part rough_pairs, exact_pairs, proofs/quick_join
 
 import ./detector { Point, Z, half_length, layer_count }
 import ./grid { Grid, HitIndex, Strip, bin_count, bin_width, column_bins }
 import ./segments { Segments, max_examined, max_partners, row_size }
-import ./span { Span, max_gap }
+import ./span { Gap, Span, max_gap }
 
 // A height is a z without its low bits, and a bucket is a range of heights.
 const height_bits = 6

@@ -1,4 +1,6 @@
 // Which pairs of hits a particle from the collision could have left, for each pair of layers.
+part proofs/span
+
 import ./detector { Point, Layer, layer_count, max_vertex_z }
 import ./helix
 
@@ -22,7 +24,12 @@ pub data Shape {
 }
 
 // What a segment needs of its `helix.Arc`. `reach` is length / lead_in, in fixed point.
-pub data Bend { length: i32, reach: u16, curvature: i16 }
+// Proofs rely on these ranges, which are checked as the tables are built.
+pub data Bend {
+  length: i32 where 50_000 <= it <= 130_000,
+  reach: u16 where it <= 34_000,
+  curvature: i16 where 0 <= it <= max_curvature,
+}
 
 // Two layers. Their bends are for each turn from 0 up to the largest that a segment may have.
 pub data Span { first_bend: Int, max_turn: Int, least_reach: Int, most_reach: Int }
