@@ -44,42 +44,57 @@ fn Parabola.new(span: Span) -> Parabola {
   }
 }
 
-// More than the rounding in `Targets.new` can lose, in micrometers.
+// More than the rounding in `Target.new` can lose, in micrometers.
 const rounding_slack = 64
 
-// Where a row of hits can have partners on one layer. A partner's height, less `bow` times the
-// square of its turn, is from `low` to `low + width`.
+// Where a hit can have partners on one layer. A partner's height, less `bow` times the square of
+// its turn, is from `low` to `low + width`.
+data Target { bow: i16, low: i16, width: u16, first_bucket: u16, last_bucket: u16 }
+
+inline fn Target.new(z: Z, parabola: Parabola) -> Target {
+  // Dropping some of z's bits first keeps the products within 32.
+  a = ((z >> 4) * parabola.least_rest) >> (reach_bits - 4)
+  b = ((z >> 4) * parabola.most_rest) >> (reach_bits - 4)
+  bow = ((z >> 8) * parabola.gain) >> (reach_bits + height_bits - 8)
+  low = (z + min(a, b) - parabola.z_margin) >> height_bits
+  high = ((z + max(a, b) + parabola.z_margin) >> height_bits) + 1
+  most_bow = (bow * i32(square_of(parabola.max_turn))) >> 16
+  Target {
+    bow: i16(bow),
+    low: i16(low),
+    width: u16(high - low),
+    first_bucket: bucket_of((low + min(most_bow, 0)).clamp(-max_height, max_height)),
+    last_bucket: bucket_of((high + max(most_bow, 0)).clamp(-max_height, max_height)),
+  }
+}
+
+inline fn unbowed(height: i16, turn: i16, bow: i16) -> i16 {
+  height -% high_product(square_of(turn), bow)
+}
+
+// The rough test itself, for one lane.
+inline fn is_near(turn: i16, max_turn: i16, height: i16, low: i16, width: u16) -> Bool {
+  is_within(turn, 0 -% max_turn, u16.wrap(max_turn +% max_turn)) & is_within(height, low, width)
+}
+
+// The targets of a row of hits.
 data Targets {
-  bows: [i16; row_size],
-  lows: [i16; row_size],
-  widths: [u16; row_size],
-  first_buckets: [u16; row_size],
-  last_buckets: [u16; row_size],
+  bows: [i16; row_size] = [0; row_size],
+  lows: [i16; row_size] = [0; row_size],
+  widths: [u16; row_size] = [0; row_size],
+  first_buckets: [u16; row_size] = [0; row_size],
+  last_buckets: [u16; row_size] = [0; row_size],
 }
 
 inline fn Targets.new(zs: [Z; row_size], parabola: Parabola) -> Targets {
-  var targets = Targets {
-    bows: [0; row_size],
-    lows: [0; row_size],
-    widths: [0; row_size],
-    first_buckets: [0; row_size],
-    last_buckets: [0; row_size],
-  }
-
-  most_square = i32(square_of(parabola.max_turn))
+  var targets = Targets {}
   for k in 0..row_size {
-    // Dropping some of z's bits first keeps the products within 32.
-    a = ((zs[k] >> 4) * parabola.least_rest) >> (reach_bits - 4)
-    b = ((zs[k] >> 4) * parabola.most_rest) >> (reach_bits - 4)
-    bow = ((zs[k] >> 8) * parabola.gain) >> (reach_bits + height_bits - 8)
-    low = (zs[k] + min(a, b) - parabola.z_margin) >> height_bits
-    high = ((zs[k] + max(a, b) + parabola.z_margin) >> height_bits) + 1
-    most_bow = (bow * most_square) >> 16
-    targets.bows[k] = i16(bow)
-    targets.lows[k] = i16(low)
-    targets.widths[k] = u16(high - low)
-    targets.first_buckets[k] = bucket_of((low + min(most_bow, 0)).clamp(-max_height, max_height))
-    targets.last_buckets[k] = bucket_of((high + max(most_bow, 0)).clamp(-max_height, max_height))
+    target = Target(zs[k], parabola)
+    targets.bows[k] = target.bow
+    targets.lows[k] = target.low
+    targets.widths[k] = target.width
+    targets.first_buckets[k] = target.first_bucket
+    targets.last_buckets[k] = target.last_bucket
   }
 
   targets
@@ -155,14 +170,9 @@ inline fn Joiner.add_partners(
 
     var turns = [i16(0); row_size], heights = [i16(0); row_size]
     for i in 0..row_size { turns[i] = @angles[lane + i] -% angle }
-    for i in 0..row_size {
-      heights[i] = @heights[lane + i] -% high_product(square_of(turns[i]), bow)
-    }
+    for i in 0..row_size { heights[i] = unbowed(@heights[lane + i], turns[i], bow) }
 
-    passed = masks.bitmask_x32(
-      i => is_within(turns[i], 0 -% max_turn, u16.wrap(max_turn +% max_turn))
-        & is_within(heights[i], low, width)
-    )
+    passed = masks.bitmask_x32(i => is_near(turns[i], max_turn, heights[i], low, width))
     end = @add_lanes(end, u16(lane), u16.wrap(passed))
     if end_lane > lane + 16 { end = @add_lanes(end, u16(lane + 16), u16(passed >> 16)) }
 
