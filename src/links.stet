@@ -1,5 +1,5 @@
 // Links each segment to the ones that continue it, with the same curvature and the same slope.
-part quick_links
+part quick_links, proofs/links
 
 import ./automaton { Batch, Link }
 import ./detector { Layer }

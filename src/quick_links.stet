@@ -211,8 +211,20 @@ simd fn Block.judge(
   true
 }
 
+spec fn are_from_one_hit(batch: Batch, first: Int, end: Int) -> Bool {
+  require 0 <= first < end <= batch.links.size
+
+  every i in first..end {
+    batch.inners.get(batch.links[i].cell) == batch.inners.get(batch.links[first].cell)
+  }
+}
+
 // Looks at a sample of the links, which is dense enough to notice any hit with too many.
 fn may_be_crowded(batch: Batch) -> Bool {
+  claim every first in 0..batch.links.size - max_links {
+    if are_from_one_hit(batch, first, first + max_links + 1) { result }
+  }
+
   step = max_links / 4
   for i in 0..batch.links.size - 3 * step by step {
     if batch.inners[batch.links[i].cell] == batch.inners[batch.links[i + 3 * step].cell] {

@@ -11,7 +11,7 @@ pub const max_gap = 2
 pub type Gap = Int where 1 <= it <= max_gap
 
 // Both leave room for measurement error: the first above 2 / m, and the second at the outer hit.
-const max_curvature = 21_500
+pub const max_curvature = 21_500
 pub const z_tolerance = 10 * detector.resolution
 
 pub const slope_scale = 100_000
