@@ -61,6 +61,11 @@ pub fn winners(candidates: [Candidate], hit_count: Size) -> List<Int> {
     if not own.is_tail and beats_all_rivals(candidates, index) { result.has(index) }
   }
 
+  // Who wins doesn't depend on the order of the candidates, if each has a hit number of its own.
+  claim if have_own_numbers(candidates) {
+    every index, own in candidates { result.has(index) == deserves_to_win(own, candidates) }
+  }
+
   bidders = best_bidders(candidates, hit_count)
   var won = List<Int>()
   for index, candidate in candidates {
@@ -69,6 +74,18 @@ pub fn winners(candidates: [Candidate], hit_count: Size) -> List<Int> {
   }
 
   won
+}
+
+spec fn have_own_numbers(candidates: [Candidate]) -> Bool {
+  every later, own in candidates {
+    every earlier in 0..later { candidates[earlier].score.hit_number != own.score.hit_number }
+  }
+}
+
+spec fn deserves_to_win(own: Candidate, all: [Candidate]) -> Bool {
+  not own.is_tail and every rival in all {
+    if share_a_hit(own, rival) { not rival.score.beats(own.score) }
+  }
 }
 
 spec fn beats_all_rivals(candidates: [Candidate], own: Int) -> Bool {
@@ -120,4 +137,20 @@ spec fn is_matched(
       and 0 < bidders[hit] <= candidates.size
       and not score.beats(candidates[bidders[hit] - 1].score)
   }
+}
+
+// A tail that's another candidate without its first hit needn't bid, since that changes no one's
+// fate.
+pub proof fn outbid_tail_changes_nothing(
+  own: Candidate,
+  before: [Candidate],
+  tail: Candidate,
+  after: [Candidate],
+  whole: Candidate,
+) {
+  require (before + after).has(whole), whole.score.length > 0, tail.hits() == whole.hits()[1..]
+  claim deserves_to_win(own, before + [tail] + after) == deserves_to_win(own, before + after)
+
+  prove if share_a_hit(own, tail) { share_a_hit(own, whole) }
+  prove whole.score.beats(tail.score)
 }
