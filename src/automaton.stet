@@ -3,6 +3,8 @@
 // neighbors' chains by a link. The steps move inward, so those neighbors have already settled. A
 // thread only writes its own batch's cells, so chains cross sector boundaries without any pieces to
 // merge.
+part proofs/automaton
+
 import parallel
 import ./competition { Candidate, Score }
 import ./detector { Layer, layer_count }
@@ -42,6 +44,14 @@ inline fn next_of(chain: Chain) -> SegmentId { u32.wrap(chain) }
 
 inline fn is_long_enough(chain: Chain) -> Bool {
   merit_of(chain) > (min_track_length - 3) * link_merit
+}
+
+inline fn score_for(merit: u32, hit_number: Int) -> Score {
+  claim merit == (Int(result.length) - 2) * link_merit - result.roughness
+    and result.hit_number == hit_number
+
+  link_count = Int(merit).ceil_div(link_merit)
+  Score { length: u8(link_count + 2), roughness: u16(link_count * link_merit - merit), hit_number }
 }
 
 // What the automaton reads and never changes.
@@ -180,10 +190,15 @@ inline fn linked(link: Link, next: SegmentId, rest: Chain) -> Chain {
 // Gives each cell its best chain. `middles` and `own` are the cells' outer hits and their chains,
 // and `settled` is the end of the list of chains.
 fn lengthen(links: [Link], middles: [HitIndex], graph: Graph, edit own: [Chain], settled: [Chain]) {
+  claim if is_empty(old own) { are_best(own, links, middles, graph, settled) }
+
   first_settled = graph.cell_count + 1 - settled.size
-  for link in links {
+  for at, link in links {
+    invariant if is_empty(old own) { are_best(own, links[..at], middles, graph, settled) }
+
     next = graph.segment(middles[link.cell], link.last)
     chain = linked(link, next, settled[min(next, graph.cell_count) - first_settled])
+    prove is_offer(chain, link, middles, graph, settled)
     edit best = own[link.cell]
     if merit_of(chain) != merit_of(best) {
       best = max(best, chain)
@@ -202,31 +217,45 @@ simd fn lengthen_quickly(
   settled: [Chain],
 ) -> Bool {
   require middles.size == own.size, graph.starts.size > 0
+  claim if result and is_empty(old own) { are_best(own, links, middles, graph, settled) }
 
   (starts, ends, outers) =
     (graph.starts[..graph.starts.size - 1], graph.starts[1..], graph.outers[..])
   cell_count = graph.cell_count
   first_settled = u32(cell_count + 1 - settled.size)
-  for link in links {
+  for at, link in links {
+    invariant if is_empty(old own) { are_best(own, links[..at], middles, graph, settled) }
+
     middle = middles[link.cell]
     (start, end) = (Int(starts[middle]), Int(ends[middle]))
     if end > start + search_width { return false }
 
-    row = outers[start..start + search_width]
-    var matches: u32 = 0
-    for k in 0..search_width {
-      matches |= if row[k] == link.last { u32(1) << k } else { 0 }
-    }
-
-    cell = start + matches.trailing_zeros()
+    cell = start + find_in_row(outers[start..start + search_width], link.last)
     no_cell = cell_count + link.last
     next = if cell < end { SegmentId(cell) } else { no_cell }
     chain = linked(link, next, settled[min(next, cell_count) - first_settled])
+    prove is_offer(chain, link, middles, graph, settled)
     if merit_of(chain) == merit_of(own[link.cell]) { return false }
     own[link.cell] = max(own[link.cell], chain)
   }
 
   true
+}
+
+// Returns where a hit first is, or a position that's past the end.
+inline fn find_in_row(row: [HitIndex], hit: HitIndex) -> Int {
+  require row.size == search_width
+  claim 0 <= result <= 32 and (result >= search_width or row[result] == hit)
+  claim every k in 0..search_width {
+    if k < result { row[k] != hit }
+  }
+
+  var matches: u32 = 0
+  for k in 0..search_width {
+    matches |= if row[k] == hit { u32(1) << k } else { 0 }
+  }
+
+  matches.trailing_zeros()
 }
 
 fn Group.find_leaders(self, graph: Graph, own: [Chain]) -> List<Leader> {
@@ -311,14 +340,8 @@ fn Automaton.follow_chains(self, bidders: [Bidder], edit candidates: [Candidate]
 
   var segments = [SegmentId(0); walk_size]
   for i, bidder in bidders {
-    merit = Int(merit_of(@chains[bidder.cell]))
-    link_count = merit.ceil_div(link_merit)
-    candidates[i].score = Score {
-      length: u8(link_count + 2),
-      roughness: u16(link_count * link_merit - merit),
-      hit_number: @graph.grid.hits[bidder.hit].number,
-    }
-
+    candidates[i].score =
+      score_for(merit_of(@chains[bidder.cell]), @graph.grid.hits[bidder.hit].number)
     candidates[i].slots[0] = bidder.hit
     segments[i] = bidder.cell
   }
