@@ -1,10 +1,9 @@
-// A slow and obvious reconstruction, from README.md's words. It has no sectors, tables, automaton
-// or bids. It shares `helix` and the weights of roughness with the real one, and those have their
-// own tests.
-import ./detector { Hit }
+// A slow and obvious reconstruction, from README.md's and NOTES.md's words. It has no sectors,
+// tables, automaton or bids. It shares `helix.arc` with the real one, since it has to round in the
+// same way. span.tests checks each arc that either can use.
+import ./detector { Hit, Layer }
 import ./helix
 import ./reconstruction { Crowding }
-import ./roughness { weights }
 
 pub data Chain { numbers: List<Int>, roughness: Int }
 
@@ -13,10 +12,23 @@ fn Chain.rank(self) -> (Int, Int, List<Int>) { (-@numbers.size, @roughness, @num
 
 data Segment { inner: u32, outer: u32, slope: i32, curvature: i16, gap: u8 }
 
+// The roughness of a change of one unit, in 24 bits of fraction, given what each hit's error adds.
+fn weight(errors: [Int]) -> Int { (100 << 24) / errors.sum(error => error * error) }
+
 fn link_roughness(layer: Int, segment: Segment, next: Segment) -> Int {
-  weight = weights[layer][2 * (segment.gap - 1) + next.gap - 1]
+  // In millimeters. A hit's error is 1/20 of one.
+  (depth, next_depth, r) = (50 * Int(segment.gap), 50 * Int(next.gap), 100 + 50 * layer)
+  (k, next_k) = (1_000_000 / depth, 1_000_000 / next_depth)
+  bend_errors = [k / r, (k + next_k) / (r + depth), next_k / (r + depth + next_depth)]
+  kink_errors = [5000 / depth, 5000 / depth + 5000 / next_depth, 5000 / next_depth]
   (bend, kink) = (Int(next.curvature) - segment.curvature, Int(next.slope) - segment.slope)
-  (bend * bend * weight.curvature + kink * kink * weight.slope) >> 24
+  (bend * bend * weight(bend_errors) + kink * kink * weight(kink_errors)) >> 24
+}
+
+// The least and the most that z can rise along an arc, on a path from the collision.
+fn rise_limits(z: Int, arc: helix.Arc) -> (Int, Int) {
+  reach = arc.length * 32_768 / arc.lead_in
+  (((z - 10_000) * reach).floor_div(32_768) - 500, ((z + 10_000) * reach).floor_div(32_768) + 500)
 }
 
 fn segment_between(hits: [Hit], inner: Int, outer: Int) -> Segment? {
@@ -27,12 +39,8 @@ fn segment_between(hits: [Hit], inner: Int, outer: Int) -> Segment? {
 
   arc = helix.arc(start.layer, end.layer, turn)
   rise = Int(end.z) - start.z
-  reach = arc.length * 32_768 / arc.lead_in
-  rise_from =
-    [10_000, -10_000].map(vertex_z => ((Int(start.z) - vertex_z) * reach).floor_div(32_768))
-  if arc.curvature.abs() > 21_500 or not rise_from[0] - 500 <= rise <= rise_from[1] + 500 {
-    return none
-  }
+  (least, most) = rise_limits(start.z, arc)
+  if arc.curvature.abs() > 21_500 or not least <= rise <= most { return none }
 
   Segment {
     inner: u32(inner),
@@ -46,12 +54,42 @@ fn segment_between(hits: [Hit], inner: Int, outer: Int) -> Segment? {
 // A segment and the segments that continue it, each with its position and the link's roughness.
 data Cell { segment: Segment, links: List<(Int, Int)> = [] }
 
-// Returns the segments that start at a hit, and whether it gave up on a layer with over 64
-// partners. It leaves out the limit on hits to look through, which a test of this size can't reach.
-fn segments_from(hits: [Hit], inner: Int) -> (List<Segment>, Bool) {
-  all = List.filled_by(hits.size, i => i).filter_map(outer => segment_between(hits, inner, outer))
-  kept = all.filter(segment => all.count(other => other.gap == segment.gap) <= 64)
-  (kept, kept.size < all.size)
+// Says whether a layer has over 2,048 hits at a likely z, in the wedges that `start` can reach.
+fn has_too_many_to_examine(hits: [Hit], start: Hit, layer: Int) -> Bool {
+  var wedges = Set<Int>(), least = Int.max_value(), most = Int.min_value()
+  for turn in 0..20_000 {
+    arc = helix.arc(start.layer, Layer(layer), turn)
+    if arc.curvature > 21_500 { break }
+    for angle in [Int(start.angle) - turn, Int(start.angle) + turn] { wedges.add(wedge_at(angle)) }
+
+    (low, high) = rise_limits(start.z, arc)
+    (least, most) = (min(least, low), max(most, high))
+  }
+
+  hits.count(
+    hit => hit.layer == layer
+      and wedges.has(wedge_at(hit.angle))
+      and least <= Int(hit.z) - start.z <= most
+  ) > 2048
+}
+
+fn wedge_at(angle: Int) -> Int { angle.floor_mod(360_000) * 64 / 360_000 }
+
+// Returns the segments that start at a hit, and whether it gave up on a layer.
+fn segments_from(hits: [Hit], inner: Int, on_layers: [List<Int>]) -> (List<Segment>, Bool) {
+  var kept = List<Segment>(), gave_up = false
+  start = hits[inner]
+  for layer in start.layer + 1..=min(start.layer + 2, 9) {
+    found = on_layers[layer].filter_map(outer => segment_between(hits, inner, outer))
+    if found.size > 64
+        or (on_layers[layer].size > 2048 and has_too_many_to_examine(hits, start, layer)) {
+      gave_up = true
+    } else {
+      kept.extend(found)
+    }
+  }
+
+  (kept, gave_up)
 }
 
 data Graph { cells: List<Cell> = [], unjoined_hits: Int = 0, partly_linked_hits: Int = 0 }
@@ -59,9 +97,13 @@ data Graph { cells: List<Cell> = [], unjoined_hits: Int = 0, partly_linked_hits:
 // The cells of the outermost segments come first, so links only lead to earlier cells.
 fn graph_for(hits: [Hit]) -> Graph {
   var graph = Graph {}, cells_at = List.filled(hits.size, List<Int>())
-  for inner in List.filled_by(hits.size, i => i).sorted_by(i => -Int(hits[i].layer)) {
+  on_layers = List.filled_by(
+    10,
+    layer => List.filled_by(hits.size, i => i).filter(i => hits[i].layer == layer),
+  )
+  for inner in on_layers.reversed().flatten() {
     var found = List<(u8, Int, Int, Int, Int, Int)>()
-    (segments, gave_up) = segments_from(hits, inner)
+    (segments, gave_up) = segments_from(hits, inner, on_layers)
     for segment in segments {
       (index, middle) = (graph.cells.size, hits[segment.outer])
       for next in cells_at[segment.outer] {

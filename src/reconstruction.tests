@@ -1,5 +1,5 @@
 import random
-import ./detector { Hit }
+import ./detector { Hit, Z }
 import ./model
 import ./samples { jet, parts_of, patch, piled_jet, rotated, trail }
 import ./simulation { Particle }
@@ -134,4 +134,25 @@ test "a patch of a crowded collision has the plain model's tracks" {
 test "a jet with too many hits on one layer has the plain model's tracks" {
   set_time_limit(120s)
   expect_same_as_model(piled_jet(each(0..16)))
+}
+
+test "a pile that a hit has to look through cuts a track where the plain model does" {
+  set_time_limit(120s)
+
+  // The hit on layer 2 can reach the wedges from -11,250 up to 11,250 of layer 4, where a likely z
+  // is from -5654 to 5653. None of the pile is near enough to be its partner.
+  var hits = trail(Particle { direction: 0.0, curvature: 0.0, vertex_z: 0.0, slope: 0.0 })
+  hits.remove(3)
+  (count, turn, z, is_cut) = each(
+    (2047, 7000, 0, false),
+    (2048, 11_249, 5653, true),
+    (2048, -11_250, -5654, true),
+    (2048, 11_250, 0, false),
+    (2048, -11_251, 0, false),
+    (2048, 7000, 5654, false),
+    (2048, 7000, -5655, false),
+  )
+  hits.extend(List.filled_by(count, n => rotated(Hit { ..hits[3], number: 10 + n, z: Z(z) }, turn)))
+  expect_same_as_model(hits)
+  expect hits_of_tracks(hits).map(track => track.size) == [if is_cut { 6 } else { 9 }]
 }
