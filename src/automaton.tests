@@ -1,5 +1,7 @@
+import random
 import ./detector { Hit }
-import ./samples { grid_of, trail }
+import ./model
+import ./samples { grid_of, jet, patch, piled_jet, trail }
 import ./sectors
 import ./simulation { Particle }
 
@@ -44,4 +46,45 @@ test "at a fork, a chain takes the smoother way, and then the lower number" {
 
   forked[layer] = 0
   expect candidates_after(hits + [Hit { ..hits[layer], number: 0 }], []) == [forked]
+}
+
+// Loses a tenth of the hits three times over, and compares each round's offers with the model's.
+fn expect_offers_of_model(hits: [Hit], seed: Int) {
+  var rng = random.new(seed)
+  losses = List.filled_by(3, _ => hits.filter(_ => rng.chance(0.1)).map(hit => hit.number))
+  grid = grid_of(hits)
+  var automaton = Automaton(grid, sectors.search(grid, 1).batches)
+  for round, expected in model.offers_after(hits, losses) {
+    lost = Set.of(losses[..round].flatten())
+    offers = if round == 0 {
+      automaton.grow()
+    } else {
+      automaton.regrow(hit => not lost.has(grid.hits[hit].number))
+    }
+
+    found = offers.candidates.map(candidate => {
+      numbers = candidate.hits().map(hit => grid.hits[hit].number)
+      expect candidate.score.hit_number == numbers[0]
+      (model.Chain { numbers, roughness: candidate.score.roughness }, candidate.is_tail)
+    })
+
+    // `competition.outbid_tail_changes_nothing` says why these are the ones to leave out.
+    bidding = expected.filter(
+      ((chain, _)) => not expected.any(((whole, _)) => whole.numbers[1..] == chain.numbers)
+    )
+    expect found.sorted_by(it => it.0.numbers[0]) == bidding.sorted_by(it => it.0.numbers[0])
+    expect expected.all(offer => offer.1 or bidding.has(offer))
+    expect offers.count == expected.size
+  }
+}
+
+test "a jet's candidates have the model's hits, scores and tail marks" (seed: Int) {
+  expect_offers_of_model(jet(seed), seed)
+}
+
+test "crowded hits' candidates have the model's hits, scores and tail marks" {
+  set_time_limit(120s)
+  seed = each(0..4)
+  expect_offers_of_model(patch(seed), seed)
+  expect_offers_of_model(piled_jet(seed), seed)
 }

@@ -157,6 +157,16 @@ fn can_grow_inward(chain: Chain, hits: [Hit], cells: [Cell], used: Set<Int>) -> 
   })
 }
 
+// Returns the chain that each free hit offers, and whether it can grow inward, after each loss of
+// hits in turn.
+pub fn offers_after(hits: [Hit], losses: [List<Int>]) -> List<List<(Chain, Bool)>> {
+  cells = graph_for(hits).cells
+  List.filled_by(losses.size + 1, count => {
+    used = Set.of(losses[..count].flatten())
+    candidates(hits, cells, used).map(chain => (chain, can_grow_inward(chain, hits, cells, used)))
+  })
+}
+
 // Returns the tracks in order of their first hits, and where the search was cut short.
 pub fn tracks_after(round_count: Int, hits: [Hit]) -> (List<Chain>, Crowding) {
   Graph { cells, unjoined_hits, partly_linked_hits } = graph_for(hits)

@@ -14,8 +14,7 @@ check() {
     cmp warnings_again warnings
   done
 
-  seq 0 99999 > numbers
-  sed 's/.* hits //; s/unused //' tracks | tr ' ' '\n' | sort -n | cmp - numbers
+  python3 "$(dirname "$0")/rules.py" hits tracks
 }
 
 # All in one line.

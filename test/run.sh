@@ -21,6 +21,7 @@ for seed in 1 2 10 23; do
   "$PROGRAM" simulate --seed "$seed" --truth > hits
   timeout 5 "$PROGRAM" find hits > tracks 2> warnings
   diff /dev/null warnings
+  python3 "$(dirname "$0")/rules.py" hits tracks
   python3 "$(dirname "$0")/audit.py" hits tracks
 
   # There's a sector for each core, up to 32. --threads can only lower the number of cores, so

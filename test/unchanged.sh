@@ -12,6 +12,9 @@ check() {
     sum=$(cksum < output | cut -d ' ' -f 1)
     [ "$sum" = "$4" ] || { echo "$2 $3 hits have other tracks, on $cores cores"; exit 1; }
   done
+
+  grep -v '^tracks: warning' output > tracks
+  python3 "$(dirname "$0")/rules.py" hits tracks
 }
 
 check 1 100000 shuffled 2540987023
