@@ -23,6 +23,7 @@ pub data Link { last: HitIndex, cell: u16, roughness: u16 }
 pub data Batch {
   layer: Layer,
   first_hit: HitIndex,
+  end_hit: HitIndex,
   inners: List<u16> = [],       // Each cell's inner hit, counting from `first_hit`.
   outers: List<HitIndex> = [],  // Each cell's outer hit.
   links: List<Link> = [],

@@ -35,7 +35,7 @@ inline fn Rules.roughness(self, segments: Segments, segment: Int, next: Int) -> 
 // Its fields are scratch space.
 pub type Linker {
   block: Box<Block> = Box.of(Block {}),
-  batch: Batch = Batch { layer: 0, first_hit: 0 },
+  batch: Batch = Batch { layer: 0, first_hit: 0, end_hit: 0 },
   inners: List<u16> = [],
 }
 
@@ -51,13 +51,15 @@ pub fn Linker.link(
   first_hit: Int,
   end_hit: Int,
 ) -> (Batch, Int) {
+  claim result.0.first_hit == first_hit and result.0.end_hit == end_hit
+
   var rules = Rules { weights: weights[layer], later_layers: [0; 3] }
   for i, edit start in rules.later_layers { start = HitIndex(grid.layer_start(layer + 2 + i)) }
 
-  (@batch.layer, @batch.first_hit) = (layer, HitIndex(first_hit))
+  (@batch.layer, @batch.first_hit, @batch.end_hit) = (layer, HitIndex(first_hit), HitIndex(end_hit))
   if @link_quickly(segments, rules, first_hit, end_hit) { return (@batch, 0) }
 
-  var batch = Batch { layer, first_hit: HitIndex(first_hit) }
+  var batch = Batch { layer, first_hit: HitIndex(first_hit), end_hit: HitIndex(end_hit) }
   var pairs = List<Pair>()
   var crowded_count = 0
   for hit in first_hit..end_hit {

@@ -1,5 +1,5 @@
 import ./detector { Hit }
-import ./samples { grid_of, rotated, trail }
+import ./samples { grid_of, links_in, rotated, trail }
 import ./sectors
 import ./simulation { Particle }
 import ./span { Bend, Span, highest_z, lowest_z }
@@ -9,15 +9,7 @@ const particle = Particle { direction: 0.99, curvature: 1.5, vertex_z: 3000.0, s
 // Returns the numbers of each link's three hits.
 fn linked(hits: [Hit]) -> List<(Int, Int, Int)> {
   grid = grid_of(hits)
-  var found = List<(Int, Int, Int)>()
-  for batch in sectors.search(grid, 1).batches {
-    for link in batch.links {
-      (inner, middle) = (batch.first_hit + batch.inners[link.cell], batch.outers[link.cell])
-      found.push((grid.hits[inner].number, grid.hits[middle].number, grid.hits[link.last].number))
-    }
-  }
-
-  found.sorted()
+  links_in(sectors.search(grid, 1).batches, grid)
 }
 
 test "a particle's segments are linked, also across a missed layer" {

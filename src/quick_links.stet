@@ -38,6 +38,8 @@ fn Linker.link_quickly(
   first_hit: Int,
   end_hit: Int,
 ) -> Bool {
+  claim @batch.first_hit == old @batch.first_hit and @batch.end_hit == old @batch.end_hit
+
   (first, end) = (segments.range(first_hit).0, segments.range(end_hit - 1).1)
   @inners.grow_to(end - first + row_size, 0)
   list_inners(segments.counts[first_hit..end_hit], edit @inners)

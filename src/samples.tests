@@ -1,5 +1,6 @@
 // Hits for the other modules' tests.
 import random
+import ./automaton { Batch }
 import ./detector { Angle, Hit, Layer, Layers, Z, full_turn, layer_count }
 import ./grid { Grid }
 import ./simulation { Particle }
@@ -33,6 +34,19 @@ pub fn hits_in(parts: [Layers]) -> List<Hit> {
   }
 
   hits.sorted_by(hit => hit.number)
+}
+
+// Returns the numbers of each link's three hits, in order.
+pub fn links_in(batches: [Batch], grid: Grid) -> List<(Int, Int, Int)> {
+  var found = List<(Int, Int, Int)>()
+  for batch in batches {
+    for link in batch.links {
+      (inner, middle) = (batch.first_hit + batch.inners[link.cell], batch.outers[link.cell])
+      found.push((grid.hits[inner].number, grid.hits[middle].number, grid.hits[link.last].number))
+    }
+  }
+
+  found.sorted()
 }
 
 pub fn rotated(hit: Hit, turn: Int) -> Hit {

@@ -4,10 +4,12 @@
 //
 // A thread works its way around its sector a column at a time, so it only keeps the segments of
 // three columns. It also finds those just outside the sector, which its own may be linked to.
+part proofs/sectors
+
 import parallel
 import ./automaton { Batch, max_batch_size }
 import ./detector { Layer, layer_count }
-import ./grid { Grid, Strip, column_count }
+import ./grid { Grid, Strip, bin_of, column_bins, column_count }
 import ./links { Linker }
 import ./plain_join
 import ./quick_join { Joiner }
@@ -19,14 +21,37 @@ const margin = 7
 // The batches are in order of their hits.
 pub data Found { batches: List<Batch> = [], unjoined_hits: Int = 0, partly_linked_hits: Int = 0 }
 
+// How many of the batches have the links that start at this hit.
+spec fn times_linked(batches: [Batch], hit: Int) -> Int {
+  batches.count(batch => batch.first_hit <= hit < batch.end_hit)
+}
+
+// Says whether a link could start at this hit, and it's in these columns.
+spec fn is_own(grid: Grid, hit: Int, first: Int, end: Int) -> Bool {
+  0 <= hit < grid.hits.size
+    and grid.layers[hit] < layer_count - 2
+    and first * column_bins <= bin_of(grid.hits[hit]) < end * column_bins
+}
+
+// Each hit of these columns is linked once, and no other hit is.
+spec fn covers(batches: [Batch], grid: Grid, first: Int, end: Int) -> Bool {
+  every hit in 0..grid.hits.size {
+    times_linked(batches, hit) == Int(is_own(grid, hit, first, end))
+  }
+}
+
 // What's found is the same for any number of sectors.
 pub fn search(grid: Grid, sector_count: Int) -> Found {
+  claim covers(result.batches, grid, 0, column_count)
+
   bounds = sector_bounds(grid, sector_count)
   var all = Found {}
-  for found in take parallel.filled_by(
+  for sector, found in take parallel.filled_by(
     bounds.size - 1,
     i => search_sector(grid, bounds[i], bounds[i + 1]),
   ) {
+    invariant covers(all.batches, grid, 0, bounds[sector])
+
     all.unjoined_hits += found.unjoined_hits
     all.partly_linked_hits += found.partly_linked_hits
     all.batches.append(take found.batches)
@@ -46,6 +71,9 @@ fn hit_count_of(grid: Grid, column: Int) -> Int {
 // Returns the columns at which sectors start, and then the number of columns. The sectors have
 // about the same number of hits, and there are fewer of them if the hits are bunched together.
 fn sector_bounds(grid: Grid, sector_count: Int) -> List<Int> {
+  claim result.size >= 2 and result[0] == 0 and result[result.size - 1] == column_count
+  claim every i in 1..result.size { 0 <= result[i - 1] < result[i] <= column_count }
+
   var bounds: List<Int> = [0], hits_before = 0, last_sector = 0
   for column in 0..column_count {
     hit_count = hit_count_of(grid, column)
@@ -72,6 +100,9 @@ fn Search.new(grid: Grid) -> Search {
 }
 
 fn search_sector(grid: Grid, first: Int, end: Int) -> Found {
+  require 0 <= first < end <= column_count
+  claim covers(result.batches, grid, first, end)
+
   var sector = Search(grid)
   if hit_count_of(grid, first) > 0 {
     sector.join_margin(layer => Strip(first - 1, layer).last_bins(margin))
@@ -80,6 +111,8 @@ fn search_sector(grid: Grid, first: Int, end: Int) -> Found {
   var own_start = sector.segments.size
   sector.join_column(first)
   for column in first..end {
+    invariant identical(sector.grid, grid) and covers(sector.found.batches, grid, first, column)
+
     next_start = sector.segments.size
     if column + 1 < end {
       sector.join_column(column + 1)
@@ -118,13 +151,42 @@ fn Search.join_column(edit self, column: Int) {
 }
 
 fn Search.link_column(edit self, column: Int) {
+  require 0 <= column < column_count
+  claim every hit in 0..@grid.hits.size {
+    times_linked(@found.batches, hit)
+      == times_linked(old @found.batches, hit) + Int(is_own(@grid, hit, column, column + 1))
+  }
+
   for layer in 0..layer_count - 2 {
-    (first, end) = @grid.range(Strip(column, layer))
-    for hit in first..end by max_batch_size {
-      (batch, crowded_count) =
-        @linker.link(@grid, @segments, Layer(layer), hit, min(hit + max_batch_size, end))
-      @found.batches.push(batch)
-      @found.partly_linked_hits += crowded_count
+    invariant every hit in 0..@grid.hits.size {
+      times_linked(@found.batches, hit)
+        == times_linked(old @found.batches, hit)
+          + Int(is_own(@grid, hit, column, column + 1) and @grid.layers[hit] < layer)
     }
+
+    (first, end) = @grid.range(Strip(column, layer))
+    @link_hits(Layer(layer), first, end)
+  }
+}
+
+fn Search.link_hits(edit self, layer: Layer, first: Int, end: Int) {
+  claim every hit: Int {
+    times_linked(@found.batches, hit)
+      == times_linked(old @found.batches, hit) + Int(first <= hit < end)
+  }
+
+  var start = first
+  while start < end {
+    invariant first <= start <= max(first, end)
+    invariant every hit: Int {
+      times_linked(@found.batches, hit)
+        == times_linked(old @found.batches, hit) + Int(first <= hit < start)
+    }
+
+    stop = min(start + max_batch_size, end)
+    (batch, crowded_count) = @linker.link(@grid, @segments, layer, start, stop)
+    @found.batches.push(batch)
+    @found.partly_linked_hits += crowded_count
+    start = stop
   }
 }

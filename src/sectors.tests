@@ -131,3 +131,39 @@ test "sectors have about the same number of hits, and none is empty" {
   expect sector_bounds(grid_of(ring[100..110]), 4) == [0, 32]
   expect sector_bounds(grid_of([]), 4) == [0, 32]
 }
+
+// Returns two particles' hits for every `step`th boundary. They curve as tightly as any may, one
+// each way, and their hits on layer 6 are the last before they cross. No segment of a link reaches
+// further than one from there.
+fn boundary_crossers(step: Int) -> List<List<Hit>> {
+  var trails = List<List<Hit>>()
+  for column in 0..column_count by step {
+    for (curvature, offset) in [(2.148, -1), (-2.148, 0)] {
+      slope = 0.1 * F64(trails.size % 16 - 8)
+      hits = trail(Particle { direction: 0.0, curvature, vertex_z: 0.0, slope }, 10 * trails.size)
+      trails.push(hits.map(hit => samples.rotated(hit, 11_250 * column + offset - hits[6].angle)))
+    }
+  }
+
+  trails
+}
+
+test "every possible sector finds exactly the links that start in it" {
+  set_time_limit(120s)
+  trails = boundary_crossers(each(1, 7))  // The second leaves some columns empty.
+  grid = grid_of(trails.flatten())
+  var all = List<(Int, (Int, Int, Int))>()
+  for hit in trails.flatten() {
+    for (gap, next_gap) in [(1, 1), (1, 2), (2, 1), (2, 2)] {
+      if hit.layer + gap + next_gap >= 10 { continue }
+      all.push((hit.angle / 11_250, (hit.number, hit.number + gap, hit.number + gap + next_gap)))
+    }
+  }
+
+  for first in 0..column_count {
+    for end in first + 1..=column_count {
+      expect samples.links_in(search_sector(grid, first, end).batches, grid)
+        == all.filter(it => first <= it.0 < end).map(it => it.1)
+    }
+  }
+}
