@@ -118,15 +118,28 @@ test "tracks that are fitted side by side have their plain fits" (
   expect fit.curvatures(expected.size)[..expected.size] == expected
 }
 
-test "a row of deflections is exact, for every curvature that a track can have" {
+test "a row of deflections is exact, for every layer and every curvature that the fit can try" {
   set_time_limit(120s)
-  layer = Layer(each(0, 5, 9))
-  for first in -24_000..24_000 by fit_lanes {
+  layer = Layer(each(0..layer_count))
+  for first in -max_guess - probe..max_guess + probe by fit_lanes {
     var curvatures: Row = [0; fit_lanes]
     for k in 0..fit_lanes { curvatures[k] = i32(first + k) }
 
     found = deflections(curvatures, 0, layer)
     for k in 0..fit_lanes { expect found[k] == deflection(first + k, layer) }
+  }
+}
+
+test "a lane's radians and sines are exact, for every turn that the fit accepts" {
+  for first in -max_turn..max_turn by fit_lanes {
+    var angles = [[i32(0); fit_lanes]; layer_count]
+    for k in 0..fit_lanes { angles[0][k] = i32(first + k) }
+
+    to_radians(edit angles)
+    for k, angle in angles[0] {
+      expect angle == radians(first + k)
+      expect lane_sine(i32(angle.abs())) == sine(angle.abs())
+    }
   }
 }
 
