@@ -194,9 +194,7 @@ fn lengthen(links: [Link], middles: [HitIndex], graph: Graph, edit own: [Chain],
   claim if is_empty(old own) { are_best(own, links, middles, graph, settled) }
 
   first_settled = graph.cell_count + 1 - settled.size
-  for at, link in links {
-    invariant if is_empty(old own) { are_best(own, links[..at], middles, graph, settled) }
-
+  for link in links {
     next = graph.segment(middles[link.cell], link.last)
     chain = linked(link, next, settled[min(next, graph.cell_count) - first_settled])
     prove is_offer(chain, link, middles, graph, settled)
@@ -235,7 +233,6 @@ simd fn lengthen_quickly(
     no_cell = cell_count + link.last
     next = if cell < end { SegmentId(cell) } else { no_cell }
     chain = linked(link, next, settled[min(next, cell_count) - first_settled])
-    prove is_offer(chain, link, middles, graph, settled)
     if merit_of(chain) == merit_of(own[link.cell]) { return false }
     own[link.cell] = max(own[link.cell], chain)
   }

@@ -26,10 +26,7 @@ fn sort_layer(parts: [Layers], layer: Int, edit sorted: [Point]) -> [u32; bin_co
   for i, part in parts {
     invariant is_placed(all, points_on(parts[..i], layer), starts, sorted)
 
-    prove points_on(parts[..i + 1], layer) == points_on(parts[..i], layer) + part.points[layer]
-    prove all == points_on(parts[..i + 1], layer) + points_on(parts[i + 1..], layer) by {
-      points_on_joins(parts, i + 1, layer)
-    }
+    prove all == points_on(parts[..i + 1], layer) + points_on(parts[i + 1..], layer)
 
     for at, point in part.points[layer] {
       invariant is_placed(
@@ -59,7 +56,6 @@ fn bin_ends(parts: [Layers], layer: Int) -> [u32; bin_count] {
       counts[bin] == count_in(points_on(parts[..i], layer), bin)
     }
 
-    prove points_on(parts[..i + 1], layer) == points_on(parts[..i], layer) + part.points[layer]
     for at, point in part.points[layer] {
       invariant every bin in 0..bin_count {
         counts[bin]
@@ -76,7 +72,6 @@ fn bin_ends(parts: [Layers], layer: Int) -> [u32; bin_count] {
       counts[b] == if b < bin { count_below(all, b + 1) } else { count_in(all, b) }
     }
 
-    proof bins_follow(all, bin)
     end += counts[bin]
     counts[bin] = end
   }

@@ -151,6 +151,6 @@ pub proof fn outbid_tail_changes_nothing(
   require (before + after).has(whole), whole.score.length > 0, tail.hits() == whole.hits()[1..]
   claim deserves_to_win(own, before + [tail] + after) == deserves_to_win(own, before + after)
 
-  prove if share_a_hit(own, tail) { share_a_hit(own, whole) }
-  prove whole.score.beats(tail.score)
+  // Whoever the tail would hold off, the whole chain holds off too.
+  prove if share_a_hit(own, tail) { share_a_hit(own, whole) and whole.score.beats(tail.score) }
 }

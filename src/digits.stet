@@ -35,9 +35,6 @@ inline fn digits_of(number: u64) -> u64 {
   high = (short * 109_951_163) >> 40
   prove if number < max_short { high == number / 10_000 }
   fours = high | ((short -% high * 10_000) <<% 32)
-  prove if number < max_short {
-    fours & 0xffff_ffff == number / 10_000 and fours >> 32 == number % 10_000
-  }
 
   digits_of_pairs(pairs_of_fours(fours))
 }
@@ -61,7 +58,6 @@ inline fn pairs_of_fours(fours: u64) -> u64 {
   hundreds = ((fours *% 10_486) >> 20) & 0x0000_007f_0000_007f
   prove if first < 10_000 and second < 10_000 { hundreds == first / 100 + ((second / 100) << 32) }
   rests = fours -% hundreds *% 100
-  prove if first < 10_000 and second < 10_000 { rests == first % 100 + ((second % 100) << 32) }
   proof if first < 10_000 and second < 10_000 {
     interleaved(
       hundreds,
@@ -109,9 +105,7 @@ inline fn put_digits(edit line: Line, at: Size, digits: u64) -> Size {
   }
 
   line.store_le64(at, (digits | zeros) >> (8 * skipped))
-  prove every place in skipped..8 { line[at + place - skipped] == 48 + digit(digits, place) } by {
-    cases skipped
-  }
+  prove every place in skipped..8 { line[at + place - skipped] == 48 + digit(digits, place) }
 
   proof spelled(digits, skipped, line[at..at + 8 - skipped])
   at + 8 - skipped

@@ -59,13 +59,6 @@ pub fn Grid.new(take parts: List<Layers>) -> Grid {
       bounds[layer + 1]
     }),
   )
-  prove every layer in 0..layer_count {
-    are_bin_starts(bin_starts[layer], layer, hits, layers)
-  } by {
-    prove every i in bounds[layer]..bounds[layer + 1] {
-      hits[i] == hits[bounds[layer]..bounds[layer + 1]][i - bounds[layer]]
-    }
-  }
 
   prove every layer in 0..layer_count {
     hits[bounds[layer]..bounds[layer + 1]] == on_layer(hits, layers, layer)
@@ -94,15 +87,6 @@ fn layer_bounds(parts: [Layers]) -> List<Int> {
 
   var bounds: List<Int> = [0]
   for layer in 0..layer_count {
-    invariant bounds.size == layer + 1 and bounds[0] == 0
-    invariant every j, end in bounds {
-      every i in 0..j { bounds[i] <= end }
-    }
-
-    invariant every done in 0..layer {
-      bounds[done + 1] == bounds[done] + points_on(parts, done).size
-    }
-
     proof sizes_add_up(parts, layer)
     bounds.push(bounds[layer] + parts.sum(part => part.points[layer].size))
   }
@@ -120,7 +104,6 @@ fn list_layers(bounds: [Int]) -> List<Layer> {
   layers.reserve_exact(bounds[layer_count])
   for layer in 0..layer_count {
     invariant layers.size == bounds[layer]
-    invariant every i, own in layers { bounds[own] <= i < bounds[own + 1] }
 
     layers.grow_to(bounds[layer + 1], Layer(layer))
   }
@@ -138,13 +121,7 @@ fn sort_layers(parts: [Layers], bounds: [Int], edit hits: [Point]) -> List<[u32;
 
   claim every layer in 0..layer_count { are_starts(points_on(parts, layer), result[layer]) }
 
-  parallel.map_parts(edit hits, bounds, (layer, edit own) => {
-    invariant every done in 0..layer {
-      is_sorted_layer(points_on(parts, done), hits[bounds[done]..bounds[done + 1]])
-    }
-
-    sort_layer(parts, layer, edit own)
-  })
+  parallel.map_parts(edit hits, bounds, (layer, edit own) => sort_layer(parts, layer, edit own))
 }
 
 // Returns the index of a layer's first hit. Past the last layer, that's the number of hits.

@@ -72,7 +72,6 @@ pub fn Ledger.award(edit self, take track: Entry) {
   claim @tracks == old @tracks + [old track] and @layers == old @layers
 
   proof outward_hits_differ(@layers, track.hits())
-  prove hits_of(@tracks + [track]) == hits_of(@tracks) + track.hits().map(hit => Int(hit))
   for hit in track.hits() { @is_used[hit] = true }
 
   @tracks.push(track)

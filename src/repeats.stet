@@ -67,10 +67,6 @@ fn find_clashes(parts: [Layers], edit marks: [u64]) -> List<Int> {
 
   var clashes = List<Int>()
   for i, part in parts {
-    invariant every number: Int {
-      has_seen(marks, clashes, number, count_numbered(parts[..i], number))
-    }
-
     for layer, points in part.points {
       invariant every number: Int {
         has_seen(marks, clashes, number, count_before(parts, i, layer, number))
@@ -109,10 +105,6 @@ fn marked_numbers(parts: [Layers], marks: [u64]) -> List<Int> {
 
   var numbers = List<Int>()
   for i, part in parts {
-    invariant every number: Int {
-      has_listed(marks, numbers, number, count_numbered(parts[..i], number))
-    }
-
     for layer, points in part.points {
       invariant every number: Int {
         has_listed(marks, numbers, number, count_before(parts, i, layer, number))

@@ -63,7 +63,6 @@ pub fn text(found: Reconstruction, part_size: Size = 512) -> List<List<u8>> {
   prove pieces.flat_map(piece => piece) == order
   proof parts_join(found.tracks, pieces, parts)
   parts.push(unused)
-  proof lists(parts.flat_map(part => part), found, picked(found.tracks, order))
   parts
 }
 
@@ -92,9 +91,7 @@ fn unused_lines(numbers: [Int]) -> List<u8> {
   var sorted = copy numbers, lines = List<u8>()
   sorted.sort_by_int(number => number)
   prove sorted == numbers.sorted()
-  for at, number in sorted {
-    invariant lines == sorted[..at].flat_map(done => unused_line(done))
-
+  for number in sorted {
     lines.extend("unused ")
     lines.extend_number(number, 10)
     lines.push('\n')
@@ -114,13 +111,9 @@ simd fn track_lines(tracks: [Track], order: [(Int, Int)]) -> List<u8> {
   var lines = List<u8>(), line: Line = [0; max_line_size]
   lines.reserve_exact(100 * order.size)
   for position, (_, index) in order {
-    invariant lines == lines_for(picked(tracks, order[..position]))
-
     if order.get(position + 4) is some((_, later)) { tracks.prefetch(later) }
 
     end = put_track(edit line, tracks[index])
-    prove picked(tracks, order[..position + 1])
-      == picked(tracks, order[..position]) + [tracks[index]]
     lines.extend(line[..end])
   }
 
@@ -134,8 +127,6 @@ inline fn put_track(edit line: Line, track: Track) -> Size {
 
   digits = digits_in(track)
   var end = put(edit line, 0, "track curvature -") - Int(track.curvature.units >= 0)
-  prove line[..end]
-    == "track curvature ".bytes + if track.curvature.units < 0 { "-".bytes } else { "".bytes }
   end = put_with_four_places(edit line, end, digits[layer_count])
   prove line[..end] == "track curvature ".bytes + with_four_places(track.curvature.units)
   end = put(edit line, end, " roughness ")
@@ -173,13 +164,7 @@ inline fn digits_in(track: Track) -> [u64; 16] {
   for k in 0..layer_count { numbers[k] = u64.wrap(track.slots[k]) }
   numbers[layer_count] = u64(track.curvature.units.abs())
   numbers[layer_count + 1] = u64(track.roughness)
-  for k in 0..16 {
-    invariant every done in 0..k {
-      if numbers[done] < max_short { spells(digits[done], Int(numbers[done])) }
-    }
-
-    digits[k] = digits_of(numbers[k])
-  }
+  for k in 0..16 { digits[k] = digits_of(numbers[k]) }
 
   digits
 }

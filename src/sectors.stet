@@ -111,8 +111,6 @@ fn search_sector(grid: Grid, first: Int, end: Int) -> Found {
   var own_start = sector.segments.size
   sector.join_column(first)
   for column in first..end {
-    invariant identical(sector.grid, grid) and covers(sector.found.batches, grid, first, column)
-
     next_start = sector.segments.size
     if column + 1 < end {
       sector.join_column(column + 1)

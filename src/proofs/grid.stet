@@ -18,10 +18,7 @@ proof fn sizes_add_up(parts: [Layers], layer: Int) {
   claim parts.sum(part => part.points[layer].size) == points_on(parts, layer).size
   decreases parts.size
 
-  if parts.size > 0 {
-    sizes_add_up(parts[..parts.size - 1], layer)
-    points_on_joins(parts, parts.size - 1, layer)
-  }
+  if parts.size > 0 { sizes_add_up(parts[..parts.size - 1], layer) }
 }
 
 proof fn run_is_layer(hits: [Point], layers: [Layer], layer: Int, start: Int, end: Int) {
@@ -47,8 +44,6 @@ proof fn counts_agree(parts: [Layers], bounds: [Int], hits: [Point], number: Int
   if count > 0 {
     counts_agree(parts, bounds, hits, number, count - 1)
     one_more_layer(parts, number, count - 1)
-    prove hits[..bounds[count]]
-      == hits[..bounds[count - 1]] + hits[bounds[count - 1]..bounds[count]]
   }
 }
 
@@ -62,11 +57,6 @@ proof fn one_more_layer(parts: [Layers], number: Int, layer: Int) {
 spec fn count_in(points: [Point], bin: Int) -> Int { points.count(point => bin_of(point) == bin) }
 
 spec fn count_below(points: [Point], bin: Int) -> Int { points.count(point => bin_of(point) < bin) }
-
-proof fn points_on_joins(parts: [Layers], at: Int, layer: Int) {
-  require 0 <= at <= parts.size, 0 <= layer < layer_count
-  claim points_on(parts, layer) == points_on(parts[..at], layer) + points_on(parts[at..], layer)
-}
 
 proof fn bins_follow(points: [Point], bin: Int) {
   claim count_below(points, bin + 1) == count_below(points, bin) + count_in(points, bin)

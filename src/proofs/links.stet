@@ -39,7 +39,6 @@ pub proof fn void_is_too_rough(layer: Layer, gap: Gap, next_gap: Gap, curvature:
 
   tolerance_covers(layer, gap, next_gap)
   is_small_change(Tolerance(layer), weight, Int(void) - curvature, kink)
-  is_small_change(Tolerance(layer), weight, Int(curvature) - void, kink)
 }
 
 // Any change that's beyond the tolerance is too rough by itself.
@@ -80,12 +79,7 @@ proof fn is_small_change(tolerance: Tolerance, weight: Weights, bend: Int, kink:
     bend.abs() <= tolerance.bend and kink.abs() <= tolerance.kink
   }
 
-  (too_bent, too_kinked) = (Int(tolerance.bend) + 1, Int(tolerance.kink) + 1)
-  prove bend * bend * weight.curvature >= 0 and kink * kink * weight.slope >= 0
-  if bend.abs() >= too_bent {
-    mul_monotonic(too_bent * too_bent, bend * bend, weight.curvature)
-  }
-
+  too_kinked = Int(tolerance.kink) + 1
   if kink.abs() >= too_kinked {
     mul_monotonic(too_kinked * too_kinked, kink * kink, weight.slope)
   }

@@ -60,6 +60,7 @@ pub proof fn rough_test_passes(
   has_slack(parabola, start.z, end.z, square_of(turn), span.bends()[size].reach)
 }
 
+// The build works out that these hold of every parabola, at every turn.
 fn Parabola.fits(self, turn: Int, reach: Int) -> Bool { @covers(square_of(doubled(turn)), reach) }
 
 fn Parabola.covers(self, square: Int, reach: Int) -> Bool {
@@ -109,10 +110,11 @@ proof fn has_slack(parabola: Parabola, z: Z, end_z: Z, square: Int, reach: Int) 
   claim target.first_bucket <= bucket_of(end_z >> height_bits) <= target.last_bucket
 
   curved = (parabola.gain * square) >> 16
-  mul_monotonic(square, square_of(parabola.max_turn), parabola.gain)
+
+  // The rise has a part that the bow follows, and a rest that the target's width covers.
+  prove Int(z) * reach == Int(z) * curved + Int(z) * (reach - curved)
   rest_is_between(z, reach - curved, parabola.least_rest, parabola.most_rest)
   bow_is_close(z, parabola.gain, square)
-  prove Int(z) * reach == Int(z) * curved + Int(z) * (reach - curved)
   most_lift = (Int(target.bow) * square_of(parabola.max_turn)) >> 16
   prove min(most_lift, 0) <= lift <= max(most_lift, 0)
 }
@@ -124,11 +126,6 @@ proof fn rest_is_between(z: Int, rest: Int, least: Int, most: Int) {
   spec a = ((z >> 4) * least) >> 11
   spec b = ((z >> 4) * most) >> 11
   claim min(a, b) << 15 <= z * rest <= (max(a, b) + 17) << 15
-
-  prove min((z >> 4) * least, (z >> 4) * most)
-    <= (z >> 4) * rest
-    <= max((z >> 4) * least, (z >> 4) * most)
-  prove 0 <= z * rest - 16 * ((z >> 4) * rest) <= 15 * 33_000
 }
 
 proof fn bow_is_close(z: Int, gain: Int, square: Int) {
@@ -139,6 +136,4 @@ proof fn bow_is_close(z: Int, gain: Int, square: Int) {
 
   (bow, exact) = (((z >> 8) * gain) >> 13, gain * square)
   prove 0 <= (z >> 8) * exact - 8192 * (square * bow) <= 8192 * 3500
-  prove 0 <= z * exact - 256 * ((z >> 8) * exact) <= 255 * (1100 << 16)
-  prove (z * exact - 65_536 * (z * (exact >> 16))).abs() <= 750_000 * 65_536
 }

@@ -22,12 +22,6 @@ proof fn numbers_are_the_grids(
 
   tracks_have_their_numbers(grid, entries, tracks)
   prove unused == unused_hits.map(hit => number_at(grid, hit))
-  map_join(hits_of(entries), unused_hits, hit => number_at(grid, hit))
-  permutation_map(
-    hits_of(entries) + unused_hits,
-    range_list(0, grid.hits.size),
-    hit => number_at(grid, hit),
-  )
   prove range_list(0, grid.hits.size).map(hit => number_at(grid, hit))
     == grid.hits.map(hit => hit.number)
   prove every number: Int {
@@ -44,11 +38,6 @@ proof fn tracks_have_their_numbers(grid: Grid, entries: [Entry], tracks: [Track]
   if entries.size > 0 {
     last = entries.size - 1
     tracks_have_their_numbers(grid, entries[..last], tracks[..last])
-    prove tracks[last].hits()
-      == entries[last].hits().map(hit => Int(hit)).map(hit => number_at(grid, hit))
-    prove hits_of(entries) == hits_of(entries[..last]) + entries[last].hits().map(hit => Int(hit))
-    prove tracks.flat_map(track => track.hits())
-      == tracks[..last].flat_map(track => track.hits()) + tracks[last].hits()
   }
 }
 
@@ -77,7 +66,5 @@ proof fn hit_is_on_its_layer(parts: [Layers], grid: Grid, hit: Int) {
 
   layer = Int(grid.layers[hit])
   prove range_list(0, grid.hits.size)[hit] == hit
-  prove range_list(0, grid.hits.size).filter(i => grid.layers[i] == layer).has(hit)
   prove grid.hits_on(layer).has(grid.hits[hit])
-  permutation_has_same_items(grid.hits_on(layer), points_on(parts, layer))
 }

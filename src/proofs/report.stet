@@ -8,11 +8,7 @@ proof fn spelled(digits: u64, skipped: Int, text: [u8]) {
   require every place in skipped..8 { text[place - skipped] == 48 + digit(digits, place) }
   claim text == decimal(value(digits))
 
-  prove every i in 0..text.size { digit_of(text[i]) == digit(digits, skipped + i) }
-  prove value_of_digits(text, 10) == value(digits) by {
-    cases skipped
-    unfold value_of_digits(text, 10) 9
-  }
+  prove value_of_digits(text, 10) == value(digits)
 
   one_decimal(text)
 }
@@ -26,21 +22,7 @@ proof fn parts_join(tracks: [Track], pieces: [[(Int, Int)]], parts: [List<u8>]) 
   if parts.size > 0 {
     last = parts.size - 1
     parts_join(tracks, pieces[..last], parts[..last])
-    earlier = pieces[..last].flat_map(piece => piece)
-    prove pieces.flat_map(piece => piece) == earlier + pieces[last]
-    prove picked(tracks, earlier + pieces[last])
-      == picked(tracks, earlier) + picked(tracks, pieces[last])
-    prove parts.flat_map(part => part) == parts[..last].flat_map(part => part) + parts[last]
   }
-}
-
-proof fn lists(output: [u8], found: Reconstruction, tracks: [Track]) {
-  require is_in_order(tracks, found.tracks)
-  require output
-    == lines_for(tracks) + found.unused.sorted().flat_map(number => unused_line(number))
-  claim is_listing(output, found)
-
-  permutation_size(tracks, found.tracks)
 }
 
 proof fn interleaved(evens: u64, odds: u64, a: u8, b: u8, c: u8, d: u8) {

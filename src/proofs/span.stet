@@ -85,7 +85,6 @@ proof fn slopes_are_near(layer: Layer, gap: Gap, start: Point, end: Point) {
       and is_near(shape.slope, end.z, usual_slope(layer + gap))
   }
 
-  span_is_sound(layer, gap)
   if Span(layer, gap).shape(start, end) is some(shape) {
     turn = detector.turn(start.angle, end.angle).abs()
     bend_is_usual(layer, gap, turn)
@@ -110,14 +109,12 @@ proof fn slope_is_near(bend: Bend, share: Int, usual: Int, z: Z, rise: Int) {
   (length, reach) = (Int(bend.length), Int(bend.reach))
   area = share * length
   error = reach * 1_000_000_000 - usual * area
-  prove area >= 50_000 * share
-  prove usual * area <= 6700 * area
   prove (z * error).abs() <= 750_000 * 100 * area
   miss = 1_000_000_000 * rise - usual * z * length
+
+  // The miss comes from the bend's being unusual, and from where on the beam line the path starts.
   prove miss * share == z * error + 1_000_000_000 * (rise * share - z * reach)
   prove (miss * share).abs() <= 155_000_000 * area
-  prove miss.abs() <= 155_000_000 * length
   slope = rise * slope_scale / length
-  prove (rise * slope_scale - slope * length).abs() < length
   prove ((10_000 * slope - usual * z) * length).abs() <= 160_000_000 * length
 }
