@@ -59,28 +59,53 @@ plain way with the same answers. The plain way takes over for lines with comment
 for ties, and wherever hits are crowded enough to come near a limit.
 
 ## What's proved and what's tested
-**Proved**
-- In a round, no two winners share a hit, and no candidate wins a hit that a longer or smoother one
-  wants. One that beats all of its rivals does win, unless it's marked as able to grow inward.
-- Parsing doesn't panic on any bytes.
+The proofs are about runs that finish. Only the parser's rule out a panic.
 
 **Checked on every run.** Each track is checked as it enters a ledger (src/ledger.stet), and the
-program stops rather than record a bad one. It's proved that, with those checks, the ledger never
-has a hit in two tracks, its tracks move outward with at most one hit on a layer, and its unused
-hits are exactly those in no track. Sorting the hits by layer beforehand, and printing the
-ledger afterward, are only tested.
+program stops rather than record a bad one. With those checks, it's proved of the very bytes that a
+successful `find` prints that:
+- each hit that was read is listed once, in a track or as unused, and no other number is
+- each track has five hits or more, and each of them is one or two layers beyond the last
+- the tracks and the unused hits are in order, and each line has the form that's shown above
+
+That starts from the hits that the parser returns, and covers sorting and printing them. It would
+also hold if no track were found.
+
+**Proved**
+- *Reading.* Parsing doesn't panic on any bytes. No two hits of an accepted file have the same
+  number, and a file is only refused for a number that really is repeated, or for a bad line.
+- *Sectors.* For any number of sectors, each hit at which a link could start is searched for links
+  exactly once. No segment ends beyond the margin that a sector adds on each side.
+- *The quick ways' arithmetic,* for any one pair of hits or of segments:
+  - The rough test passes every segment.
+  - A pair that it measures gets the plain curvature and slope, though one division is estimated in
+    F32, or is marked as no segment if the plain way would refuse it.
+  - The low 16 bits of two segments' slopes give their whole difference.
+  - The quick test of links passes every one that's smooth enough.
+- *Chains.* In one step, the quick way and the plain way each give a segment the longest and then
+  the smoothest chain that its links offer.
+- *Competition.* In a round, no two winners share a hit. Given the candidates' scores and marks,
+  one wins exactly if it isn't marked as able to grow inward, and no rival for any of its hits is
+  longer, or as long and smoother, or equal in both with a lower first hit number. That takes those
+  numbers to differ. Leaving out a chain that's another's without its first hit changes nothing for
+  the rest.
 
 **Only tested**
-- That a file is refused if two hits have the same number, and that each line is read rightly.
-- Finding the segments, links and chains, and their scores, and which chains need to bid. They're
-  compared with a slow model that has no sectors, on bundles of particles that straddle a boundary,
-  on crowded patches and on piles.
-- That the vector code for reading, joining, fitting and printing agrees with plain code, and that
-  large and odd collisions give the same bytes as before the program was tuned.
-- That a track which crosses a sector boundary appears once, and whole.
-- That full collisions give the same bytes on each number of threads, with their lines in another
-  order, and when they're rotated. This has only been run on one computer, with four cores.
-- The curvatures, against floating-point geometry.
+- That each line is read rightly, and that a bad one is refused.
+- That the search finds all the segments, links and chains. That includes the vector code's putting
+  the right hits in each lane, and a sector's keeping the segments that it needs. It also includes
+  each score's being that of its hits, the marks, ties between chains from one hit, and that only
+  chains which can't win are left out. They're compared with a slow model that has no sectors, on
+  bundles that straddle a boundary, on crowded patches and on piles at the limits. The model shares
+  only the arcs, each of which is compared with floating-point geometry, as the weights are.
+- That a track which crosses a sector boundary is found, and whole. Each of the 528 possible sectors
+  is tried on the most tightly curved tracks.
+- That full collisions give the same bytes on 1 to 32 threads, each with its own sector, with their
+  lines in another order, and when they're rotated. Builds for AVX-512, for AVX2 and with no vectors
+  agree too. This has only been run on one x86-64 computer, with four cores.
+- That large and odd collisions give the same bytes as before the program was tuned. test/rules.py
+  checks each of their tracks, and works out its roughness again in floating point.
+- The curvatures, against a plain fit and against floating-point geometry.
 - How well it does, against the simulator's truth. It finds about 99.9% of the particles, under 0.1%
   of its tracks are fake, and curvatures are good to about 0.001 / m.
 - That it finishes quickly, even if the hits pile up. A hundred thousand hits in piles that are just
