@@ -88,3 +88,15 @@ test "crowded hits' candidates have the model's hits, scores and tail marks" {
   expect_offers_of_model(patch(seed), seed)
   expect_offers_of_model(piled_jet(seed), seed)
 }
+
+test "an ordinary track is lengthened the quick way" {
+  grid = grid_of(trail(particle))
+  var automaton = Automaton(grid, sectors.search(grid, 1).batches)
+  _ = automaton.grow()
+
+  Automaton { graph, groups, chains } = automaton
+  size = groups[0].inners.size
+  var own = List.filled(size, Chain(0))
+  expect lengthen_quickly(groups[0].links, graph.outers[..size], graph, edit own, chains[size..])
+  expect size == 2 and own == chains[..size]
+}

@@ -1,4 +1,6 @@
 import ./detector { Hit }
+import ./grid { Strip, column_count }
+import ./plain_join
 import ./samples { grid_of, links_in, rotated, trail }
 import ./sectors
 import ./simulation { Particle }
@@ -94,4 +96,17 @@ test "a segment is linked to any of its successors, even if they don't fit in a 
   }
 
   expect linked(hits) == [(0, 1, 100 + lucky)]
+}
+
+test "an ordinary track is linked the quick way" {
+  grid = grid_of(trail(particle))
+  var segments = Segments(grid.hits.size), linker = Linker()
+  for layer in 0..10 {
+    for column in 0..column_count {
+      _ = plain_join.join(grid, Strip(column, layer), edit segments)
+    }
+  }
+
+  expect linker.link_quickly(segments, Rules { weights: weights[0], later_layers: [2, 3, 4] }, 0, 1)
+  expect linker.batch.links.map(link => link.last) == [2, 3, 3, 4]
 }
