@@ -59,7 +59,7 @@ plain way with the same answers. The plain way takes over for lines with comment
 for ties, and wherever hits are crowded enough to come near a limit.
 
 ## What's proved and what's tested
-The proofs are about runs that finish. Only the parser's rule out a panic.
+The proofs are about runs that finish, and don't rule out a panic outside the parser.
 
 **Checked on every run.** Each track is checked as it enters a ledger (src/ledger.stet), and the
 program stops rather than record a bad one. With those checks, it's proved of the very bytes that a
@@ -73,7 +73,7 @@ also hold if no track were found.
 
 **Proved**
 - *Reading.* Parsing doesn't panic on any bytes. No two hits of an accepted file have the same
-  number, and a file is only refused for a number that really is repeated, or for a bad line.
+  number, and a number is only refused as repeated if it really is.
 - *Sectors.* For any number of sectors, each hit at which a link could start is searched for links
   exactly once. No segment ends beyond the margin that a sector adds on each side.
 - *The quick ways' arithmetic,* for any one pair of hits or of segments:
@@ -82,8 +82,8 @@ also hold if no track were found.
     F32, or is marked as no segment if the plain way would refuse it.
   - The low 16 bits of two segments' slopes give their whole difference.
   - The quick test of links passes every one that's smooth enough.
-- *Chains.* In one step, the quick way and the plain way each give a segment the longest and then
-  the smoothest chain that its links offer.
+- *Chains.* In one step, the plain way gives a segment the longest and then the smoothest chain that
+  its links offer. So does the quick way, unless it gives up.
 - *Competition.* In a round, no two winners share a hit. Given the candidates' scores and marks,
   one wins exactly if it isn't marked as able to grow inward, and no rival for any of its hits is
   longer, or as long and smoother, or equal in both with a lower first hit number. That takes those
@@ -100,7 +100,7 @@ also hold if no track were found.
   only the arcs, each of which is compared with floating-point geometry, as the weights are.
 - That a track which crosses a sector boundary is found, and whole. Each of the 528 possible sectors
   is tried on the most tightly curved tracks.
-- That full collisions give the same bytes on 1 to 32 threads, each with its own sector, with their
+- That full collisions give the same bytes in 1 to 32 sectors and as many threads, with their
   lines in another order, and when they're rotated. Builds for AVX-512, for AVX2 and with no vectors
   agree too. This has only been run on one x86-64 computer, with four cores.
 - That large and odd collisions give the same bytes as before the program was tuned. test/rules.py
