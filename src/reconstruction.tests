@@ -48,6 +48,16 @@ test "the longer of two crossing tracks gets the hit that they share, and the ot
   expect hits_of_tracks(short + long) == [[0, 1, 2, 3, 5, 6, 7, 8], List.filled_by(10, n => 10 + n)]
 }
 
+// Takes the angles and zs of some whole trails, one after another.
+fn hits_at(places: [(Int, Int)]) -> List<Hit> {
+  List.filled_by(places.size, n => Hit {
+    number: n,
+    layer: u8(n % 10),
+    angle: u32(places[n].0),
+    z: i32(places[n].1),
+  })
+}
+
 test "two particles that graze each other make two whole tracks" {
   // These are from the collision with seed 10. The inner hits of both lean toward the outer hits of
   // the first, which once let the outer half of the second win by itself.
@@ -73,13 +83,37 @@ test "two particles that graze each other make two whole tracks" {
     (140952, -408502),
     (137792, -454907),
   ]
-  hits = List.filled_by(20, n => Hit {
-    number: n,
-    layer: u8(n % 10),
-    angle: u32(places[n].0),
-    z: i32(places[n].1),
-  })
 
+  expect hits_of_tracks(hits_at(places)).map(track => track.size) == [10, 10]
+}
+
+test "a stray hit doesn't cut one of two grazing particles in two" {
+  // These are from the collision with seed 227. The inner hits of the first lean toward the outer
+  // hits of the second, and the stray leads into the first's outer half.
+  places = [
+    (63514, -72348),
+    (61670, -105679),
+    (59760, -139062),
+    (57866, -172646),
+    (55972, -206381),
+    (54042, -240258),
+    (52101, -274700),
+    (50153, -309248),
+    (48194, -344142),
+    (46192, -379498),
+    (63331, -72470),
+    (61519, -105677),
+    (59669, -139088),
+    (57826, -172732),
+    (55985, -206412),
+    (54106, -240314),
+    (52249, -274534),
+    (50357, -309009),
+    (48459, -343821),
+    (46524, -379128),
+  ]
+
+  hits = hits_at(places) + [Hit { number: 20, layer: 3, angle: 58_029, z: -171_665 }]
   expect hits_of_tracks(hits).map(track => track.size) == [10, 10]
 }
 

@@ -16,8 +16,8 @@ exits_with() {
   [ "$code" = "$expected" ]
 }
 
-# In the collisions with seeds 10 and 23, a particle that grazes another was once found twice.
-for seed in 1 2 10 23; do
+# In the collisions with seeds 10, 23 and 227, a particle that grazes another was once found twice.
+for seed in 1 2 10 23 227; do
   "$PROGRAM" simulate --seed "$seed" --truth > hits
   timeout 5 "$PROGRAM" find hits > tracks 2> warnings
   diff /dev/null warnings
