@@ -190,3 +190,12 @@ pub fn tracks_after(round_count: Int, hits: [Hit]) -> (List<Chain>, Crowding) {
   crowding = Crowding { unjoined_hits, partly_linked_hits, unsettled_candidates }
   (tracks.sorted_by(track => track.numbers[0]), crowding)
 }
+
+// Returns the best chain of all, and then the best that's left after each track has taken its hits.
+pub fn best_chains_left(hits: [Hit], tracks: [Chain]) -> List<Chain?> {
+  cells = graph_for(hits).cells
+  List.filled_by(tracks.size + 1, count => {
+    used = Set.of(tracks[..count].flat_map(track => track.numbers))
+    candidates(hits, cells, used).min_by(Chain.rank)
+  })
+}

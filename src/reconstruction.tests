@@ -1,7 +1,7 @@
 import random
 import ./detector { Hit, Z }
 import ./model
-import ./samples { jet, parts_of, patch, piled_jet, rotated, trail }
+import ./samples { jet, parts_of, patch, piled_jet, rotated, tangle, trail }
 import ./simulation { Particle }
 
 fn in_order(hits: [Hit], rounds: Size = round_count, sector_count: Int = 1) -> Reconstruction {
@@ -189,4 +189,25 @@ test "a pile that a hit has to look through cuts a track where the plain model d
   hits.extend(List.filled_by(count, n => rotated(Hit { ..hits[3], number: 10 + n, z: Z(z) }, turn)))
   expect_same_as_model(hits)
   expect hits_of_tracks(hits).map(track => track.size) == [if is_cut { 6 } else { 9 }]
+}
+
+// Whatever the rounds do, the best track has to be as good as any chain, the next as good as any
+// that the first leaves, and so on, until no chain is left.
+fn expect_no_better_chain(hits: [Hit]) {
+  tracks = in_order(hits).tracks
+    .map(track => model.Chain { numbers: track.hits(), roughness: track.roughness })
+    .sorted_by(chain => (-chain.numbers.size, chain.roughness))
+  expect model.best_chains_left(hits, tracks)
+      .filter_map(best => best.map(chain => (chain.numbers.size, chain.roughness)))
+    == tracks.map(chain => (chain.numbers.size, chain.roughness))
+}
+
+test "no track takes a hit from a longer or smoother chain that's still free" (seed: Int) {
+  expect_no_better_chain(jet(seed))
+  expect_no_better_chain(tangle(seed))
+}
+
+test "no track of a crowded patch takes a hit from a longer or smoother chain" {
+  set_time_limit(120s)
+  expect_no_better_chain(patch(each(0..4)))
 }

@@ -97,6 +97,37 @@ pub fn piled_jet(seed: Int) -> List<Hit> {
   hits
 }
 
+// Returns the hits of a few particles that graze each other on one layer, so that a chain can start
+// as one of them and end as another. There are stray hits close by.
+pub fn tangle(seed: Int) -> List<Hit> {
+  var rng = random.new(seed), hits = List<Hit>()
+  (curvature, slope) = (3.8 * rng.float() - 1.9, 2.0 * rng.float() - 1.0)
+  layer = rng.between(2, 7)
+  meeting = trail(Particle { direction: rng.float(), curvature, vertex_z: 0.0, slope })[layer]
+  for _ in 0..rng.between(2, 6) {
+    own = trail(Particle {
+      direction: 0.0,
+      curvature: curvature + 0.06 * (rng.float() - 0.5),
+      vertex_z: 0.0,
+      slope: slope + 0.004 * (rng.float() - 0.5),
+    })
+
+    for hit in own {
+      for (chance, blur) in [(0.9, 20), (0.2, 120)] {
+        if not rng.chance(chance) { continue }
+        moved = rotated(hit, Int(meeting.angle) - own[layer].angle + rng.between(-blur, blur))
+        z = hit.z + meeting.z - own[layer].z + 5 * rng.between(-blur, blur)
+        hits.push(Hit { ..moved, z: Z(z) })
+      }
+    }
+  }
+
+  rng.shuffle(edit hits)
+  for number, edit hit in hits { hit.number = number }
+
+  hits
+}
+
 // Returns a narrow bundle of a collision's particles. They're as close together as in a collision
 // of a hundred thousand hits or more, so unrelated hits are joined and linked.
 pub fn patch(seed: Int) -> List<Hit> {
