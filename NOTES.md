@@ -12,7 +12,8 @@
 3. A track moves outward, with at most one hit on each layer.
 4. A track that crosses a sector boundary appears once, and whole.
 5. When candidates want the same hit, the longer wins, then the smoother, then the one with the
-   lower hit numbers.
+   lower hit numbers. No track takes a hit from a longer or smoother chain that's still free, even
+   one that isn't a candidate yet.
 6. The same hits give the same output on every computer, at any thread count and in any line order.
 7. A collision of a hundred thousand hits finishes quickly.
 

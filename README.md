@@ -2,8 +2,8 @@
 
 Reconstructs the paths of particles in one crowded collision, from the hits that they left in an
 invented detector. Its results are exact integers, so the same hits give the same output on every
-computer and at any thread count. On a 1.9 GHz server, a hundred thousand hits take about 28 ms and
-17 MB on four cores, or 53 ms and 13 MB on one thread.
+computer and at any thread count. On a 1.9 GHz server, a hundred thousand hits take about 34 ms and
+18 MB on four cores, or 59 ms and 14 MB on one thread.
 
     stet build -o tmp/tracks
     tmp/tracks simulate --seed 7 > tmp/hits.txt    # 100,000 hits, or --hits N
@@ -50,7 +50,7 @@ standard error (see NOTES.md).
    least five hits.
 4. **Competition** (src/competition.stet). The longer chain is better, then the smoother, then the
    one with the lower hit numbers. A candidate becomes a track if it's the best bidder for all of its
-   hits, and can't be lengthened inward.
+   hits, and no longer or smoother chain of free hits runs through any of them.
 
 Steps 3 and 4 are repeated on the hits that are left, for 16 rounds.
 
@@ -85,7 +85,7 @@ also hold if no track were found.
 - *Chains.* In one step, the plain way gives a segment the longest and then the smoothest chain that
   its links offer. So does the quick way, unless it gives up.
 - *Competition.* In a round, no two winners share a hit. Given the candidates' scores and marks,
-  one wins exactly if it isn't marked as able to grow inward, and no rival for any of its hits is
+  one wins exactly if it isn't marked as having to wait, and no rival for any of its hits is
   longer, or as long and smoother, or equal in both with a lower first hit number. That takes those
   numbers to differ. Leaving out a chain that's another's without its first hit changes nothing for
   the rest.
@@ -98,12 +98,14 @@ also hold if no track were found.
   chains which can't win are left out. They're compared with a slow model that has no sectors, on
   bundles that straddle a boundary, on crowded patches and on piles at the limits. The model shares
   only the arcs, each of which is compared with floating-point geometry, as the weights are.
+- That no track takes a hit from a longer or smoother chain that's still free. It's tried on
+  particles that graze each other among stray hits.
 - That a track which crosses a sector boundary is found, and whole. Each of the 528 possible sectors
   is tried on the most tightly curved tracks.
 - That full collisions give the same bytes in 1 to 32 sectors and as many threads, with their
   lines in another order, and when they're rotated. Builds for AVX-512, for AVX2 and with no vectors
   agree too. This has only been run on one x86-64 computer, with four cores.
-- That large and odd collisions give the same bytes as before the program was tuned. test/rules.py
+- That large and odd collisions give the same bytes as an untuned version did. test/rules.py
   checks each of their tracks, and works out its roughness again in floating point.
 - The curvatures, against a plain fit and against floating-point geometry.
 - How well it does, against the simulator's truth. It finds about 99.9% of the particles, under 0.1%

@@ -39,6 +39,8 @@ type Chain = u64
 
 const link_merit = 1 << 16
 
+inline fn merit_for(link: Link) -> u32 { link_merit - u32(link.roughness) }
+
 inline fn merit_of(chain: Chain) -> u32 { u32(chain >> 32) }
 
 inline fn next_of(chain: Chain) -> SegmentId { u32.wrap(chain) }
@@ -185,7 +187,7 @@ fn Automaton.step(edit self, layer: Layer) {
 }
 
 inline fn linked(link: Link, next: SegmentId, rest: Chain) -> Chain {
-  (u64(merit_of(rest) + (link_merit - u32(link.roughness))) << 32) | u64(next)
+  (u64(merit_of(rest) + merit_for(link)) << 32) | u64(next)
 }
 
 // Gives each cell its best chain. `middles` and `own` are the cells' outer hits and their chains,
@@ -290,16 +292,13 @@ data Bidder { hit: HitIndex, cell: SegmentId }
 fn Automaton.offers(self) -> Offers {
   // A cell's leader comes after those of the inner layers, which may have outbid it.
   var is_outbid = List.filled(@chains.size, false), bidders = List<Bidder>(), count = 0
-  var has_bidder = List.filled(@graph.starts.size, false)
   for group in @groups {
     count += group.leaders.size
     for leader in group.leaders {
       is_outbid[leader.next] = true
       cell = group.first_cell + leader.cell
       if is_outbid[cell] { continue }
-      hit = group.first_hit + leader.inner
-      has_bidder[hit] = true
-      bidders.push(Bidder { hit, cell })
+      bidders.push(Bidder { hit: group.first_hit + leader.inner, cell })
     }
   }
 
@@ -308,26 +307,34 @@ fn Automaton.offers(self) -> Offers {
     @follow_chains(bidders[first..first + own.size], edit own)
   })
 
-  for entries in parallel.map(@groups, group => group.links_through(@graph, has_bidder)) {
-    for (middle, last) in entries {
-      edit candidate = candidates[bidders.partition_point(bidder => bidder.hit < middle)]
-      if candidate.slots[1] == last { candidate.is_tail = true }
-    }
+  best = @best_merits()
+  for i, edit candidate in candidates {
+    merit = merit_of(@chains[bidders[i].cell])
+    candidate.must_wait = candidate.hits().any(hit => best[hit] > merit)
   }
 
   Offers { candidates, count }
 }
 
-// Returns the last two hits of each link whose middle one has a bidder.
-fn Group.links_through(self, graph: Graph, has_bidder: [Bool]) -> List<(HitIndex, HitIndex)> {
-  var found = List<(HitIndex, HitIndex)>()
-  if @layer >= layer_count - min_track_length { return found }
-  middles = graph.outers[@first_cell..]
-  for link in @links {
-    if has_bidder[middles[link.cell]] { found.push((middles[link.cell], link.last)) }
+// Returns the merit of the best chain through each hit, whether or not that's a candidate. The
+// cells know the best that can follow them, and this works outward to find the best that can lead
+// up to them.
+fn Automaton.best_merits(self) -> List<u32> {
+  var lead_ins = List.filled(@chains.size, u32(0))
+  var best = List.filled(@graph.grid.hits.size, u32(0))
+  for group in @groups {
+    for link in group.links {
+      cell = group.first_cell + link.cell
+      (inner, middle) = (group.first_hit + group.inners[link.cell], @graph.outers[cell])
+      next = min(@graph.segment(middle, link.last), @graph.cell_count)
+      lead_in = lead_ins[cell] + merit_for(link)
+      lead_ins[next] = max(lead_ins[next], lead_in)
+      merit = lead_in + merit_of(@chains[next])
+      for hit in [inner, middle, link.last] { best[hit] = max(best[hit], merit) }
+    }
   }
 
-  found
+  best
 }
 
 // This many chains are followed side by side, so that their waits for memory overlap.

@@ -1,7 +1,7 @@
 import random
 import ./detector { Hit }
 import ./model
-import ./samples { grid_of, jet, patch, piled_jet, trail }
+import ./samples { grid_of, jet, patch, piled_jet, tangle, trail }
 import ./sectors
 import ./simulation { Particle }
 
@@ -65,7 +65,7 @@ fn expect_offers_of_model(hits: [Hit], seed: Int) {
     found = offers.candidates.map(candidate => {
       numbers = candidate.hits().map(hit => grid.hits[hit].number)
       expect candidate.score.hit_number == numbers[0]
-      (model.Chain { numbers, roughness: candidate.score.roughness }, candidate.is_tail)
+      (model.Chain { numbers, roughness: candidate.score.roughness }, candidate.must_wait)
     })
 
     // `competition.outbid_tail_changes_nothing` says why these are the ones to leave out.
@@ -78,11 +78,12 @@ fn expect_offers_of_model(hits: [Hit], seed: Int) {
   }
 }
 
-test "a jet's candidates have the model's hits, scores and tail marks" (seed: Int) {
+test "a jet's candidates have the model's hits, scores and marks" (seed: Int) {
   expect_offers_of_model(jet(seed), seed)
+  expect_offers_of_model(tangle(seed), seed)
 }
 
-test "crowded hits' candidates have the model's hits, scores and tail marks" {
+test "crowded hits' candidates have the model's hits, scores and marks" {
   set_time_limit(120s)
   seed = each(0..4)
   expect_offers_of_model(patch(seed), seed)

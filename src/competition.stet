@@ -21,13 +21,13 @@ pub fn Score.beats(self, other: Score) -> Bool {
 
 // A chain of hits that could become a track. Its hits fill the first `score.length` slots.
 //
-// A tail is a chain that could still be lengthened inward. It bids, so that nothing weaker takes
-// its hits, but it can't win. If it could, a track whose inner hits lean toward a neighbor for one
-// round would be cut in two.
+// Each hit only offers its best chain, so a better one may run through a candidate's hits without
+// bidding for them. The candidate then has to wait: it bids, but it can't win. If it could, a track
+// whose inner hits lean toward a neighbor for one round would be cut in two.
 pub data Candidate {
   score: Score = Score { length: 0, roughness: 0, hit_number: 0 },
   slots: [HitIndex; layer_count] = [0; layer_count],
-  is_tail: Bool = false,
+  must_wait: Bool = false,
 }
 
 pub fn Candidate.hits(self) -> [HitIndex] { @slots[..@score.length] }
@@ -39,7 +39,7 @@ spec fn share_a_hit(a: Candidate, b: Candidate) -> Bool {
 // Returns the indexes of the candidates that win.
 pub fn winners(candidates: [Candidate], hit_count: Size) -> List<Int> {
   claim every winner in result {
-    0 <= winner < candidates.size and not candidates[winner].is_tail
+    0 <= winner < candidates.size and not candidates[winner].must_wait
   }
 
   // Nobody wins a hit that a better candidate wants.
@@ -56,9 +56,9 @@ pub fn winners(candidates: [Candidate], hit_count: Size) -> List<Int> {
     }
   }
 
-  // A candidate that beats all of its rivals wins, unless it's a tail.
+  // A candidate that beats all of its rivals wins, unless it has to wait.
   claim every index, own in candidates {
-    if not own.is_tail and beats_all_rivals(candidates, index) { result.has(index) }
+    if not own.must_wait and beats_all_rivals(candidates, index) { result.has(index) }
   }
 
   // Who wins doesn't depend on the order of the candidates, if each has a hit number of its own.
@@ -69,7 +69,7 @@ pub fn winners(candidates: [Candidate], hit_count: Size) -> List<Int> {
   bidders = best_bidders(candidates, hit_count)
   var won = List<Int>()
   for index, candidate in candidates {
-    if candidate.is_tail { continue }
+    if candidate.must_wait { continue }
     if candidate.hits().all(hit => bidders[hit] == index + 1) { won.push(index) }
   }
 
@@ -83,7 +83,7 @@ spec fn have_own_numbers(candidates: [Candidate]) -> Bool {
 }
 
 spec fn deserves_to_win(own: Candidate, all: [Candidate]) -> Bool {
-  not own.is_tail and every rival in all {
+  not own.must_wait and every rival in all {
     if share_a_hit(own, rival) { not rival.score.beats(own.score) }
   }
 }
@@ -139,7 +139,7 @@ spec fn is_matched(
   }
 }
 
-// A tail that's another candidate without its first hit needn't bid, since that changes no one's
+// A tail is another candidate without its first hit. It needn't bid, since that changes no one's
 // fate.
 pub proof fn outbid_tail_changes_nothing(
   own: Candidate,

@@ -19,9 +19,9 @@ test "a candidate waits for a better rival, even one that loses this round" {
   expect winners(in_a_row, 4) == [0]
 }
 
-test "a tail holds off a weaker rival, and doesn't win" {
-  tail = Candidate { ..candidate([0, 1], 1, 0), is_tail: true }
-  expect winners([tail, candidate([1, 2], 2, 1)], 3).is_empty()
+test "a candidate that has to wait holds off a weaker rival, and doesn't win" {
+  waiting = Candidate { ..candidate([0, 1], 1, 0), must_wait: true }
+  expect winners([waiting, candidate([1, 2], 2, 1)], 3).is_empty()
 }
 
 type FewHits = u32 where it < 12

@@ -128,7 +128,8 @@ fn graph_for(hits: [Hit]) -> Graph {
   graph
 }
 
-fn candidates(hits: [Hit], cells: [Cell], used: Set<Int>) -> List<Chain> {
+// Returns the best chain of free hits that starts with each segment.
+fn chains_from(hits: [Hit], cells: [Cell], used: Set<Int>) -> List<Chain?> {
   var best_chains = List<Chain?>()
   for cell in cells {
     (first, second) = (hits[cell.segment.inner].number, hits[cell.segment.outer].number)
@@ -143,27 +144,57 @@ fn candidates(hits: [Hit], cells: [Cell], used: Set<Int>) -> List<Chain> {
     )
   }
 
-  long_enough = best_chains.filter_map(chain => chain).filter(chain => chain.numbers.size >= 5)
+  best_chains
+}
+
+fn candidates(hits: [Hit], cells: [Cell], used: Set<Int>) -> List<Chain> {
+  long_enough = chains_from(hits, cells, used)
+    .filter_map(chain => chain)
+    .filter(chain => chain.numbers.size >= 5)
   hits.filter_map(
     hit => long_enough.filter(chain => chain.numbers[0] == hit.number).min_by(Chain.rank)
   )
 }
 
-fn can_grow_inward(chain: Chain, hits: [Hit], cells: [Cell], used: Set<Int>) -> Bool {
-  cells.any(cell => {
-    not used.has(hits[cell.segment.inner].number)
-      and hits[cell.segment.outer].number == chain.numbers[0]
-      and cell.links.any(((next, _)) => hits[cells[next].segment.outer].number == chain.numbers[1])
-  })
+// Returns the best chain of free hits that has each segment anywhere in it.
+fn chains_through(hits: [Hit], cells: [Cell], used: Set<Int>) -> List<Chain> {
+  var heads = List.filled(cells.size, Chain { numbers: [], roughness: 0 }), all = List<Chain>()
+  for index, found in reverse chains_from(hits, cells, used) {
+    rest = found else continue
+    head = heads[index]
+    all.push(Chain {
+      numbers: head.numbers + rest.numbers,
+      roughness: head.roughness + rest.roughness,
+    })
+
+    for (next, roughness) in cells[index].links {
+      longer = Chain {
+        numbers: head.numbers + [rest.numbers[0]],
+        roughness: head.roughness + roughness,
+      }
+
+      if longer.rank() < heads[next].rank() { heads[next] = longer }
+    }
+  }
+
+  all
 }
 
-// Returns the chain that each free hit offers, and whether it can grow inward, after each loss of
+fn must_wait(chain: Chain, others: [Chain]) -> Bool {
+  others.any(
+    other => (-other.numbers.size, other.roughness) < (-chain.numbers.size, chain.roughness)
+      and other.numbers.any(hit => chain.numbers.has(hit))
+  )
+}
+
+// Returns the chain that each free hit offers, and whether it has to wait, after each loss of
 // hits in turn.
 pub fn offers_after(hits: [Hit], losses: [List<Int>]) -> List<List<(Chain, Bool)>> {
   cells = graph_for(hits).cells
   List.filled_by(losses.size + 1, count => {
     used = Set.of(losses[..count].flatten())
-    candidates(hits, cells, used).map(chain => (chain, can_grow_inward(chain, hits, cells, used)))
+    others = chains_through(hits, cells, used)
+    candidates(hits, cells, used).map(chain => (chain, must_wait(chain, others)))
   })
 }
 
@@ -174,7 +205,8 @@ pub fn tracks_after(round_count: Int, hits: [Hit]) -> (List<Chain>, Crowding) {
   for _ in 0..round_count {
     rivals = candidates(hits, cells, used)
     if rivals.is_empty() { break }
-    for chain in rivals.filter(chain => not can_grow_inward(chain, hits, cells, used)) {
+    others = chains_through(hits, cells, used)
+    for chain in rivals.filter(chain => not must_wait(chain, others)) {
       if rivals.any(
         rival => rival.numbers.any(hit => chain.numbers.has(hit)) and rival.rank() < chain.rank()
       ) {

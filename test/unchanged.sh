@@ -1,6 +1,6 @@
 #!/bin/sh
 # The checksums are of the tracks and warnings that the first, plain version of `find` printed for
-# these inputs. They're too large for the model in src/model.tests.
+# these inputs, given today's rule about who waits. They're too large for the model in src/model.tests.
 set -eu
 
 # Takes a seed, a number of hits, a kind from inputs.py and a checksum.
@@ -18,10 +18,10 @@ check() {
 }
 
 check 1 100000 shuffled 2540987023
-check 2 100000 renumbered 236396571
-check 3 100000 squeezed 788152482
+check 2 100000 renumbered 3936722242
+check 3 100000 squeezed 594871181
 check 4 100000 stretched 1310104415
-check 5 100000 piled 2774682272
-check 6 100000 doubled 3839499700
-check 7 210000 shuffled 2218999515
+check 5 100000 piled 3996173121
+check 6 100000 doubled 2627584870
+check 7 210000 shuffled 2531689556
 check 8 3000 shuffled 1728608100
