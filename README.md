@@ -77,7 +77,7 @@ also hold if no track were found.
 - *Sectors.* For any number of sectors, each hit at which a link could start is searched for links
   exactly once. No segment ends beyond the margin that a sector adds on each side.
 - *The quick ways' arithmetic,* for any one pair of hits or of segments:
-  - The rough test passes every segment.
+  - The rough test passes every segment, and no pair from neighboring columns that turns too far.
   - A pair that it measures gets the plain curvature and slope, though one division is estimated in
     F32, or is marked as no segment if the plain way would refuse it.
   - The low 16 bits of two segments' slopes give their whole difference.

@@ -60,6 +60,30 @@ pub proof fn rough_test_passes(
   has_slack(parabola, start.z, end.z, square_of(turn), span.bends()[size].reach)
 }
 
+// The rough test only passes turns that a segment may have, as `measuring_is_exact` needs, and 16
+// bits keep all of such a turn. The hits are in the same column or in neighboring ones.
+pub proof fn rough_test_limits_the_turn(
+  layer: Layer,
+  gap: Gap,
+  start_angle: Int,
+  end_angle: Int,
+  height: i16,
+  low: i16,
+  width: u16,
+) {
+  require layer + gap < layer_count, start_angle.abs() <= full_turn
+  require (end_angle - start_angle).abs() <= 2 * column_bins * bin_width
+
+  spec turn = doubled(end_angle) -% doubled(start_angle)
+  claim if is_near(turn, parabolas[layer][gap - 1].max_turn, height, low, width) {
+    (end_angle - start_angle).abs() <= Span(layer, gap).max_turn
+      and turn == 2 * (end_angle - start_angle)
+  }
+
+  span_is_sound(layer, gap)
+  parabola_fits(layer, gap, 0)
+}
+
 // The build works out that these hold of every parabola, at every turn.
 fn Parabola.fits(self, turn: Int, reach: Int) -> Bool { @covers(square_of(doubled(turn)), reach) }
 
