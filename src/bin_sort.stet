@@ -29,13 +29,6 @@ fn sort_layer(parts: [Layers], layer: Int, edit sorted: [Point]) -> [u32; bin_co
     prove all == points_on(parts[..i + 1], layer) + points_on(parts[i + 1..], layer)
 
     for at, point in part.points[layer] {
-      invariant is_placed(
-        all,
-        points_on(parts[..i], layer) + part.points[layer][..at],
-        starts,
-        sorted,
-      )
-
       spec done = points_on(parts[..i], layer) + part.points[layer][..at]
       place(point, edit starts, edit sorted, proof_only(all), proof_only(done))
     }

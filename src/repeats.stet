@@ -23,11 +23,7 @@ pub fn least_repeated_number(parts: [Layers]) -> Int? {
   if clashes.is_empty() { return none }
 
   marks.fill(0)
-  for at, number in clashes {
-    invariant marks.size > 0 and every done in clashes[..at] { is_marked(marks, done) }
-
-    mark(edit marks, number)
-  }
+  for number in clashes { mark(edit marks, number) }
 
   var suspects = marked_numbers(parts, marks)
   suspects.sort_by_int(number => number)

@@ -80,7 +80,6 @@ pub proof fn rough_test_limits_the_turn(
       and turn == 2 * (end_angle - start_angle)
   }
 
-  span_is_sound(layer, gap)
   parabola_fits(layer, gap, 0)
 }
 

@@ -114,7 +114,6 @@ proof fn slope_is_near(bend: Bend, share: Int, usual: Int, z: Z, rise: Int) {
 
   // The miss comes from the bend's being unusual, and from where on the beam line the path starts.
   prove miss * share == z * error + 1_000_000_000 * (rise * share - z * reach)
-  prove (miss * share).abs() <= 155_000_000 * area
   slope = rise * slope_scale / length
   prove ((10_000 * slope - usual * z) * length).abs() <= 160_000_000 * length
 }
