@@ -3,8 +3,13 @@
 ## Open questions
 - SPEC.md gives no detector, units or file formats. The ones in README.md are invented here.
 - SPEC.md wants every collision finished quickly, but hits that pile up in one spot can be joined
-  in a number of ways that grows with the cube of the pile. Speed wins: the search is cut short
-  there, and the command says so. Should such a collision be refused instead?
+  in a number of ways that grows with the cube of the pile. The search is cut short there, and the
+  command warns but exits with 0. That bends two of the rules below:
+  - Rule 4. Two piles of 64 hits beside a track can cut it, so that it's printed as two tracks.
+  - Rule 7. Piles that are at the limits still take hundreds of times as long as other hits.
+
+  Should such a collision be refused instead, or have an exit code of its own? Lower limits would
+  be quicker, but would cut more tracks.
 
 ## Rules that must always hold
 1. No hit belongs to two tracks.

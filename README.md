@@ -110,5 +110,6 @@ also hold if no track were found.
 - The curvatures, against a plain fit and against floating-point geometry.
 - How well it does, against the simulator's truth. It finds about 99.9% of the particles, under 0.1%
   of its tracks are fake, and curvatures are good to about 0.001 / m.
-- That it finishes quickly, even if the hits pile up. A hundred thousand hits in piles that are just
-  under the limits took about 6 s and 120 MB.
+- That it finishes even if the hits pile up, though not quickly. A hundred thousand hits in piles at
+  the limits have taken up to 35 s on one thread, 13 s on four cores, and 120 MB. That depends on
+  the order of their lines. slow/full_piles.sh runs the slowest that are known.
