@@ -74,16 +74,17 @@ also hold if no track were found.
 **Proved**
 - *Reading.* Parsing doesn't panic on any bytes. No two hits of an accepted file have the same
   number, and a number is only refused as repeated if it really is.
-- *Sectors.* For any number of sectors, each hit at which a link could start is searched for links
-  exactly once. No segment ends beyond the margin that a sector adds on each side.
+- *Sectors.* For any number of sectors, each hit at which a link could start is in exactly one of
+  the batches that are linked. No segment ends over 7/320 of a turn beyond its column, which is the
+  margin that a sector is meant to add on each side.
 - *The quick ways' arithmetic,* for any one pair of hits or of segments:
   - The rough test passes every segment, and no pair from neighboring columns that turns too far.
   - A pair that it measures gets the plain curvature and slope, though one division is estimated in
     F32, or is marked as no segment if the plain way would refuse it.
   - The low 16 bits of two segments' slopes give their whole difference.
   - The quick test of links passes every one that's smooth enough.
-- *Chains.* In one step, the plain way gives a segment the longest and then the smoothest chain that
-  its links offer. So does the quick way, unless it gives up.
+- *Chains.* In one step that starts from empty cells, the plain way gives a segment the longest and
+  then the smoothest chain that its links offer. So does the quick way, unless it gives up.
 - *Competition.* In a round, no two winners share a hit. Given the candidates' scores and marks,
   one wins exactly if it isn't marked as having to wait, and no rival for any of its hits is
   longer, or as long and smoother, or equal in both with a lower first hit number. That takes those
@@ -93,7 +94,8 @@ also hold if no track were found.
 **Only tested**
 - That each line is read rightly, and that a bad one is refused.
 - That the search finds all the segments, links and chains. That includes the vector code's putting
-  the right hits in each lane, and a sector's keeping the segments that it needs. It also includes
+  the right hits in each lane, a sector's adding its margin and keeping the segments that it needs,
+  and the linking of every hit in a batch. It also includes the emptying of cells between rounds,
   each score's being that of its hits, the marks, ties between chains from one hit, and that only
   chains which can't win are left out. They're compared with a slow model that has no sectors, on
   bundles that straddle a boundary, on crowded patches and on piles at the limits. The model shares
