@@ -36,8 +36,8 @@ positive if the angle rises on the way. Its roughness is 100 times the sum of th
 kinks, so lower is smoother.
 
 The exit code is 1 for a mistake in the hits, 2 for a wrong option or an unreadable file, and 3 if
-output was lost. If hits are too crowded to search in full, `find` still succeeds, and warns on
-standard error (see NOTES.md).
+output was lost, or 141 if that's because its pipe was closed. If hits are too crowded to search in
+full, `find` still succeeds, and warns on standard error (see NOTES.md).
 
 ## How it works
 1. **Segments** (src/sectors.stet). Each thread takes a sector, and joins each hit to those one or
