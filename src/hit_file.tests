@@ -37,7 +37,7 @@ fn expect_same_as_plain(text: [u8], piece_size: Size = 1 << 15) {
 }
 
 test "comments, blank lines, tabs and CR LF are accepted, and hits come back in order" {
-  expect parse("# a collision\n\n9223372036854775807\t9 359999 750000\r\n 0 0 0 -750000 # x") == [
+  expect parse("# a collision\n\n9223372036854775807\t9 359999 750000\r\n 0 0 0 -750000 # x\n") == [
     Hit { number: 0, layer: 0, angle: 0, z: -750_000 },
     Hit { number: Int.max_value(), layer: 9, angle: 359_999, z: 750_000 },
   ]
@@ -45,15 +45,15 @@ test "comments, blank lines, tabs and CR LF are accepted, and hits come back in 
 }
 
 test "a bad line is refused, with its number and its problem" {
-  expect parse("1 0 0 0\n\n2 0 0") fails :bad_line(3, :field_count)
-  expect parse("1 0 0 0 0") fails :bad_line(1, :field_count)
-  expect parse("{each("-1", "x", "9223372036854775808")} 0 0 0") fails :bad_line(1, :number)
+  expect parse("1 0 0 0\n\n2 0 0\n") fails :bad_line(3, :field_count)
+  expect parse("1 0 0 0 0\n") fails :bad_line(1, :field_count)
+  expect parse("{each("-1", "x", "9223372036854775808")} 0 0 0\n") fails :bad_line(1, :number)
 }
 
 test "a hit outside the detector is refused" {
-  expect parse("1 {each("-1", "10", "256")} 0 0") fails :bad_line(1, :layer)
-  expect parse("1 0 {each("-1", "360000", "1.5")} 0") fails :bad_line(1, :angle)
-  expect parse("1 0 0 {each("-750001", "750001", "-")}") fails :bad_line(1, :z)
+  expect parse("1 {each("-1", "10", "256")} 0 0\n") fails :bad_line(1, :layer)
+  expect parse("1 0 {each("-1", "360000", "1.5")} 0\n") fails :bad_line(1, :angle)
+  expect parse("1 0 0 {each("-750001", "750001", "-")}\n") fails :bad_line(1, :z)
 }
 
 test "two hits can't share a number" {
@@ -64,7 +64,7 @@ test "what's written reads back the same" (places: List<(Layer, Angle, Z)>) {
   var hits = List<Hit>()
   for number, (layer, angle, z) in places { hits.push(Hit { number, layer, angle, z }) }
 
-  expect parse(hits.reversed().map(line_for).join("\n")) == hits
+  expect parse(hits.reversed().map(hit => "{line_for(hit)}\n").join("")) == hits
 }
 
 test "it doesn't matter where the file is cut into pieces" {
@@ -102,8 +102,8 @@ test "generated files have the plain reader's result" (line_count: u8, piece_siz
 test "the least repeated number is named, even among numbers with the same low bits" (
   picks: List<(u8, Layer)>,
 ) {
-  lines = picks.map(((pick, layer)) => "{(Int(pick % 4) << 40) + 32 * Int(pick / 4)} {layer} 0 0")
-  expect_same_as_plain(lines.join("\n"), 30)
+  lines = picks.map(((pick, layer)) => "{(Int(pick % 4) << 40) + 32 * Int(pick / 4)} {layer} 0 0\n")
+  expect_same_as_plain(lines.join(""), 30)
 }
 
 test "lines are counted across the parts of a file, and the first bad one is named" {

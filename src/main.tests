@@ -9,6 +9,7 @@ const five_and_a_stray = """
   5 2 10000 0
   2 3 189432 -61069
   0 4 189858 -74091
+
   """
 
 fn with_tool(scene: fn()) {
@@ -45,7 +46,7 @@ test "find refuses bad input, and prints no tracks" with scenarios {
 }
 
 test "find says when hits are too crowded to search in full" with scenarios {
-  piles = List.filled_by(67, n => "{n} {min(n, 2)} 0 0").join("\n")
+  piles = List.filled_by(67, n => "{n} {min(n, 2)} 0 0\n").join("")
   with_tool(() => {
     expect run_command("find", input: piles) == CommandResult {
       stdout: List.filled_by(67, n => "unused {n}\n").join(""),
