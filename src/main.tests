@@ -1,5 +1,5 @@
 // These tests run the real main on a simulated machine.
-import server/scenarios { CommandResult, run_command, start_command }
+import server/scenarios { CommandResult, run_command, start_command, write_file }
 
 const five_and_a_stray = """
   # number layer angle z
@@ -42,6 +42,35 @@ test "find refuses bad input, and prints no tracks" with scenarios {
     expect run_command("find x")
       == CommandResult { exit_code: 2, stderr: "tracks: \"x\": no such file or folder\n" }
     expect run_command("find --threads 0 hits").exit_code == 2
+  })
+}
+
+fn refused_as_cut_off(line_number: Int) -> CommandResult {
+  reason = "the last line has no ending, so the file may have been cut off"
+  CommandResult { exit_code: 1, stderr: "tracks: line {line_number}: {reason}\n" }
+}
+
+test "find refuses input that was cut off, whatever its last line holds" with scenarios {
+  (text, line_number) = each(
+    (five_and_a_stray.trim_suffix("1\n"), 7),
+    (five_and_a_stray + "6 3 18", 8),
+    (five_and_a_stray + "  ", 8),
+    (five_and_a_stray + "0 9 0 0\n# the e", 9),  // It repeats a number too.
+    (five_and_a_stray.replace("\n", "\r"), 1),
+  )
+  with_tool(() => {
+    write_file("cut", text)
+    expect run_command("find cut") == refused_as_cut_off(line_number)
+    expect run_command("find", input: text) == refused_as_cut_off(line_number)
+  })
+}
+
+test "a bad line is named ahead of a missing ending" with scenarios {
+  with_tool(() => {
+    expect run_command("find", input: "1 0 0 0\n2 10 0 0\n3 0 0 0") == CommandResult {
+      exit_code: 1,
+      stderr: "tracks: line 2: the layer has to be a whole number from 0 to 9\n",
+    }
   })
 }
 
