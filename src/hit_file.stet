@@ -23,6 +23,8 @@ pub fn Error.message(self) -> Text {
   }
 }
 
+pub spec fn is_cut_off(text: [u8]) -> Bool { text.size > 0 and text[text.size - 1] != '\n' }
+
 // Takes a file a few lines at a time, so that the whole of its text is never in memory.
 pub type Parser {
   piece_size: Size,  // How much text each thread takes at once.
@@ -32,6 +34,8 @@ pub type Parser {
 }
 
 pub fn Parser.new(piece_size: Size = 1 << 15) -> Parser { Parser { piece_size } }
+
+pub spec fn Parser.has_bad_line(self) -> Bool { @problem is not none }
 
 // The text has to be whole lines. Only the file's last line may be without its ending.
 pub fn Parser.add(edit self, text: [u8]) {

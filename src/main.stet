@@ -2,7 +2,7 @@ import cli
 import cores
 import io
 import system
-import ./hit_file { Parser }
+import ./hit_file { Parser, is_cut_off }
 import ./reconstruction
 import ./report
 import ./simulation
@@ -37,6 +37,14 @@ fn find(file: cli.FileOrDash?, options: Find) -> u8 {
     }
   }
 
+  // Input that was cut off gives no output. It's refused, unless it can't even be read.
+  claim every contents: List<u8> {
+    if is_input(contents) and is_cut_off(contents) { result is 1 | 2 and io.printed() == "".bytes }
+  }
+
+  // A write could make `is_input` false, and then that claim would say nothing.
+  claim never uses files except [files.read]
+
   if options.threads is some(count) { cores.at_most(count) }
 
   parser = read_hits(file) catch e { return io.report(2, "tracks: {e}") }
@@ -52,11 +60,28 @@ fn find(file: cli.FileOrDash?, options: Find) -> u8 {
   print(report.text(found))
 }
 
+// Says whether all that was read, from a file or from standard input, agrees with `contents`.
+spec fn is_input(contents: [u8]) -> Bool {
+  every io.reader_or_stdin(_) returned input { io.holds(input.name, contents) }
+}
+
 const read_size = 1 << 18
 
 fn read_hits(file: cli.FileOrDash?) -> Parser {
+  claim every contents: List<u8> {
+    if succeeds and is_input(contents) and is_cut_off(contents) { result.has_bad_line() }
+  }
+
   var input = io.reader_or_stdin(file?.path()), parser = Parser(), wanted = read_size
   while input.fill(wanted) >= wanted {
+    invariant input.end == system.no_limit and wanted > 0
+    invariant every io.reader_or_stdin(_) returned opened { opened.name == input.name }
+    invariant every contents: List<u8> {
+      if io.holds(input.name, contents) {
+        input.position() <= contents.size and not is_cut_off(contents[..input.position()])
+      }
+    }
+
     text = input.buffered()
     end = (text.find_last('\n') else -1) + 1
     parser.add(text[..end])

@@ -65,6 +65,26 @@ test "find refuses input that was cut off, whatever its last line holds" with sc
   })
 }
 
+test "a collision is only accepted if it's cut after a whole line" (
+  seed: Int,
+  shows_truth: Bool,
+  uses_cr: Bool,
+) with scenarios {
+  whole =
+    simulation.collide(seed, 3).file(shows_truth).replace("\n", if uses_cr { "\r\n" } else { "\n" })
+  with_tool(() => {
+    for size in 1..=whole.size {
+      text = whole[..size]
+      result = run_command("find", input: text)
+      if text.ends_with("\n") {
+        expect result.exit_code == 0
+      } else {
+        expect result == refused_as_cut_off(text.count("\n") + 1)
+      }
+    }
+  })
+}
+
 test "a bad line is named ahead of a missing ending" with scenarios {
   with_tool(() => {
     expect run_command("find", input: "1 0 0 0\n2 10 0 0\n3 0 0 0") == CommandResult {

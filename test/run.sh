@@ -45,6 +45,18 @@ echo '1 2 3' | cat long - | exits_with 1 "$PROGRAM" find > output 2> errors
 diff /dev/null output
 grep -q '^tracks: line 100003: expected four' errors
 
+# A file that's cut off is refused, even if it ends just where a read does, or in a long line.
+for size in 262143 262144 262145 524288 $(($(wc -c < hits) - 1)); do
+  for whole in hits long; do
+    head -c "$size" "$whole" > cut
+    echo "tracks: line $(($(wc -l < cut) + 1)): the last line has no ending, so the file may have been cut off" > expected
+    exits_with 1 "$PROGRAM" find cut > output 2> errors
+    cat cut | exits_with 1 "$PROGRAM" find >> output 2>> errors
+    diff /dev/null output
+    cat expected expected | diff - errors
+  done
+done
+
 # A number is repeated, however far apart its two lines are.
 echo '0 9 0 0' | cat hits - | exits_with 1 "$PROGRAM" find > output 2> errors
 diff /dev/null output
