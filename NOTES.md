@@ -10,8 +10,6 @@
 
   Should such a collision be refused instead, or have an exit code of its own? Lower limits would
   be quicker, but would cut more tracks.
-- Nothing marks the end of a file of hits, so one that was cut off can be accepted, even in the
-  middle of its last z. Should the last line need an ending, or the file a count of its hits?
 
 ## Rules that must always hold
 1. No hit belongs to two tracks.
@@ -23,15 +21,17 @@
    one that isn't a candidate yet.
 6. The same hits give the same output on every computer, at any thread count and in any line order.
 7. A collision of a hundred thousand hits finishes quickly.
+8. Input that doesn't end with LF, and isn't empty, never gives a track or an unused hit.
 
 ## Other rules
 - Tracks are printed in order of their innermost hits' numbers, and then the unused hits in order.
 - A track can skip any number of layers, but never two in a row.
 - Segments may curve by up to 2.15 / m, and miss their expected z by 0.5 mm, for measurement error.
-- A line ends at LF, and CR counts as a space. So a file that starts with a comment and only has CRs
-  is all comment.
+- A line ends at LF, and CR counts as a space. So a file that only has CR endings is one unfinished
+  line.
 - A file with any bad line gives no tracks. The message names the first such line, once the input
-  has ended.
+  has ended. A last line with no ending is bad for that reason, whatever it holds. A repeated hit
+  number is only reported if no line is bad.
 - Three limits cut the search short. Each prints a warning with a count, and hits that they leave out
   of tracks are listed as unused. An ordinary simulated collision reaches none of them.
   - A hit isn't joined to a layer on which it has over 64 partners, or would have to look through

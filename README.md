@@ -17,7 +17,9 @@ The detector has ten cylindrical layers, with radii of 100, 150, … 550 mm, in 
 field. It measures to 50 µm. Particles start on the beam line within 10 mm of the center, and have
 curvatures of up to 2 / m either way.
 
-Each line of input is a hit, `NUMBER LAYER ANGLE Z`, and `#` starts a comment.
+Each line of input is a hit, `NUMBER LAYER ANGLE Z`, and `#` starts a comment. Every line has to end
+with LF or CR LF, even the last, so that a file which was cut off is refused. But one that's cut
+exactly after an LF can't be told from a whole one, and is accepted. So is empty input.
 
 | Field | A whole number |
 |-|-|
@@ -73,7 +75,9 @@ also hold if no track were found.
 
 **Proved**
 - *Reading.* Parsing doesn't panic on any bytes. No two hits of an accepted file have the same
-  number, and a number is only refused as repeated if it really is.
+  number, and a number is only refused as repeated if it really is. If the input isn't empty and
+  doesn't end with LF, `find` prints nothing on standard output, and exits with 1, or with 2 if it
+  can't be read. That takes the file not to change while it's read.
 - *Sectors.* For any number of sectors, each hit at which a link could start is in exactly one of
   the batches that are linked. No segment ends over 7/320 of a turn beyond its column, which is the
   margin that a sector is meant to add on each side.
@@ -92,7 +96,7 @@ also hold if no track were found.
   the rest.
 
 **Only tested**
-- That each line is read rightly, and that a bad one is refused.
+- That each line is read rightly, and that a bad one is refused, with the right number and message.
 - That the search finds all the segments, links and chains. That includes the vector code's putting
   the right hits in each lane, a sector's adding its margin and keeping the segments that it needs,
   and the linking of every hit in a batch. It also includes the emptying of cells between rounds,

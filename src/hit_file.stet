@@ -12,6 +12,7 @@ pub table Problem | message: Str {
   layer           | "the layer has to be a whole number from 0 to 9"
   angle           | "the angle has to be a whole number from 0 to 359999"
   z               | "z has to be a whole number from -750000 to 750000"
+  no_ending       | "the last line has no ending, so the file may have been cut off"
 }
 
 pub type Error = bad_line(line_number: i128, Problem) | repeated_number(Int)
@@ -37,14 +38,20 @@ pub fn Parser.new(piece_size: Size = 1 << 15) -> Parser { Parser { piece_size } 
 
 pub spec fn Parser.has_bad_line(self) -> Bool { @problem is not none }
 
-// The text has to be whole lines. Only the file's last line may be without its ending.
+// The text has to be whole lines, or the file is refused.
 pub fn Parser.add(edit self, text: [u8]) {
   if @problem is not none { return }
-  for parsed in take parallel.map(pieces(text, @piece_size), parse_piece) {
+  end = (text.find_last('\n') else -1) + 1
+  for parsed in take parallel.map(pieces(text[..end], @piece_size), parse_piece) {
     @line_counts.push(parsed.line_count)
     @problem = parsed.problem
     if @problem is not none { return }
     @parts.push(take parsed.hits)
+  }
+
+  if end < text.size {
+    @line_counts.push(1)
+    @problem = :no_ending
   }
 }
 

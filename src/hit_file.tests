@@ -10,7 +10,12 @@ fn parse(text: [u8], piece_size: Size = 1 << 15) -> List<Hit> {
 
 fn plain_parse(text: [u8]) -> List<Hit> {
   var hits = List<Hit>()
-  for index, line in text.split('\n') {
+  lines = text.split('\n').list()
+  for index, line in lines {
+    if index == lines.size - 1 and not line.is_empty() {
+      fail Error.bad_line(index + 1, :no_ending)
+    }
+
     parsed = parse_line(line) catch problem { fail Error.bad_line(index + 1, problem) }
     if parsed is some(hit) { hits.push(hit) }
   }
@@ -72,6 +77,7 @@ test "it doesn't matter where the file is cut into pieces" {
   text = "1 0 0 0\n\n2 1 5 5 # two\n3 2 9 9\n"
   expect parse(text, piece_size) == parse(text) and parse(text).size == 3
   expect parse("{text}4 0 0\nx 0 0 0", piece_size) fails :bad_line(5, :field_count)
+  expect parse("{text}4 0 0 0", piece_size) fails :bad_line(5, :no_ending)
 }
 
 test "any one wrong byte in a usual line has the plain reader's result" {
@@ -97,6 +103,7 @@ test "generated files have the plain reader's result" (line_count: u8, piece_siz
   }
 
   expect_same_as_plain(text, piece_size)
+  expect_same_as_plain(text[..Sim.below(text.size + 1)], piece_size)
 }
 
 test "the least repeated number is named, even among numbers with the same low bits" (
