@@ -104,6 +104,47 @@ test "find says when hits are too crowded to search in full" with scenarios {
   })
 }
 
+// Returns a line for each of `counts[layer]` hits on each layer. They're all on one straight line.
+fn piles_of(counts: [Int], first_number: Int = 0) -> Text {
+  var text = "", number = first_number
+  for layer, count in counts {
+    for _ in 0..count {
+      text.add("{number} {layer} 90000 0\n")
+      number += 1
+    }
+  }
+
+  text
+}
+
+test "a search that was cut short exits with 4, and still prints its tracks" with scenarios {
+  (counts, exit_code, stderr) = each(
+    ([1, 64, 0], 0, ""),
+    (
+      [1, 65, 0],
+      4,
+      "tracks: warning: hits that weren't joined to a layer because it's too crowded: 1\n",
+    ),
+    ([1, 8, 8], 0, ""),
+    ([1, 5, 13], 4, "tracks: warning: hits that kept only their best 64 links: 1\n"),
+  )
+  input = (five_and_a_stray + piles_of(counts, 10)).replace("\n", each("\n", "\r\n"))
+  stdout = "track curvature 0.2965 roughness 22 hits 4 3 1 2 0\nunused 5\n"
+    + List.filled_by(counts.sum(), n => "unused {10 + n}\n").join("")
+  with_tool(() => {
+    expect run_command("find", input) == CommandResult { exit_code, stdout, stderr }
+    expect run_command("find --threads 1", input) == CommandResult { exit_code, stdout, stderr }
+  })
+}
+
+test "a track that piles have cut short doesn't pass for a whole one" with scenarios {
+  with_tool(() => {
+    result = run_command("find", input: piles_of([1, 1, 1, 1, 1, 65, 65, 1, 1, 1]))
+    expect result.stdout.starts_with("track curvature 0.0000 roughness 0 hits 0 1 2 3 4\nunused")
+    expect result.exit_code == 4
+  })
+}
+
 test "simulate prints a collision" with scenarios {
   with_tool(() => {
     expect run_command("simulate --hits 40 --seed 3")
