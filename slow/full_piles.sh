@@ -4,6 +4,7 @@
 #
 # usage: PROGRAM=tmp/tracks slow/full_piles.sh
 set -eu
+. "$(dirname "$0")/../test/helpers.sh"
 
 work=$(mktemp -d)
 trap 'rm -r "$work"' EXIT
@@ -19,7 +20,8 @@ sort -rn "$work/rising" > "$work/falling"
 
 for order in rising falling; do
   start=$(date +%s)
-  timeout 120 "$PROGRAM" find --threads 1 "$work/$order" > "$work/$order.tracks" 2> "$work/warnings"
+  exits_with 4 timeout 120 "$PROGRAM" find --threads 1 "$work/$order" \
+    > "$work/$order.tracks" 2> "$work/warnings"
   echo "$order numbers took $(($(date +%s) - start)) s"
   grep -q 'kept only their best 64 links' "$work/warnings"
 done

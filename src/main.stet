@@ -3,7 +3,7 @@ import cores
 import io
 import system
 import ./hit_file { Parser, is_cut_off }
-import ./reconstruction
+import ./reconstruction { Crowding }
 import ./report
 import ./simulation
 
@@ -28,13 +28,19 @@ data Simulate {
 Command is cli.Cli
 
 fn find(file: cli.FileOrDash?, options: Find) -> u8 {
-  // If it succeeds, all that it has printed is a sound reconstruction of the hits that it read.
-  claim if result == 0 {
+  // With 0 or 4, all that it has printed is a sound reconstruction of the hits that it read.
+  claim if result is 0 | 4 {
     any Parser.finish(_) returned hits {
       any reconstruction.reconstruct(_, _, _) returned found {
         found.is_sound(hits) and io.printed() is some(output) and report.is_listing(output, found)
       }
     }
+  }
+
+  // A full search exits with 0, and one that was cut short with 4, unless output is lost.
+  claim every reconstruction.reconstruct(_, _, _) returned found {
+    (result == 0) == (found.crowding == Crowding {} and io.with_stdout returned _)
+      and (result == 4) == (found.crowding != Crowding {} and io.with_stdout returned _)
   }
 
   // Input that was cut off gives no output. It's refused, unless it can't even be read.

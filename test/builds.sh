@@ -2,6 +2,7 @@
 # Other computers run other vector instructions. So this makes a build without AVX-512, and a
 # development build, which has no vectors and keeps every guard. Both have to agree with $PROGRAM.
 set -eu
+. "$(dirname "$0")/helpers.sh"
 
 if ! command -v stet > /dev/null; then
   echo "stet isn't on the PATH" > "$SKIP_FILE"
@@ -15,9 +16,10 @@ stet build "$here/../src/main.stet" --dev -o "$PWD/scalar" > log 2>&1 || { cat l
 "$PROGRAM" simulate --seed 11 > simulated
 for kind in shuffled renumbered squeezed stretched piled doubled; do
   python3 "$here/inputs.py" "$kind" < simulated > hits
-  "$PROGRAM" find hits > expected 2>&1
+  case $kind in squeezed | piled) exit_code=4 ;; *) exit_code=0 ;; esac
+  exits_with "$exit_code" "$PROGRAM" find hits > expected 2>&1
   for build in narrow scalar; do
-    "./$build" find hits > output 2>&1
+    exits_with "$exit_code" "./$build" find hits > output 2>&1
     cmp -s output expected || { echo "the $build build has other tracks for $kind hits"; exit 1; }
   done
 done

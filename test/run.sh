@@ -1,19 +1,12 @@
 #!/bin/sh
 # Runs the built program, $PROGRAM, on collisions of full size. It starts in an empty folder.
 set -eu
+. "$(dirname "$0")/helpers.sh"
 
 # Runs a command, which has to succeed, print `tracks` and give no warning.
 same_tracks() {
   "$@" > again 2>&1
   cmp again tracks
-}
-
-# Takes an exit code, and a command that has to end with it.
-exits_with() {
-  expected=$1 code=0
-  shift
-  "$@" || code=$?
-  [ "$code" = "$expected" ]
 }
 
 # In the collisions with seeds 10, 23 and 227, a particle that grazes another was once found twice.
@@ -49,7 +42,8 @@ grep -q '^tracks: line 100003: expected four' errors
 for size in 262143 262144 262145 524288 $(($(wc -c < hits) - 1)); do
   for whole in hits long; do
     head -c "$size" "$whole" > cut
-    echo "tracks: line $(($(wc -l < cut) + 1)): the last line has no ending, so the file may have been cut off" > expected
+    echo "tracks: line $(($(wc -l < cut) + 1)): the last line has no ending," \
+      "so the file may have been cut off" > expected
     exits_with 1 "$PROGRAM" find cut > output 2> errors
     cat cut | exits_with 1 "$PROGRAM" find >> output 2>> errors
     diff /dev/null output

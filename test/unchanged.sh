@@ -2,13 +2,14 @@
 # The checksums are of the tracks and warnings that the first, plain version of `find` printed for
 # these inputs, given today's rule about who waits. They're too large for the model in src/model.tests.
 set -eu
+. "$(dirname "$0")/helpers.sh"
 
-# Takes a seed, a number of hits, a kind from inputs.py and a checksum.
+# Takes a seed, a number of hits, a kind from inputs.py, a checksum and an exit code.
 check() {
   "$PROGRAM" simulate --seed "$1" --hits "$2" > simulated
   python3 "$(dirname "$0")/inputs.py" "$3" < simulated > hits
   for cores in 1 4 13 32; do
-    STET_CORES=$cores "$PROGRAM" find hits > output 2>&1
+    exits_with "$5" env STET_CORES=$cores "$PROGRAM" find hits > output 2>&1
     sum=$(cksum < output | cut -d ' ' -f 1)
     [ "$sum" = "$4" ] || { echo "$2 $3 hits have other tracks, on $cores cores"; exit 1; }
   done
@@ -17,11 +18,11 @@ check() {
   python3 "$(dirname "$0")/rules.py" hits tracks
 }
 
-check 1 100000 shuffled 2540987023
-check 2 100000 renumbered 3936722242
-check 3 100000 squeezed 594871181
-check 4 100000 stretched 1310104415
-check 5 100000 piled 3996173121
-check 6 100000 doubled 2627584870
-check 7 210000 shuffled 2531689556
-check 8 3000 shuffled 1728608100
+check 1 100000 shuffled 2540987023 0
+check 2 100000 renumbered 3936722242 0
+check 3 100000 squeezed 594871181 4
+check 4 100000 stretched 1310104415 0
+check 5 100000 piled 3996173121 4
+check 6 100000 doubled 2627584870 0
+check 7 210000 shuffled 2531689556 0
+check 8 3000 shuffled 1728608100 0

@@ -1,0 +1,29 @@
+#!/bin/sh
+# A search that's cut short exits with 4 whatever becomes of its warnings, unless output is lost.
+set -eu
+. "$(dirname "$0")/helpers.sh"
+
+# Descriptor 4 is a pipe that nobody reads.
+mkfifo pipe
+exec 3<> pipe 4> pipe 3<&-
+
+# The first count's output fits in a buffer, and the second's doesn't.
+for count in 66 100000; do
+  awk "BEGIN { for (i = 0; i < $count; i++) print i, (i > 0), 0, 0 }" > hits
+  exits_with 4 "$PROGRAM" find hits > tracks 2> warnings
+  grep -q 'too crowded' warnings
+
+  exits_with 4 "$PROGRAM" find hits > again 2>&-
+  cmp again tracks
+  exits_with 4 "$PROGRAM" find hits > again 2>&4
+  cmp again tracks
+
+  exits_with 3 "$PROGRAM" find hits >&- 2> warnings
+  exits_with 141 "$PROGRAM" find hits >&4 2> warnings
+
+  if [ -e /dev/full ]; then
+    exits_with 4 "$PROGRAM" find hits > again 2> /dev/full
+    cmp again tracks
+    exits_with 3 "$PROGRAM" find hits > /dev/full 2> warnings
+  fi
+done
