@@ -1,27 +1,23 @@
 # Notes
 
 ## Open questions
-- SPEC.md gives no detector, units or file formats. The ones in README.md are invented here.
-- SPEC.md wants every collision finished quickly, but hits that pile up in one spot can be joined
-  in a number of ways that grows with the cube of the pile. The search is cut short there, and the
-  command warns but exits with 0. That bends two of the rules below:
-  - Rule 4. Two piles of 64 hits beside a track can cut it, so that it's printed as two tracks.
-  - Rule 7. Piles that are at the limits still take hundreds of times as long as other hits.
-
-  Should such a collision be refused instead, or have an exit code of its own? Lower limits would
-  be quicker, but would cut more tracks.
+None.
 
 ## Rules that must always hold
 1. No hit belongs to two tracks.
 2. No hit is lost or invented: each one is in a track or is listed as unused.
 3. A track moves outward, with at most one hit on each layer.
-4. A track that crosses a sector boundary appears once, and whole.
+4. A track that crosses a sector boundary appears once, and whole. The limits on the search may leave
+   a track short or in two pieces, but only in a run that exits with 4.
 5. When candidates want the same hit, the longer wins, then the smoother, then the one with the
    lower hit numbers. No track takes a hit from a longer or smoother chain that's still free, even
    one that isn't a candidate yet.
 6. The same hits give the same output on every computer, at any thread count and in any line order.
-7. A collision of a hundred thousand hits finishes quickly.
+7. A collision of a hundred thousand hits finishes quickly, unless they pile up. README.md gives the
+   time that piles take.
 8. Input that doesn't end with LF, and isn't empty, never gives a track or an unused hit.
+9. `find` never exits with 0 after a search that was cut short, and the same hits give the same exit
+   code at any thread count and in any line order.
 
 ## Other rules
 - Tracks are printed in order of their innermost hits' numbers, and then the unused hits in order.

@@ -39,7 +39,9 @@ kinks, so lower is smoother.
 
 The exit code is 1 for a mistake in the hits, 2 for a wrong option or an unreadable file, and 3 if
 output was lost, or 141 if that's because its pipe was closed. If hits are too crowded to search in
-full, `find` still succeeds, and warns on standard error (see NOTES.md).
+full (see NOTES.md), `find` still prints its tracks and unused hits, but some tracks may be missing,
+short or in two pieces. It warns on standard error, and exits with 4 even if that can't be written.
+Lost output outranks that, and keeps its 3 or 141.
 
 ## How it works
 1. **Segments** (src/sectors.stet). Each thread takes a sector, and joins each hit to those one or
@@ -64,8 +66,8 @@ for ties, and wherever hits are crowded enough to come near a limit.
 The proofs are about runs that finish, and don't rule out a panic outside the parser.
 
 **Checked on every run.** Each track is checked as it enters a ledger (src/ledger.stet), and the
-program stops rather than record a bad one. With those checks, it's proved of the very bytes that a
-successful `find` prints that:
+program stops rather than record a bad one. With those checks, it's proved of the very bytes that
+`find` prints, if it exits with 0 or 4, that:
 - each hit that was read is listed once, in a track or as unused, and no other number is
 - each track has five hits or more, and each of them is one or two layers beyond the last
 - the tracks and the unused hits are in order, and each line has the form that's shown above
@@ -94,6 +96,8 @@ also hold if no track were found.
   longer, or as long and smoother, or equal in both with a lower first hit number. That takes those
   numbers to differ. Leaving out a chain that's another's without its first hit changes nothing for
   the rest.
+- *The exit code.* Once it has searched, `find` exits with 0 if the search counted no place where it
+  was cut short, and with 4 if it counted any. If writing the output fails, it exits with neither.
 
 **Only tested**
 - That each line is read rightly, and that a bad one is refused, with the right number and message.
@@ -104,6 +108,9 @@ also hold if no track were found.
   chains which can't win are left out. They're compared with a slow model that has no sectors, on
   bundles that straddle a boundary, on crowded patches and on piles at the limits. The model shares
   only the arcs, each of which is compared with floating-point geometry, as the weights are.
+- That the search counts each place where it's cut short, so that the exit code is the same at any
+  thread count and in any line order. The counts are compared with the model's, and each limit is
+  tried from both sides. test/streams.sh tries the exit code when output or warnings are lost.
 - That no track takes a hit from a longer or smoother chain that's still free. It's tried on
   particles that graze each other among stray hits.
 - That a track which crosses a sector boundary is found, and whole. Each of the 528 possible sectors

@@ -59,11 +59,11 @@ fn find(file: cli.FileOrDash?, options: Find) -> u8 {
   }
 
   found = reconstruction.reconstruct(hits, sector_count: cores.count())
-  for warning in report.warnings(found.crowding) {
-    Log.line("tracks: warning: {system.unquoted_line(warning)}")
-  }
+  warnings = report.warnings(found.crowding)
+  for warning in warnings { Log.line("tracks: warning: {system.unquoted_line(warning)}") }
 
-  print(report.text(found))
+  exit_code = print(report.text(found))
+  if exit_code == 0 and not warnings.is_empty() { 4 } else { exit_code }
 }
 
 // Says whether all that was read, from a file or from standard input, agrees with `contents`.

@@ -101,6 +101,7 @@ test "find says when hits are too crowded to search in full" with scenarios {
   piles = List.filled_by(67, n => "{n} {min(n, 2)} 0 0\n").join("")
   with_tool(() => {
     expect run_command("find", input: piles) == CommandResult {
+      exit_code: 4,
       stdout: List.filled_by(67, n => "unused {n}\n").join(""),
       stderr: "tracks: warning: hits that weren't joined to a layer because it's too crowded: 2\n",
     }

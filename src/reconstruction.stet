@@ -23,9 +23,9 @@ pub fn Track.hits(self) -> [Int] { @slots[..@length] }
 
 // Counts of where the search was cut short, so that tracks may have been missed.
 pub data Crowding {
-  unjoined_hits: Int = 0,
-  partly_linked_hits: Int = 0,
-  unsettled_candidates: Int = 0,
+  unjoined_hits: Size = 0,
+  partly_linked_hits: Size = 0,
+  unsettled_candidates: Size = 0,
 }
 
 // The tracks and the unused hits are in no particular order.
