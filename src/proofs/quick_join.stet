@@ -79,8 +79,6 @@ pub proof fn rough_test_limits_the_turn(
     (end_angle - start_angle).abs() <= Span(layer, gap).max_turn
       and turn == 2 * (end_angle - start_angle)
   }
-
-  parabola_fits(layer, gap, 0)
 }
 
 // The build works out that these hold of every parabola, at every turn.
