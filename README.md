@@ -78,8 +78,8 @@ also hold if no track were found.
 **Proved**
 - *Reading.* Parsing doesn't panic on any bytes. No two hits of an accepted file have the same
   number, and a number is only refused as repeated if it really is. If the input isn't empty and
-  doesn't end with LF, `find` prints nothing on standard output, and exits with 1, or with 2 if it
-  can't be read. That takes the file not to change while it's read.
+  doesn't end with LF, `find` prints nothing on standard output, and exits with 1 or 2. That takes the
+  file not to change while it's read. That the code is 1 whenever it can be read is only tested.
 - *Sectors.* For any number of sectors, each hit at which a link could start is in exactly one of
   the batches that are linked. No segment ends over 7/320 of a turn beyond its column, which is the
   margin that a sector is meant to add on each side.
