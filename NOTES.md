@@ -13,11 +13,16 @@ None.
    lower hit numbers. No track takes a hit from a longer or smoother chain that's still free, even
    one that isn't a candidate yet.
 6. The same hits give the same output on every computer, at any thread count and in any line order.
+   That includes the numbers that `--vertices` adds.
 7. A collision of a hundred thousand hits finishes quickly, unless they pile up. README.md gives the
-   time that piles take.
+   time that piles take. `--vertices` adds little, even if every track has the same start.
 8. Input that doesn't end with LF, and isn't empty, never gives a track or an unused hit.
 9. `find` never exits with 0 after a search that was cut short, and the same hits give the same exit
    code at any thread count and in any line order.
+10. With `find --vertices`, each track names the nearest listed vertex within 300 µm of its start, or
+    none if there's none. Each vertex's count is exactly the number of tracks that name it.
+11. `find --vertices` never changes which hits are in which track or unused, nor a curvature, a
+    roughness, a warning or the exit code.
 
 ## Other rules
 - Tracks are printed in order of their innermost hits' numbers, and then the unused hits in order.
@@ -37,3 +42,7 @@ None.
   - Candidates that are left after the last round don't become tracks.
 - The simulator's layers miss 2% of the particles, and 5% of its hits are noise. Particles don't
   scatter or lose energy, and the search makes no allowance for that.
+- A direction, slope or start that's within a tenth of its last digit of halfway may be rounded either
+  way, but the same hits always round the same way.
+- With `simulate --vertices`, noise is drawn from paths that start at the same points, in turn. The
+  points are drawn independently, so they can be too close together for `find` to tell apart.
