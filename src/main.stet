@@ -5,7 +5,7 @@ import system
 import ./hit_file { Parser, is_cut_off }
 import ./reconstruction { Crowding }
 import ./report
-import ./simulation
+import ./simulation { VertexCount }
 
 // Reconstructs the paths of particles from the hits that they left in a detector.
 type Command =
@@ -20,9 +20,10 @@ data Find {
 type ThreadCount = Int where it >= 1, "has to be at least 1"
 
 data Simulate {
-  hits: Size = 100_000,  // how many hits it has
-  seed: Int = 1,         // which collision to make
-  truth: Bool,           // say in a comment which particle left each hit
+  hits: Size = 100_000,    // how many hits it has
+  seed: Int = 1,           // which collision to make
+  truth: Bool,             // say in a comment which particle left each hit
+  vertices: VertexCount?,  // start the particles from this many points, and say which in --truth
 }
 
 Command is cli.Cli
@@ -100,7 +101,8 @@ fn read_hits(file: cli.FileOrDash?) -> Parser {
 }
 
 fn simulate(options: Simulate) -> u8 {
-  print([simulation.collide(options.seed, options.hits).file(options.truth).into_bytes()])
+  collision = simulation.collide(options.seed, options.hits, options.vertices else 1)
+  print([collision.file(options.truth, shows_starts: options.vertices is not none).into_bytes()])
 }
 
 fn print(parts: [List<u8>]) -> u8 {

@@ -196,6 +196,20 @@ test "simulate prints a collision" with scenarios {
   })
 }
 
+test "simulate takes from 1 to 100 vertices" with scenarios {
+  with_tool(() => {
+    for count in [1, 100] {
+      expect run_command("simulate --hits 40 --truth --vertices {count}")
+        == CommandResult { stdout: simulation.collide(1, 40, count).file(true, shows_starts: true) }
+    }
+
+    for count in ["0", "101", "-1", "2.5", "many", ""] {
+      result = run_command("simulate --hits 10 --vertices {count}")
+      expect result.exit_code == 2 and result.stdout == "" and result.stderr.contains("vertices")
+    }
+  })
+}
+
 test "a reader that goes away ends the tool with 141" with scenarios {
   with_tool(() => {
     process = start_command("simulate --hits 10")

@@ -23,6 +23,8 @@ pub data Deposit { hit: Hit, particle: Int? }
 // The deposits are in order of their hits' numbers, which count from 0.
 pub data Collision { particles: List<Particle>, deposits: List<Deposit> }
 
+pub type VertexCount = Int where 1 <= it <= 100, "has to be from 1 to 100"
+
 // Returns the hit that a detector with no measurement error would record.
 pub fn Particle.exact_hit(self, number: Int, layer: Layer) -> Hit {
   @displaced_hit(number, layer, 0.0, 0.0)
@@ -56,13 +58,14 @@ fn random_particle(edit rng: Rng, vertex_z: F64) -> Particle {
   }
 }
 
-// Returns a collision with exactly `hit_count` hits, so its last particle may stop short.
-pub fn collide(seed: Int, hit_count: Size) -> Collision {
+// Returns a collision with exactly `hit_count` hits, so its last particle may stop short. The
+// particles start from each vertex in turn.
+pub fn collide(seed: Int, hit_count: Size, vertex_count: VertexCount = 1) -> Collision {
   var rng = random.new(seed), particles = List<Particle>(), deposits = List<Deposit>()
-  vertex_z = within_limit(edit rng, F64(max_vertex_z))
+  vertex_zs = List.filled_by(vertex_count, _ => within_limit(edit rng, F64(max_vertex_z)))
   particle_hit_count = hit_count - hit_count / hits_per_noise_hit
   while deposits.size < particle_hit_count {
-    particle = random_particle(edit rng, vertex_z)
+    particle = random_particle(edit rng, vertex_zs[particles.size % vertex_count])
     for layer in 0..layer_count {
       if deposits.size == particle_hit_count or not rng.chance(detection_chance) { continue }
       around = rng.normal() * F64(detector.resolution)
@@ -77,7 +80,7 @@ pub fn collide(seed: Int, hit_count: Size) -> Collision {
   // Noise is drawn from unrelated paths, so it falls where the real hits do.
   while deposits.size < hit_count {
     layer = Layer(rng.below(layer_count))
-    hit = random_particle(edit rng, vertex_z).exact_hit(0, layer)
+    hit = random_particle(edit rng, vertex_zs[deposits.size % vertex_count]).exact_hit(0, layer)
     deposits.push(Deposit { hit, particle: none })
   }
 
@@ -88,19 +91,22 @@ pub fn collide(seed: Int, hit_count: Size) -> Collision {
   Collision { particles, deposits }
 }
 
-// Returns the collision's file of hits. With `shows_truth`, a comment says what left each hit.
-pub fn Collision.file(self, shows_truth: Bool) -> Text {
+// Returns the collision's file of hits. With `shows_truth`, a comment says what left each hit,
+// and with `shows_starts` too, where that particle started.
+pub fn Collision.file(self, shows_truth: Bool, shows_starts: Bool = false) -> Text {
   var text = "# number layer angle z\n"
   for deposit in @deposits {
     text.add(hit_file.line_for(deposit.hit))
-    if shows_truth { text.add(" # {@source_of(deposit)}") }
+    if shows_truth { text.add(" # {@source_of(deposit, shows_starts)}") }
     text.push('\n')
   }
 
   text
 }
 
-fn Collision.source_of(self, deposit: Deposit) -> Text {
+fn Collision.source_of(self, deposit: Deposit, shows_start: Bool) -> Text {
   index = deposit.particle else return "noise"
-  "particle {index} curvature {@particles[index].curvature.to_fixed(Curvature.places)}"
+  particle = @particles[index]
+  source = "particle {index} curvature {particle.curvature.to_fixed(Curvature.places)}"
+  if shows_start { "{source} start {rounded(particle.vertex_z)}" } else { source }
 }

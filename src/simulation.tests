@@ -26,3 +26,22 @@ test "the seed chooses the collision" {
   expect collide(1, 30).file(true) == collide(1, 30).file(true)
   expect collide(1, 30).file(true) != collide(2, 30).file(true)
 }
+
+test "particles start from each vertex in turn" (seed: Int, vertex_count: VertexCount) {
+  starts = collide(seed, 2200, vertex_count).particles.map(particle => particle.vertex_z)
+  expect starts.size > 2 * vertex_count and starts.all(start => start.abs() <= 10_000.0)
+  for i, start in starts { expect starts.find(start) == i % vertex_count }
+}
+
+test "the truth can end with a particle's start, in whole micrometers" {
+  particle = Particle { direction: 0.0, curvature: 0.5, vertex_z: each(-7.4, -6.6), slope: 0.0 }
+  hit = Hit { number: 1, layer: 2, angle: 3, z: 4 }
+  collision = Collision {
+    particles: [particle],
+    deposits: [Deposit { hit, particle: 0 }, Deposit { hit, particle: none }],
+  }
+
+  expect collision.file(true, shows_starts: true).lines()[1..]
+    == ["1 2 3 4 # particle 0 curvature 0.5000 start -7", "1 2 3 4 # noise"]
+  expect collision.file(false, shows_starts: true) == collision.file(false)
+}

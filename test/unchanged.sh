@@ -26,3 +26,7 @@ check 5 100000 piled 3996173121 4
 check 6 100000 doubled 2627584870 0
 check 7 210000 shuffled 2531689556 0
 check 8 3000 shuffled 1728608100 0
+
+# Without --vertices, a seed gives the bytes that it gave before there was that option.
+[ "$("$PROGRAM" simulate --seed 9 | cksum | cut -d ' ' -f 1)" = 3531899139 ]
+[ "$("$PROGRAM" simulate --seed 9 --truth | cksum | cut -d ' ' -f 1)" = 2517454585 ]
