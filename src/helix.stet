@@ -4,7 +4,7 @@
 //
 // Everything is worked out in integers, so every computer gets the same answer. Sines, ratios and
 // radians are fixed-point numbers, and a curvature is a count of `Curvature`'s units.
-part fit
+part fit, origin_fit
 
 import ./detector { Layer, full_turn, radius }
 

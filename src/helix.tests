@@ -192,3 +192,99 @@ test "the fit is the best one however the largest displacements are arranged" {
     expect_best_fit(127, shifts)
   }
 }
+
+// Returns a track's direction, slope and start, in units of their last digits and not rounded. It
+// works in floating point, with lengths in meters.
+fn plain_origin(hits: [Hit], k: F64) -> (F64, F64, F64) {
+  var weights = 0.0, bearings = 0.0, points = List<(F64, F64)>()
+  for hit in hits {
+    r = 0.1 + 0.05 * F64(hit.layer)
+    laps = ((F64(hit.angle) - F64(hits[0].angle)) / 360_000.0).round()
+    weights += r * r
+    bearings += r * r
+      * (F64(hit.angle) - 360_000.0 * laps - 1000.0 * (k * r / 2.0).asin().to_degrees())
+    points.push((if k == 0.0 { r } else { 2.0 * (k * r / 2.0).asin() / k }, F64(hit.z) / 1e6))
+  }
+
+  mean_path = points.sum(((path, _)) => path) / F64(hits.size)
+  mean_z = points.sum(((_, z)) => z) / F64(hits.size)
+  slope = points.sum(((path, z)) => (path - mean_path) * (z - mean_z))
+    / points.sum(((path, _)) => (path - mean_path).powi(2))
+  (bearings / weights, slope * 1e4, (mean_z - slope * mean_path) * 1e6)
+}
+
+// Rounding accounts for 0.5 of each tolerance, and up to 0.6 would be acceptable.
+fn expect_plain_origin(hits: [Hit], curvature: Int) {
+  found = Origin(hits, Curvature.units(curvature))
+  (direction, slope, start) = plain_origin(hits, F64(curvature) / 1e4)
+  miss = F64(found.direction) - direction
+  expect (miss - 360_000.0 * (miss / 360_000.0).round()).abs() < 0.53
+  expect (F64(found.slope.units) - slope).abs() < 0.53
+  expect (F64(found.start) - start).abs() < 0.53
+}
+
+test "an origin agrees with floating point, on any layers and across angle 0" (
+  step: i16,
+  direction: i16,
+  slope: i8,
+  missed: u16,
+  shifts: [(i8, i8); 10],
+) {
+  curvature = Int(step) * 2 / 3
+  particle = Particle {
+    direction: F64(direction) / 60_000.0,
+    curvature: F64(curvature) / 1e4,
+    vertex_z: -3000.0,
+    slope: F64(slope) / 110.0,
+  }
+
+  hits = trail(particle)
+    .filter(hit => 3 <= hit.layer <= 7 and hit.layer != 5 or (missed >> hit.layer) & 1 == 0)
+    .map(hit => rotated(Hit { ..hit, z: hit.z + shifts[hit.layer].1 }, shifts[hit.layer].0))
+  expect_plain_origin(hits, curvature)
+}
+
+test "an origin is as good for the shortest and steepest tracks, at any curvature" {
+  first = each(0..=5)
+  for curvature in -22_000..=22_000 by 11 {
+    particle = Particle {
+      direction: 0.0,
+      curvature: F64(curvature) / 1e4,
+      vertex_z: 0.0,
+      slope: 0.0,
+    }
+
+    var hits = copy trail(particle)[first..first + 5]
+    for edit hit in hits { hit.z = i32(-750_000 * (Int(hit.layer) + 2) / (first + 6)) }
+
+    expect_plain_origin(hits, curvature)
+  }
+}
+
+// Returns a hit on each of the first layers, from their angles and zs.
+fn straight_origin(places: [(Int, Int)]) -> Origin {
+  hits = List.filled_by(places.size, n => Hit {
+    number: n,
+    layer: u8(n),
+    angle: u32(places[n].0),
+    z: i32(places[n].1),
+  })
+
+  Origin(hits, Curvature.units(0))
+}
+
+test "a direction that rounds to a full turn is 0, and a slope that rounds to 0 has no sign" {
+  origin = straight_origin([(359_999, 1), (0, 0), (0, 0), (359_999, 0), (0, 0)])
+  expect origin == Origin { direction: 0, slope: 0, start: 1 }
+  expect "{origin.slope}" == "0.0000"
+}
+
+test "exact halves go up, on both sides of zero" {
+  // The line through these rises by 0.00005 for each unit of path.
+  expect straight_origin([(0, 0), (0, 0), (0, 0), (0, 5), (0, 10)]).slope == 0.0001
+  expect straight_origin([(0, 0), (0, 0), (0, 0), (0, -5), (0, -10)]).slope == 0
+
+  // Raising the second of seven hits by 1 raises their line's start by 0.5.
+  z = each(-100, 100)
+  expect straight_origin(List.filled_by(7, n => (0, z + Int(n == 1)))).start == z + 1
+}
