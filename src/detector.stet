@@ -21,6 +21,10 @@ pub data Point { number: Int, angle: Angle, z: Z }
 
 pub fn Hit.point(self) -> Point { Point { number: @number, angle: @angle, z: @z } }
 
+pub fn Point.on_layer(self, layer: Layer) -> Hit {
+  Hit { number: @number, layer, angle: @angle, z: @z }
+}
+
 // Some of a collision's hits, in any order.
 pub data Layers { points: [List<Point>; layer_count] = [List<Point>(); layer_count] }
 

@@ -133,6 +133,13 @@ inline fn put_with_four_places(edit line: Line, at: Size, digits: u64) -> Size {
   end + 5
 }
 
+inline fn put_short(edit line: Line, at: Size, number: Int) -> Size {
+  require 0 <= number < max_short
+  claim at <= result <= max_line_size and line[..result] == (old line)[..at] + decimal(number)
+
+  put_digits(edit line, at, digits_of(u64(number)))
+}
+
 fn put_long(edit line: Line, at: Size, number: Int) -> Size {
   claim at <= result <= max_line_size
     and line[..result] == (old line)[..at] + signed_decimal(number)

@@ -15,6 +15,7 @@ type Command =
 
 data Find {
   threads: ThreadCount?,  // use at most this many threads, and not one for each core
+  vertices: Bool,         // also say where each track started, and group the tracks by that
 }
 
 type ThreadCount = Int where it >= 1, "has to be at least 1"
@@ -32,14 +33,14 @@ fn find(file: cli.FileOrDash?, options: Find) -> u8 {
   // With 0 or 4, all that it has printed is a sound reconstruction of the hits that it read.
   claim if result is 0 | 4 {
     any Parser.finish(_) returned hits {
-      any reconstruction.reconstruct(_, _, _) returned found {
+      any reconstruction.reconstruct(_, _, _, _) returned found {
         found.is_sound(hits) and io.printed() is some(output) and report.is_listing(output, found)
       }
     }
   }
 
   // A full search exits with 0, and one that was cut short with 4, unless output is lost.
-  claim every reconstruction.reconstruct(_, _, _) returned found {
+  claim every reconstruction.reconstruct(_, _, _, _) returned found {
     (result == 0) == (found.crowding == Crowding {} and io.with_stdout returned _)
       and (result == 4) == (found.crowding != Crowding {} and io.with_stdout returned _)
   }
@@ -59,7 +60,8 @@ fn find(file: cli.FileOrDash?, options: Find) -> u8 {
     return io.report(1, "tracks: {system.unquoted_line(e.message())}")
   }
 
-  found = reconstruction.reconstruct(hits, sector_count: cores.count())
+  found =
+    reconstruction.reconstruct(hits, sector_count: cores.count(), finds_vertices: options.vertices)
   warnings = report.warnings(found.crowding)
   for warning in warnings { Log.line("tracks: warning: {system.unquoted_line(warning)}") }
 

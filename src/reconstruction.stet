@@ -1,13 +1,15 @@
 // Turns a collision's hits into tracks: segments, links, and then rounds of growth and competition.
 part proofs/reconstruction
 
+import parallel
 import ./automaton { Automaton }
 import ./competition { Candidate }
-import ./detector { Curvature, Layers, count_among, count_numbered, layer_count, points_on }
+import ./detector { Curvature, Hit, Layers, count_among, count_numbered, layer_count, points_on }
 import ./grid { Grid }
-import ./helix { Fit, fit_lanes }
+import ./helix { Fit, Origin, fit_lanes }
 import ./ledger { Entry, Ledger, hits_of, is_outward }
 import ./sectors
+import ./vertexing { Vertex, VertexNumber }
 
 pub const round_count = 16
 
@@ -16,6 +18,10 @@ pub data Track {
   length: u8 where it <= layer_count = 0,
   roughness: u16 = 0,
   curvature: Curvature = Curvature.units(0),
+
+  // These are none unless vertices were asked for.
+  origin: Origin? = none,
+  vertex: VertexNumber? = none,
 }
 
 // Returns the numbers of its hits, from the innermost outward.
@@ -29,7 +35,12 @@ pub data Crowding {
 }
 
 // The tracks and the unused hits are in no particular order.
-pub data Reconstruction { tracks: List<Track>, unused: List<Int>, crowding: Crowding }
+pub data Reconstruction {
+  tracks: List<Track>,
+  unused: List<Int>,
+  crowding: Crowding,
+  vertices: List<Vertex> = [],
+}
 
 // All the numbers that it lists.
 pub spec fn Reconstruction.numbers(self) -> [Int] {
@@ -64,6 +75,7 @@ pub fn reconstruct(
   take parts: List<Layers>,
   rounds: Size = round_count,
   sector_count: Int = 1,
+  finds_vertices: Bool = false,
 ) -> Reconstruction {
   // Ties are settled by hit number, so they'd otherwise depend on the order of the hits.
   proved require every number: Int { count_numbered(parts, number) <= 1 }
@@ -87,7 +99,12 @@ pub fn reconstruct(
     unsettled_candidates,
   }
 
-  Reconstruction { tracks, unused, crowding }
+  var outcome = Reconstruction { tracks, unused, crowding }
+  if finds_vertices {
+    outcome.add_vertices(origins_for(ledger.tracks, outcome.tracks, grid))
+  }
+
+  outcome
 }
 
 // In each round the winners take their hits, and chains regrow through what's left. Returns how
@@ -156,4 +173,27 @@ fn fill_tracks(entries: [Entry], grid: Grid, edit tracks: [Track]) {
 
   curvatures = fit.curvatures(entries.size)
   for lane, edit track in tracks { track.curvature = curvatures[lane] }
+}
+
+// Takes the entries, and the track for each.
+fn origins_for(entries: [Entry], tracks: [Track], grid: Grid) -> List<Origin> {
+  parallel.filled_by(entries.size, index => {
+    entry = entries[index]
+    var hits = [Hit { number: 0, layer: 0, angle: 0, z: 0 }; layer_count]
+    for i, hit in entry.hits() { hits[i] = grid.hits[hit].on_layer(grid.layers[hit]) }
+
+    Origin(hits[..entry.length], tracks[index].curvature)
+  })
+}
+
+// Takes the origin of each track.
+fn Reconstruction.add_vertices(edit self, origins: [Origin]) {
+  require origins.size == @tracks.size
+
+  grouping = vertexing.group(origins.map(origin => Int(origin.start)))
+  for i, edit track in @tracks {
+    (track.origin, track.vertex) = (origins[i], grouping.joined[i])
+  }
+
+  @vertices = grouping.vertices
 }

@@ -4,8 +4,13 @@ import ./model
 import ./samples { jet, parts_of, patch, piled_jet, rotated, tangle, trail }
 import ./simulation { Particle }
 
-fn in_order(hits: [Hit], rounds: Size = round_count, sector_count: Int = 1) -> Reconstruction {
-  var found = reconstruct(parts_of(hits), rounds, sector_count)
+fn in_order(
+  hits: [Hit],
+  rounds: Size = round_count,
+  sector_count: Int = 1,
+  finds_vertices: Bool = false,
+) -> Reconstruction {
+  var found = reconstruct(parts_of(hits), rounds, sector_count, finds_vertices)
   found.tracks.sort_by(track => track.hits()[0])
   found.unused.sort()
   found
@@ -146,6 +151,17 @@ test "neither the order of the hits nor where the sectors fall changes anything"
   var moved = jet(seed).map(hit => rotated(hit, turn)), rng = random.new(seed)
   rng.shuffle(edit moved)
   expect in_order(moved, sector_count: 1 + turn % 5) == in_order(jet(seed))
+}
+
+test "finding vertices changes nothing else, and neither do order and sectors" (seed: Int) {
+  var hits = each(jet(seed), piled_jet(seed), tangle(seed)), rng = random.new(seed)
+  found = in_order(hits, finds_vertices: true)
+  expect found.tracks.all(track => track.origin is not none)
+  tracks = found.tracks.map(track => Track { ..track, origin: none, vertex: none })
+  expect Reconstruction { ..found, tracks, vertices: [] } == in_order(hits)
+
+  rng.shuffle(edit hits)
+  expect in_order(hits, sector_count: 5, finds_vertices: true) == found
 }
 
 fn expect_same_as_model(hits: [Hit], rounds: Size = round_count) {

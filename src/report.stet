@@ -3,22 +3,40 @@ part digits, proofs/report
 
 import parallel
 import ./detector { Curvature, layer_count }
+import ./helix { Origin }
 import ./links
 import ./reconstruction { Crowding, Reconstruction, Track, round_count }
+import ./vertexing { Vertex, VertexNumber }
 
-// The output has a line for each track, in order of their first hits' numbers, and then one for
-// each unused hit, in order too.
+// The output has a line for each vertex, then one for each track, in order of their first hits'
+// numbers, and then one for each unused hit, in order too.
 pub spec fn is_listing(output: [u8], found: Reconstruction) -> Bool {
   any tracks: List<Track> {
     is_in_order(tracks, found.tracks)
       and output
-        == lines_for(tracks) + found.unused.sorted().flat_map(number => unused_line(number))
+        == lines_for_vertices(found.vertices)
+          + lines_for(tracks)
+          + found.unused.sorted().flat_map(number => unused_line(number))
   }
 }
 
 spec fn is_in_order(tracks: [Track], all: [Track]) -> Bool {
   is_permutation(tracks, all)
     and every i in 1..tracks.size { tracks[i - 1].slots[0] <= tracks[i].slots[0] }
+}
+
+spec fn lines_for_vertices(vertices: [Vertex]) -> [u8] {
+  range_list(0, vertices.size).flat_map(i => vertex_line(i + 1, vertices[i]))
+}
+
+spec fn vertex_line(number: Int, vertex: Vertex) -> [u8] {
+  "vertex ".bytes
+    + signed_decimal(number)
+    + " z ".bytes
+    + signed_decimal(vertex.z)
+    + " tracks ".bytes
+    + decimal(vertex.track_count)
+    + ['\n']
 }
 
 spec fn lines_for(tracks: [Track]) -> [u8] { tracks.flat_map(track => line_for(track)) }
@@ -28,9 +46,21 @@ spec fn line_for(track: Track) -> [u8] {
     + with_four_places(track.curvature.units)
     + " roughness ".bytes
     + decimal(track.roughness)
+    + (if track.origin is some(origin) { origin_words(origin, track.vertex) } else { "".bytes })
     + " hits".bytes
     + spaced(track.hits())
     + ['\n']
+}
+
+spec fn origin_words(origin: Origin, vertex: VertexNumber?) -> [u8] {
+  " direction ".bytes
+    + decimal(origin.direction)
+    + " slope ".bytes
+    + with_four_places(origin.slope.units)
+    + " start ".bytes
+    + signed_decimal(origin.start)
+    + " vertex ".bytes
+    + if vertex is some(number) { decimal(number) } else { "none".bytes }
 }
 
 spec fn with_four_places(units: Int) -> [u8] {
@@ -62,8 +92,20 @@ pub fn text(found: Reconstruction, part_size: Size = 512) -> List<List<u8>> {
   var parts = parallel.map(pieces, piece => track_lines(found.tracks, piece))
   prove pieces.flat_map(piece => piece) == order
   proof parts_join(found.tracks, pieces, parts)
+  parts.insert(0, vertex_lines(found.vertices))
   parts.push(unused)
   parts
+}
+
+fn vertex_lines(vertices: [Vertex]) -> List<u8> {
+  claim result == lines_for_vertices(vertices)
+
+  var lines = List<u8>()
+  for i, vertex in vertices {
+    lines.extend("vertex {i + 1} z {vertex.z} tracks {vertex.track_count}\n")
+  }
+
+  lines
 }
 
 fn order_of(tracks: [Track]) -> List<(Int, Int)> {
@@ -100,8 +142,8 @@ fn unused_lines(numbers: [Int]) -> List<u8> {
   lines
 }
 
-// A hit's number has at most 19 digits, and the rest of a line takes less than 64 bytes.
-const max_line_size = 64 + 20 * layer_count
+// A hit's number has at most 19 digits, and the rest of a line takes less than 128 bytes.
+const max_line_size = 128 + 20 * layer_count
 
 type Line = [u8; max_line_size]
 
@@ -131,6 +173,7 @@ inline fn put_track(edit line: Line, track: Track) -> Size {
   prove line[..end] == "track curvature ".bytes + with_four_places(track.curvature.units)
   end = put(edit line, end, " roughness ")
   end = put_digits(edit line, end, digits[layer_count + 1])
+  if track.origin is some(origin) { end = put_origin(edit line, end, origin, track.vertex) }
   end = put(edit line, end, " hits")
   spec start = line[..end]
   for k, number in track.hits() {
@@ -148,6 +191,25 @@ inline fn put_track(edit line: Line, track: Track) -> Size {
   }
 
   put(edit line, end, "\n")
+}
+
+fn put_origin(edit line: Line, at: Size, origin: Origin, vertex: VertexNumber?) -> Size {
+  require -max_short < origin.slope.units < max_short
+  claim at <= result <= max_line_size
+    and line[..result] == (old line)[..at] + origin_words(origin, vertex)
+
+  var end = put(edit line, at, " direction ")
+  end = put_short(edit line, end, origin.direction)
+  end = put(edit line, end, " slope -") - Int(origin.slope.units >= 0)
+  end = put_with_four_places(edit line, end, digits_of(u64(origin.slope.units.abs())))
+  end = put(edit line, end, " start -") - Int(origin.start >= 0)
+  end = put_short(edit line, end, Int(origin.start).abs())
+  end = put(edit line, end, " vertex ")
+  if vertex is some(number) {
+    put_short(edit line, end, number)
+  } else {
+    put(edit line, end, "none")
+  }
 }
 
 // Returns the digits of a track's hits, and then those of its curvature and its roughness.

@@ -2,8 +2,18 @@ import ./detector { Curvature }
 
 fn plain_text(found: Reconstruction) -> Text {
   var text = ""
+  for i, vertex in found.vertices {
+    text.add("vertex {i + 1} z {vertex.z} tracks {vertex.track_count}\n")
+  }
+
   for track in found.tracks.sorted_by(track => track.slots[0]) {
-    text.add("track curvature {track.curvature} roughness {track.roughness} hits")
+    text.add("track curvature {track.curvature} roughness {track.roughness}")
+    if track.origin is some(origin) {
+      text.add(" direction {origin.direction} slope {origin.slope} start {origin.start}")
+      text.add(if track.vertex is some(number) { " vertex {number}" } else { " vertex none" })
+    }
+
+    text.add(" hits")
     for hit in track.hits() { text.add(" {hit}") }
 
     text.push('\n')
@@ -14,8 +24,8 @@ fn plain_text(found: Reconstruction) -> Text {
   text
 }
 
-fn expect_same_as_plain(tracks: [Track], unused: [Int]) {
-  found = Reconstruction { tracks, unused, crowding: Crowding {} }
+fn expect_same_as_plain(tracks: [Track], unused: [Int], vertices: [Vertex] = []) {
+  found = Reconstruction { tracks, unused, crowding: Crowding {}, vertices }
   expect text(found, part_size: 3).flatten() == plain_text(found).bytes
 }
 
@@ -39,6 +49,26 @@ test "the output is what plain formatting gives" (
   })
 
   expect_same_as_plain(tracks, unused.map(((bits, shift)) => number_for(bits, shift)))
+}
+
+test "vertices and origins are what plain formatting gives, even on the longest lines" (
+  picks: List<(detector.Angle, i32, i32, u16?)>,
+  vertices: List<Vertex>,
+) {
+  tracks = picks.map(((direction, slope, start, vertex)) => Track {
+    slots: [Int.max_value(); 10],
+    length: 10,
+    roughness: 65_535,
+    curvature: -2.15,
+    origin: Origin {
+      direction,
+      slope: helix.Slope.units(slope % max_short),
+      start: start % max_short,
+    },
+    vertex: vertex.map(number => u32(number)),
+  })
+
+  expect_same_as_plain(tracks, [7], vertices)
 }
 
 test "numbers next to each power of ten are printed in full" {
