@@ -17,9 +17,11 @@ stet build "$here/../src/main.stet" --dev -o "$PWD/scalar" > log 2>&1 || { cat l
 for kind in shuffled renumbered squeezed stretched piled doubled; do
   python3 "$here/inputs.py" "$kind" < simulated > hits
   case $kind in squeezed | piled) exit_code=4 ;; *) exit_code=0 ;; esac
-  exits_with "$exit_code" "$PROGRAM" find hits > expected 2>&1
-  for build in narrow scalar; do
-    exits_with "$exit_code" "./$build" find hits > output 2>&1
-    cmp -s output expected || { echo "the $build build has other tracks for $kind hits"; exit 1; }
+  for command in find 'find --vertices'; do
+    exits_with "$exit_code" "$PROGRAM" $command hits > expected 2>&1
+    for build in narrow scalar; do
+      exits_with "$exit_code" "./$build" $command hits > output 2>&1
+      cmp -s output expected || { echo "the $build build's $command differs for $kind hits"; exit 1; }
+    done
   done
 done

@@ -1,0 +1,52 @@
+#!/bin/sh
+# Runs `find --vertices` on collisions of full size.
+set -eu
+. "$(dirname "$0")/helpers.sh"
+
+here=$(dirname "$0")
+
+# Takes the exit code for the file `hits`. The option's numbers have to keep their rules, whatever
+# the threads and the order of the lines, and all the rest has to be as it is without the option.
+check() {
+  exits_with "$1" "$PROGRAM" find hits > tracks 2> warnings
+  exits_with "$1" timeout 5 "$PROGRAM" find --vertices hits > output 2> warnings_again
+  cmp warnings_again warnings
+  python3 "$here/vertex_rules.py" hits output > rest
+  cmp rest tracks
+
+  sort -k 3 hits > reordered
+  for cores in 1 3 32; do
+    exits_with "$1" env STET_CORES=$cores "$PROGRAM" find --vertices reordered > again 2> /dev/null
+    cmp again output
+  done
+}
+
+for count in 1 10 100; do
+  "$PROGRAM" simulate --vertices "$count" --truth > hits
+  check 0
+done
+
+"$PROGRAM" simulate --vertices 20 > simulated
+for kind in renumbered squeezed stretched piled doubled; do
+  python3 "$here/inputs.py" "$kind" < simulated > hits
+  case $kind in squeezed | piled) check 4 ;; *) check 0 ;; esac
+done
+
+# Takes an awk expression for the start of track t. Makes 20,000 straight tracks of five hits, which
+# is the most that a hundred thousand hits can give.
+straight_tracks() {
+  awk "BEGIN {
+    for (i = 0; i < 100000; i++) {
+      t = int(i / 5)
+      print i, i % 5, t * 18, ($1) + (t * 37 % 201 - 100) * 1200 * (i % 5 + 2)
+    }
+  }" > hits
+}
+
+straight_tracks 1234
+check 0
+[ "$(grep '^vertex' output)" = 'vertex 1 z 1234 tracks 20000' ]
+
+# Every track has a start of its own, so each has as many rivals as it can.
+straight_tracks 't - 10000'
+check 0
