@@ -24,7 +24,29 @@ check() {
 for count in 1 10 100; do
   "$PROGRAM" simulate --vertices "$count" --truth > hits
   check 0
+  python3 "$here/audit.py" hits tracks
+  python3 "$here/vertex_audit.py" hits output
 done
+
+# Takes a seed, a number of hits and a z. Prints a collision that's been moved there, without its
+# hits' numbers.
+collision_at() {
+  "$PROGRAM" simulate --seed "$1" --hits "$2" --vertices 1 --truth > simulated
+  shift_by=$(awk "/start/ { print $3 - \$NF; exit }" simulated)
+  awk "!/^#/ { print \$2, \$3, \$4 + $shift_by }" simulated
+}
+
+# Takes two collisions' numbers of hits, how far apart they are, and how many vertices to expect.
+check_pair() {
+  { collision_at 1 "$1" 0; collision_at 2 "$2" "$3"; } | awk '{ print NR, $0 }' > hits
+  "$PROGRAM" find --vertices hits > output
+  [ "$(grep -c '^vertex' output)" = "$4" ]
+}
+
+check_pair 50000 50000 200 1
+check_pair 50000 50000 250 2
+check_pair 99000 1000 350 1
+check_pair 99000 1000 450 2
 
 "$PROGRAM" simulate --vertices 20 > simulated
 for kind in renumbered squeezed stretched piled doubled; do
