@@ -34,7 +34,14 @@ fn find(file: cli.FileOrDash?, options: Find) -> u8 {
   claim if result is 0 | 4 {
     any Parser.finish(_) returned hits {
       any reconstruction.reconstruct(_, _, _, _) returned found {
-        found.is_sound(hits) and io.printed() is some(output) and report.is_listing(output, found)
+        found.is_sound(hits)
+          and (if options.vertices {
+            found.has_vertices()
+          } else {
+            found == found.without_vertices()
+          })
+          and io.printed() is some(output)
+          and report.is_listing(output, found)
       }
     }
   }

@@ -55,6 +55,24 @@ pub spec fn Reconstruction.is_sound(self, parts: [Layers]) -> Bool {
   }) and every track in @tracks { moves_outward(track.hits(), parts) }
 }
 
+// Each track has an origin, and the vertices are those of the tracks' starts.
+pub spec fn Reconstruction.has_vertices(self) -> Bool {
+  (every track in @tracks { track.origin is not none })
+    and vertexing.is_grouping(
+      @vertices,
+      @tracks.map(track => track.vertex),
+      @tracks.map(track => Int(track.origin?.start else 0)),
+    )
+}
+
+pub spec fn Reconstruction.without_vertices(self) -> Reconstruction {
+  Reconstruction {
+    ..self,
+    tracks: @tracks.map(track => Track { ..track, origin: none, vertex: none }),
+    vertices: [],
+  }
+}
+
 // There are five hits or more, and each is one or two layers beyond the last.
 spec fn moves_outward(numbers: [Int], parts: [Layers]) -> Bool {
   numbers.size >= 5 and every i in 1..numbers.size {
@@ -80,6 +98,7 @@ pub fn reconstruct(
   // Ties are settled by hit number, so they'd otherwise depend on the order of the hits.
   proved require every number: Int { count_numbered(parts, number) <= 1 }
   claim result.is_sound(old parts)
+  claim if finds_vertices { result.has_vertices() } else { result == result.without_vertices() }
 
   grid = Grid(parts)
   found = sectors.search(grid, sector_count)
@@ -107,6 +126,17 @@ pub fn reconstruct(
   outcome
 }
 
+// Asking for vertices changes no track's hits, curvature or roughness, no unused hit and no
+// crowding.
+pub proof fn vertices_change_nothing_else(parts: List<Layers>, rounds: Size, sector_count: Int) {
+  require every number: Int { count_numbered(parts, number) <= 1 }
+  claim if reconstruct(parts, rounds, sector_count, true) returns traced {
+    if reconstruct(parts, rounds, sector_count, false) returns plain {
+      traced.without_vertices() == plain
+    }
+  }
+}
+
 // In each round the winners take their hits, and chains regrow through what's left. Returns how
 // many candidates remain after the last round.
 fn settle(take automaton: Automaton, edit ledger: Ledger, rounds: Size) -> Int {
@@ -130,6 +160,8 @@ fn settle(take automaton: Automaton, edit ledger: Ledger, rounds: Size) -> Int {
 // The track has the entry's roughness, and the numbers of its hits.
 spec fn is_track_for(track: Track, entry: Entry, grid: Grid) -> Bool {
   track.length == entry.length
+    and track.origin is none
+    and track.vertex is none
     and track.roughness == entry.roughness
     and every i in 0..Int(entry.length) {
       entry.slots[i] < grid.hits.size and track.slots[i] == grid.hits[entry.slots[i]].number
@@ -156,6 +188,7 @@ fn tracks_for(entries: [Entry], grid: Grid) -> List<Track> {
 // Takes up to `fit_lanes` entries, and a track for each.
 fn fill_tracks(entries: [Entry], grid: Grid, edit tracks: [Track]) {
   require tracks.size == entries.size
+  proved require every track in tracks { track.origin is none and track.vertex is none }
   claim every lane, track in tracks { is_track_for(track, entries[lane], grid) }
 
   var fit = Fit()
@@ -189,6 +222,7 @@ fn origins_for(entries: [Entry], tracks: [Track], grid: Grid) -> List<Origin> {
 // Takes the origin of each track.
 fn Reconstruction.add_vertices(edit self, origins: [Origin]) {
   require origins.size == @tracks.size
+  claim @has_vertices() and @without_vertices() == (old self).without_vertices()
 
   grouping = vertexing.group(origins.map(origin => Int(origin.start)))
   for i, edit track in @tracks {
