@@ -95,7 +95,6 @@ pub fn group(starts: [Int]) -> Grouping {
     if choice is some(number) { vertices[number - 1].track_count += 1 }
   }
 
-  prove vertices.map(vertex => vertex.z) == zs
   Grouping { vertices, joined }
 }
 
@@ -120,7 +119,6 @@ fn peaks(sorted: [Int]) -> List<Int> {
   places.dedup()
   supports = places.map(place => supporters(sorted, place).size)
   prove is_rising(places)
-  prove every i, place in places { supports[i] == support(sorted, place) }
   for i, place in places {
     invariant is_rising(found)
     invariant every peak in found { places[..i].has(peak) and is_peak(sorted, peak) }

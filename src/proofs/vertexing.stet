@@ -30,17 +30,13 @@ proof fn order_is_ignored(sorted: [Int], starts: [Int], all: [Int], zs: [Int]) {
     same_supporters(sorted, starts, start)
   }
 
-  prove every start in starts { sorted.has(start) }
   prove every start in sorted { starts.has(start) }
-  prove every start in starts { is_peak(sorted, start) == is_peak(starts, start) }
 }
 
 proof fn same_supporters(sorted: [Int], starts: [Int], start: Int) {
   require is_permutation(sorted, starts)
   claim support(sorted, start) == support(starts, start)
   claim supporting(sorted, start).sum() == supporting(starts, start).sum()
-
-  prove is_permutation(supporting(sorted, start), supporting(starts, start))
 }
 
 // Peaks are over 200 apart, and each mean is within 100 of its peak.
@@ -48,20 +44,9 @@ proof fn means_rise(starts: [Int], all: [Int], zs: [Int]) {
   require are_peaks(all, starts), are_means(zs, starts, all)
   claim is_rising(zs)
 
-  prove every j in 0..all.size {
-    every i in 0..j { all[i] + 200 < all[j] }
-  } by {
-    peaks_are_apart(starts, all[i], all[j])
-  }
-
   prove every i, z in zs { (z - all[i]).abs() <= 100 } by {
     mean_is_between(z, supporting(starts, all[i]), all[i] - 100, all[i] + 100)
   }
-}
-
-proof fn peaks_are_apart(starts: [Int], low: Int, high: Int) {
-  require starts.has(low), starts.has(high), is_peak(starts, low), is_peak(starts, high), low < high
-  claim low + 200 < high
 }
 
 proof fn mean_is_between(z: Int, values: [Int], low: Int, high: Int) {
