@@ -10,7 +10,7 @@ computer and at any thread count. On a 1.9 GHz server, a hundred thousand hits t
     tmp/tracks find tmp/hits.txt > tmp/tracks.txt  # on every core, or --threads N
 
 `find` reads standard input if there's no file. `simulate --truth` adds a comment to each hit that
-says which particle left it.
+says which particle left it. `find --vertices` also says where each track came from (see Vertices).
 
 ## Input and output
 The detector has ten cylindrical layers, with radii of 100, 150, … 550 mm, in a uniform magnetic
@@ -43,6 +43,51 @@ full (see NOTES.md), `find` still prints its tracks and unused hits, but some tr
 short or in two pieces. It warns on standard error, and exits with 4 even if that can't be written.
 Lost output outranks that, and keeps its 3 or 141.
 
+## Vertices
+A crowded collision is often several, a millimeter or so apart along the beam. `find --vertices` lists
+those points first, and then says more of each track:
+
+    vertex 1 z -3239 tracks 6
+    track curvature 0.4046 roughness 300 direction 199973 slope 2.3998 start -3208 vertex 1 hits 40 41 42 43 44
+
+The tracks, their order, the unused hits, the warnings and the exit code stay the same, so a search
+that's cut short gives the vertices of the tracks that it found. A hundred thousand hits take 5 to 15%
+longer, even if every track has the same start, and 20% if they make 20,000 different starts.
+
+**The fit** uses the curvature as printed, k. A hit's radius is r, and its path is 2 asin(kr/2) / k,
+or r if k is 0. Each value is rounded to the nearest.
+- `direction` is the angle at which the particle left the beam line, from 0 to 359999 thousandths of
+  a degree. It's the mean of each hit's angle less asin(kr/2), weighted by r².
+- `slope` is that of the least-squares line of z against path, and `start` is that line's z at path 0,
+  in µm.
+
+**The vertices** come from the starts as printed. "Within" includes the limit.
+- A start's support is the number of tracks that start within 100 µm of it, its own included.
+- A start is a peak if its support is at least 5, and no other start within 200 µm, peak or not, has
+  more support, or has as much and is lower. Equal starts count as one peak.
+- Each peak gives a vertex at the mean start of its supporting tracks, rounded to a whole µm with
+  halves going up. Vertices are numbered from 1, by rising z.
+- Each track joins the nearest vertex within 300 µm of its start, or the lower of two that are equally
+  near, or else says `vertex none`. A vertex's `tracks` counts all that joined it.
+
+**How good they are.** `simulate --vertices N`, for N from 1 to 100, starts its particles from N random
+points in turn. With `--truth`, a particle's comment then ends with `start Z`, in µm. Against that
+truth, a start is good to 40 µm (root mean square) with no bias, and 98.7% are within 100 µm. These
+figures are from 20 to 60 collisions of a hundred thousand hits for each N:
+
+| N | Vertices found | Error of one with no other within 0.5 mm | Tracks whose vertex is within 100 µm of the truth |
+|-|-|-|-|
+| 1 | 1 | 0.7 µm | 99.99% |
+| 10 | 9.1 | 1.5 µm | 97% |
+| 30 | 22 | 2 µm | 92% |
+| 100 | 35 | 4 µm | 74% |
+
+The rest are lost by merging. Two vertices of the same size merge if they're up to 200 µm apart, and
+are told apart from about 250 µm, or 280 µm if they have only a hundred tracks each. A small one hides
+for longer beside a large one: it takes about 350 µm if it has a tenth of the tracks, and 450 µm if it
+has a hundredth. A track that's then over 300 µm from any listed vertex says `vertex none`, as 4% do
+when N is 100.
+
 ## How it works
 1. **Segments** (src/sectors.stet). Each thread takes a sector, and joins each hit to those one or
    two layers further out that a particle from the collision could have reached.
@@ -56,7 +101,9 @@ Lost output outranks that, and keeps its 3 or 141.
    one with the lower hit numbers. A candidate becomes a track if it's the best bidder for all of its
    hits, and no longer or smoother chain of free hits runs through any of them.
 
-Steps 3 and 4 are repeated on the hits that are left, for 16 rounds.
+Steps 3 and 4 are repeated on the hits that are left, for 16 rounds. With `--vertices`, each track is
+then fitted back to the beam line (src/origin_fit.stet), and the starts are grouped
+(src/vertexing.stet).
 
 Reading, joining, linking and lengthening each have a quick way that uses vector instructions, and a
 plain way with the same answers. The plain way takes over for lines with comments or long numbers,
@@ -98,6 +145,11 @@ also hold if no track were found.
   the rest.
 - *The exit code.* Once it has searched, `find` exits with 0 if the search counted no place where it
   was cut short, and with 4 if it counted any. If writing the output fails, it exits with neither.
+- *Vertices.* With `--vertices`, what `find` prints if it exits with 0 or 4 keeps all four of the rules
+  for vertices above, given the starts that it prints. So there's one vertex for each peak and no
+  other, each track names the nearest within 300 µm, or none if there's none, and each count is the
+  number of tracks that name it. Asking the search for vertices changes no track's hits, curvature or
+  roughness, no unused hit, and none of the counts that the warnings and the exit code come from.
 
 **Only tested**
 - That each line is read rightly, and that a bad one is refused, with the right number and message.
@@ -121,6 +173,9 @@ also hold if no track were found.
 - That large and odd collisions give the same bytes as an untuned version did. test/rules.py
   checks each of their tracks, and works out its roughness again in floating point.
 - The curvatures, against a plain fit and against floating-point geometry.
+- The directions, slopes and starts, against floating-point geometry, and that they're the same at
+  any thread count, in any line order and in each of those builds. test/vertices.sh checks every one
+  in full collisions, and compares the starts and vertices with the simulator's truth.
 - How well it does, against the simulator's truth. It finds about 99.9% of the particles, under 0.1%
   of its tracks are fake, and curvatures are good to about 0.001 / m.
 - That it finishes even if the hits pile up, though not quickly. A hundred thousand hits in piles at
