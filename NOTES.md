@@ -1,7 +1,10 @@
 # Notes
 
 ## Open questions
-None.
+- Should `--skip-bad` pass over a last line that has no ending? Its ticket calls any line that's
+  refused today a bad one, which would include that. But the ticket doesn't name rule 8, and a file
+  that was cut off may have lost any number of lines, while the warning would count one. So rule 8
+  stands, and such input is refused for any N.
 
 ## Rules that must always hold
 1. No hit belongs to two tracks.
@@ -16,13 +19,18 @@ None.
    That includes the numbers that `--vertices` adds.
 7. A collision of a hundred thousand hits finishes quickly, unless they pile up. README.md gives the
    time that piles take. `--vertices` adds little, even if every track has the same start.
-8. Input that doesn't end with LF, and isn't empty, never gives a track or an unused hit.
+8. Input that doesn't end with LF, and isn't empty, never gives a track or an unused hit, even
+   with `--skip-bad`.
 9. `find` never exits with 0 after a search that was cut short, and the same hits give the same exit
    code at any thread count and in any line order.
 10. With `find --vertices`, each track names the nearest listed vertex within 300 µm of its start, or
     none if there's none. Each vertex's count is exactly the number of tracks that name it.
 11. `find --vertices` never changes which hits are in which track or unused, nor a curvature, a
     roughness, a warning or the exit code.
+12. An input that `find --skip-bad N` accepts gives exactly the output and exit code that it would give
+    with its skipped lines deleted.
+13. No line is skipped without being counted in the warning, and never more than N are, at any thread
+    count.
 
 ## Other rules
 - Tracks are printed in order of their innermost hits' numbers, and then the unused hits in order.
@@ -30,9 +38,9 @@ None.
 - Segments may curve by up to 2.15 / m, and miss their expected z by 0.5 mm, for measurement error.
 - A line ends at LF, and CR counts as a space. So a file that only has CR endings is one unfinished
   line.
-- A file with any bad line gives no tracks. The message names the first such line, once the input
-  has ended. A last line with no ending is bad for that reason, whatever it holds. A repeated hit
-  number is only reported if no line is bad.
+- A file with a bad line that isn't skipped gives no tracks. The message names the first such line,
+  once the input has ended. A last line with no ending is bad for that reason, whatever it holds, and
+  is never skipped. A repeated hit number is only reported if every bad line was skipped.
 - Three limits cut the search short. Each prints a warning with a count, and hits that they leave out
   of tracks are listed as unused. An ordinary simulated collision reaches none of them.
   - A hit isn't joined to a layer on which it has over 64 partners, or would have to look through
