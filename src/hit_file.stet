@@ -26,15 +26,22 @@ pub fn Error.message(self) -> Text {
 
 pub spec fn is_cut_off(text: [u8]) -> Bool { text.size > 0 and text[text.size - 1] != '\n' }
 
+pub type SkipCount = Int where 0 <= it <= 1_000_000, "has to be from 0 to 1000000"
+
 // Takes a file a few lines at a time, so that the whole of its text is never in memory.
 pub type Parser {
-  piece_size: Size,  // How much text each thread takes at once.
+  pub readonly max_skipped: SkipCount,  // How many bad lines it may pass over.
+  piece_size: Size,                     // How much text each thread takes at once.
   parts: List<Layers> = [],
   line_counts: List<Size> = [],
+  pub readonly skipped_count: SkipCount = 0,
   problem: Problem? = none,  // This is on the last line that was counted.
 }
+  claim @skipped_count <= @max_skipped
 
-pub fn Parser.new(piece_size: Size = 1 << 15) -> Parser { Parser { piece_size } }
+pub fn Parser.new(max_skipped: SkipCount = 0, piece_size: Size = 1 << 15) -> Parser {
+  Parser { max_skipped, piece_size }
+}
 
 pub spec fn Parser.has_bad_line(self) -> Bool { @problem is not none }
 
@@ -42,18 +49,28 @@ pub spec fn Parser.has_bad_line(self) -> Bool { @problem is not none }
 pub fn Parser.add(edit self, text: [u8]) {
   if @problem is not none { return }
   end = (text.find_last('\n') else -1) + 1
-  for parsed in take parallel.map(pieces(text[..end], @piece_size), parse_piece) {
+  texts = pieces(text[..end], @piece_size)
+  for i, attempt in take parallel.map(texts, piece => parse_piece(piece, @skips_left())) {
+    // Each piece could use all the skips. If the earlier ones have left it too few, it's read again
+    // to find the line that's refused.
+    var parsed = attempt
+    if parsed.skipped_count > @skips_left() { parsed = parse_piece(texts[i], @skips_left()) }
+
     @line_counts.push(parsed.line_count)
+    @skipped_count += parsed.skipped_count
     @problem = parsed.problem
     if @problem is not none { return }
     @parts.push(take parsed.hits)
   }
 
+  // This line is never skipped, since any number of others may have been lost after it.
   if end < text.size {
     @line_counts.push(1)
     @problem = :no_ending
   }
 }
+
+fn Parser.skips_left(self) -> SkipCount { @max_skipped - @skipped_count }
 
 pub fn Parser.finish(take self) -> List<Layers> {
   // No two hits of a file that's accepted have the same number.
@@ -93,9 +110,16 @@ fn pieces(text: [u8], least_size: Size) -> List<[u8]> {
 }
 
 // If there's a problem, it's on the last line that was counted.
-data Parsed { hits: Layers = Layers {}, line_count: Size = 0, problem: Problem? = none }
+data Parsed {
+  hits: Layers = Layers {},
+  line_count: Size = 0,
+  skipped_count: SkipCount = 0,
+  problem: Problem? = none,
+}
 
-fn parse_piece(text: [u8]) -> Parsed {
+fn parse_piece(text: [u8], max_skipped: SkipCount) -> Parsed {
+  claim result.skipped_count <= max_skipped
+
   var parsed = Parsed {}, block = Block(), at: Size = 0
   for edit points in parsed.hits.points { points.reserve_exact(text.size / usual_bytes_per_point) }
 
@@ -112,8 +136,13 @@ fn parse_piece(text: [u8]) -> Parsed {
       line_end = at + text[at..].find_or_end('\n')
       parsed.line_count += 1
       hit = parse_line(text[at..line_end]) catch problem {
-        parsed.problem = problem
-        return parsed
+        if parsed.skipped_count == max_skipped {
+          parsed.problem = problem
+          return parsed
+        }
+
+        parsed.skipped_count += 1
+        none
       }
 
       if hit is some(found) { parsed.hits.add(found) }

@@ -1,22 +1,36 @@
 import sim
 import ./samples { hits_in }
 
-// Returns the hits in order of their numbers.
-fn parse(text: [u8], piece_size: Size = 1 << 15) -> List<Hit> {
-  var parser = Parser(piece_size)
+// Returns the hits in order of their numbers, and how many lines were skipped.
+fn parse_skipping(
+  text: [u8],
+  max_skipped: SkipCount,
+  piece_size: Size = 1 << 15,
+) -> (List<Hit>, Int) {
+  var parser = Parser(max_skipped, piece_size)
   parser.add(text)
-  hits_in(parser.finish())
+  skipped_count = parser.skipped_count
+  (hits_in(parser.finish()), skipped_count)
 }
 
-fn plain_parse(text: [u8]) -> List<Hit> {
-  var hits = List<Hit>()
+fn parse(text: [u8], piece_size: Size = 1 << 15) -> List<Hit> {
+  parse_skipping(text, 0, piece_size).0
+}
+
+fn plain_parse(text: [u8], max_skipped: Int) -> (List<Hit>, Int) {
+  var hits = List<Hit>(), bad_count = 0
   lines = text.split('\n').list()
   for index, line in lines {
     if index == lines.size - 1 and not line.is_empty() {
       fail Error.bad_line(index + 1, :no_ending)
     }
 
-    parsed = parse_line(line) catch problem { fail Error.bad_line(index + 1, problem) }
+    parsed = parse_line(line) catch problem {
+      bad_count += 1
+      if bad_count > max_skipped { fail Error.bad_line(index + 1, problem) }
+      continue
+    }
+
     if parsed is some(hit) { hits.push(hit) }
   }
 
@@ -25,12 +39,12 @@ fn plain_parse(text: [u8]) -> List<Hit> {
     if hits[i - 1].number == hits[i].number { fail Error.repeated_number(hits[i].number) }
   }
 
-  hits
+  (hits, bad_count)
 }
 
-fn expect_same_as_plain(text: [u8], piece_size: Size = 1 << 15) {
-  expected = plain_parse(text) catch error {
-    _ = parse(text, piece_size) catch found {
+fn expect_same_as_plain(text: [u8], piece_size: Size = 1 << 15, max_skipped: SkipCount = 0) {
+  expected = plain_parse(text, max_skipped) catch error {
+    _ = parse_skipping(text, max_skipped, piece_size) catch found {
       expect found == error
       return
     }
@@ -38,7 +52,7 @@ fn expect_same_as_plain(text: [u8], piece_size: Size = 1 << 15) {
     panic("the file was accepted")
   }
 
-  expect parse(text, piece_size) == expected
+  expect parse_skipping(text, max_skipped, piece_size) == expected
 }
 
 test "comments, blank lines, tabs and CR LF are accepted, and hits come back in order" {
@@ -82,11 +96,13 @@ test "it doesn't matter where the file is cut into pieces" {
 
 test "any one wrong byte in a usual line has the plain reader's result" {
   line = each("12345678 9 359999 -750000\n", "0 0 0 0\n", "7 3 00036000 00075000\n")
+  max_skipped = each(0..=2)
   for at in 0..line.size {
     for byte in "0179 -+#/:\t\r\n".bytes + [0, 0xb0] {
       for skipped in 0..=1 {
         changed = concat([line.bytes[..at], [byte], line.bytes[at + skipped..]])
-        expect_same_as_plain(concat(["3 1 4 -1\n", changed, "5 9 2 6\n", "\n".repeat(40)]))
+        text = concat(["3 1 4 -1\n", changed, "5 9 2 6\n", "\n".repeat(40)])
+        expect_same_as_plain(text, max_skipped: max_skipped)
       }
     }
   }
@@ -104,6 +120,8 @@ test "generated files have the plain reader's result" (line_count: u8, piece_siz
 
   expect_same_as_plain(text, piece_size)
   expect_same_as_plain(text[..Sim.below(text.size + 1)], piece_size)
+  expect_same_as_plain(text, piece_size, max_skipped: Sim.below(4))
+  expect_same_as_plain(text[..Sim.below(text.size + 1)], piece_size, max_skipped: Sim.below(4))
 }
 
 test "the least repeated number is named, even among numbers with the same low bits" (
@@ -118,6 +136,59 @@ test "lines are counted across the parts of a file, and the first bad one is nam
   for text in ["1 0 0 0\n\n", "", "1 0 0 0\n2 0 0\n", "x 0 0 0"] { parser.add(text) }
 
   expect parser.finish() fails :bad_line(4, :field_count)
+}
+
+test "the pieces share one limit on skipping, and the first bad line after it is named" {
+  piece_size = each(0..50)
+  text = "x 0 0 0\n1 0 0 0\n\n2 10 0 0\n# no\n3 0 -1 0\n4 0 0 z\n2 1 5 5\n"
+  expect parse_skipping(text, 0, piece_size) fails :bad_line(1, :number)
+  expect parse_skipping(text, 1, piece_size) fails :bad_line(4, :layer)
+  expect parse_skipping(text, 2, piece_size) fails :bad_line(6, :angle)
+  expect parse_skipping(text, 3, piece_size) fails :bad_line(7, :z)
+  expect parse_skipping(text, each(4, 5), piece_size) == (parse("1 0 0 0\n2 1 5 5\n"), 4)
+}
+
+test "the parts of a file share one limit on skipping" {
+  var parser = Parser(max_skipped: 2)
+  for text in ["x\n1 0 0 0\n", "", "x\n\n", "2 0 0 0\n3 10 0 0\nx\n"] { parser.add(text) }
+
+  expect parser.finish() fails :bad_line(6, :layer)
+}
+
+test "neither a line with no ending nor a repeated number is skipped" {
+  expect parse_skipping(
+    "x\n1 0 0 0\n{each("2 0 0 0", "2 0", "#")}",
+    each(1, 2, 1_000_000),
+  ) fails :bad_line(3, :no_ending)
+  expect parse_skipping("7 0 0 0\nx\n7 1 5 5\n", 9) fails :repeated_number(7)
+}
+
+// The last two have the usual form, so the quick way takes them in before it finds them out.
+const bad_endings: List<Text> = [
+  "", " 1 2", " 1 2 3 4", " 10 2 3", " 1 2?~ 3", " 1 360000 3", " 1 2 -750001",
+]
+
+test "skipping lines gives the hits that deleting them does" (line_count: u8, piece_size: u16) {
+  var text = "", kept = "", bad_count = 0
+  rarity = sim.one_of([1, 3, 40])
+  for number in 0..Int(line_count) {
+    if Sim.below(rarity) == 0 {
+      text.add("{Sim.below(line_count)}{sim.one_of(bad_endings)}\n")
+      bad_count += 1
+    }
+
+    line = if Sim.below(30) == 0 {
+      sim.one_of(["\n", " \r\n", "# x\n"])
+    } else {
+      "{number} {Sim.below(10)} {any_digits(5)} -{any_digits(5)}\n"
+    }
+
+    text.add(line)
+    kept.add(line)
+  }
+
+  expect parse_skipping(text, bad_count + Sim.below(2), piece_size) == (parse(kept), bad_count)
+  expect_same_as_plain(text, piece_size, max_skipped: Sim.below(bad_count + 1))
 }
 
 test "usual lines are read the quick way, up to one that isn't" {
