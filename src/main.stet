@@ -2,7 +2,7 @@ import cli
 import cores
 import io
 import system
-import ./hit_file { Parser, is_cut_off }
+import ./hit_file { Parser, SkipCount, is_cut_off }
 import ./reconstruction { Crowding }
 import ./report
 import ./simulation { VertexCount }
@@ -14,8 +14,9 @@ type Command =
   | simulate(Simulate)  // make up a collision, and print its hits
 
 data Find {
-  threads: ThreadCount?,  // use at most this many threads, and not one for each core
-  vertices: Bool,         // also say where each track started, and group the tracks by that
+  threads: ThreadCount?,    // use at most this many threads, and not one for each core
+  vertices: Bool,           // also say where each track started, and group the tracks by that
+  skip_bad: SkipCount = 0,  // pass over up to this many bad lines, with a warning
 }
 
 type ThreadCount = Int where it >= 1, "has to be at least 1"
@@ -62,9 +63,14 @@ fn find(file: cli.FileOrDash?, options: Find) -> u8 {
 
   if options.threads is some(count) { cores.at_most(count) }
 
-  parser = read_hits(file) catch e { return io.report(2, "tracks: {e}") }
+  parser = read_hits(file, options.skip_bad) catch e { return io.report(2, "tracks: {e}") }
+  skipped_count = parser.skipped_count
   hits = parser.finish() catch e {
     return io.report(1, "tracks: {system.unquoted_line(e.message())}")
+  }
+
+  if skipped_count > 0 {
+    Log.line("tracks: warning: bad lines that were skipped: {skipped_count}")
   }
 
   found =
@@ -83,12 +89,12 @@ spec fn is_input(contents: [u8]) -> Bool {
 
 const read_size = 1 << 18
 
-fn read_hits(file: cli.FileOrDash?) -> Parser {
+fn read_hits(file: cli.FileOrDash?, max_skipped: SkipCount) -> Parser {
   claim every contents: List<u8> {
     if succeeds and is_input(contents) and is_cut_off(contents) { result.has_bad_line() }
   }
 
-  var input = io.reader_or_stdin(file?.path()), parser = Parser(), wanted = read_size
+  var input = io.reader_or_stdin(file?.path()), parser = Parser(max_skipped), wanted = read_size
   while input.fill(wanted) >= wanted {
     invariant input.end == system.no_limit and wanted > 0
     invariant every io.reader_or_stdin(_) returned opened { opened.name == input.name }

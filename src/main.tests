@@ -301,6 +301,106 @@ test "a search that was cut short still gives its vertices, and exits with 4" wi
   })
 }
 
+const one_garbled = """
+  4 0 188158 -22056
+  3 1 188584 -35061
+  6 7 19?~04 -1131
+  1 2 189007 -48085
+  5 2 10000 0
+  2 3 189432 -61069
+  0 4 189858 -74091
+
+  """
+
+const five_garbled = """
+  # run 12
+  7 3 1800
+  4 0 188158 -22056
+
+  x8 1 5000 0
+  3 1 188584 -35061
+  3 10 188584 -35061
+  1 2 189007 -48085 # fine
+  9 5 360000 0
+  5 2 10000 0
+  2 3 189432 -61069
+  10 5 190283 750001
+  0 4 189858 -74091
+
+  """
+
+const track_and_stray = "track curvature 0.2965 roughness 22 hits 4 3 1 2 0\nunused 5\n"
+
+fn skip_warning(count: Int) -> Text { "tracks: warning: bad lines that were skipped: {count}\n" }
+
+test "find --skip-bad passes over bad lines, and says how many" with scenarios {
+  (input, limit, stdout, stderr) = each(
+    (one_garbled, 1, track_and_stray, skip_warning(1)),
+    (five_garbled.replace("\n", "\r\n"), 5, track_and_stray, skip_warning(5)),
+    ("number layer angle z\n1 0 0 0.5\n", 2, "", skip_warning(2)),
+    (five_and_a_stray, 3, track_and_stray, ""),
+  )
+  with_tool(() => {
+    expect run_command("find --skip-bad {limit}", input) == CommandResult { stdout, stderr }
+  })
+}
+
+test "find --skip-bad works on a file, with the other options" with scenarios {
+  hits = "1 0 90000 51000\n2 1 90000 76000\n3 2 90000 101000 7 9 4000\n4 3 90000 126000\n"
+    + "5 4 90000 151000\n6 5 90000 176000\n"
+  stdout = "track curvature 0.0000 roughness 0 direction 90000 slope 0.5000 start 1000 vertex none"
+    + " hits 1 2 4 5 6\n"
+  with_tool(() => {
+    write_file("hits.txt", hits)
+    expect run_command("find hits.txt --vertices --skip-bad 1000000 --threads 3")
+      == CommandResult { stdout, stderr: skip_warning(1) }
+  })
+}
+
+test "input that's refused in spite of --skip-bad gets no warning" with scenarios {
+  (input, limit, message) = each(
+    (five_garbled, 0, "line 2: expected four fields: NUMBER LAYER ANGLE Z"),
+    (
+      five_garbled.replace("\n", "\r\n"),
+      3,
+      "line 9: the angle has to be a whole number from 0 to 359999",
+    ),
+    (one_garbled + "4 9 0 0\n", 2, "more than one hit has the number 4"),
+  )
+  with_tool(() => {
+    expect run_command("find --skip-bad {limit}", input)
+      == CommandResult { exit_code: 1, stderr: "tracks: {message}\n" }
+  })
+}
+
+test "find --skip-bad still refuses input that was cut off" with scenarios {
+  input = one_garbled + each("6 3 18", "6 3 18 0", "# the e")
+  limit = each(1, 2, 1_000_000)
+  with_tool(() => {
+    expect run_command("find --skip-bad {limit}", input) == refused_as_cut_off(8)
+  })
+}
+
+test "the warning about skipped lines comes before one about crowding" with scenarios {
+  input = "29 2 90000\n" + five_and_a_stray + piles_of([1, 5, 13], 10)
+  with_tool(() => {
+    expect run_command("find --skip-bad 2", input) == CommandResult {
+      exit_code: 4,
+      stdout: track_and_stray + List.filled_by(19, n => "unused {10 + n}\n").join(""),
+      stderr: skip_warning(1) + "tracks: warning: hits that kept only their best 64 links: 1\n",
+    }
+  })
+}
+
+test "find --skip-bad takes a whole number from 0 to 1000000" with scenarios {
+  with_tool(() => {
+    for limit in ["1000001", "-1", "2.5", "many", ""] {
+      result = run_command("find --skip-bad {limit}", input: one_garbled)
+      expect result.exit_code == 2 and result.stdout == "" and result.stderr.contains("skip-bad")
+    }
+  })
+}
+
 test "simulate prints a collision" with scenarios {
   with_tool(() => {
     expect run_command("simulate --hits 40 --seed 3")
