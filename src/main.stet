@@ -53,6 +53,18 @@ fn find(file: cli.FileOrDash?, options: Find) -> u8 {
       and (result == 4) == (found.crowding != Crowding {} and io.with_stdout returned _)
   }
 
+  // An input that's accepted had no more lines skipped than was allowed, and the first warning says
+  // how many.
+  claim every Parser.finish(parser) returned _ {
+    parser.skipped_count <= options.skip_bad
+      and (parser.skipped_count == 0
+        or (Log.line.calls.size > 0
+          and Log.line.calls[0].args.s == skipping_warning(parser.skipped_count)))
+  }
+
+  // Input that's refused gets one message, and so no warning.
+  claim if result is 1 | 2 { Log.line.calls.size == 1 }
+
   // Input that was cut off gives no output. It's refused, unless it can't even be read.
   claim every contents: List<u8> {
     if is_input(contents) and is_cut_off(contents) { result is 1 | 2 and io.printed() == "".bytes }
@@ -69,9 +81,7 @@ fn find(file: cli.FileOrDash?, options: Find) -> u8 {
     return io.report(1, "tracks: {system.unquoted_line(e.message())}")
   }
 
-  if skipped_count > 0 {
-    Log.line("tracks: warning: bad lines that were skipped: {skipped_count}")
-  }
+  if skipped_count > 0 { Log.line(skipping_warning(skipped_count)) }
 
   found =
     reconstruction.reconstruct(hits, sector_count: cores.count(), finds_vertices: options.vertices)
@@ -82,6 +92,10 @@ fn find(file: cli.FileOrDash?, options: Find) -> u8 {
   if exit_code == 0 and not warnings.is_empty() { 4 } else { exit_code }
 }
 
+fn skipping_warning(count: SkipCount) -> LogLine {
+  "tracks: warning: bad lines that were skipped: {count}"
+}
+
 // Says whether all that was read, from a file or from standard input, agrees with `contents`.
 spec fn is_input(contents: [u8]) -> Bool {
   every io.reader_or_stdin(_) returned input { io.holds(input.name, contents) }
@@ -90,12 +104,14 @@ spec fn is_input(contents: [u8]) -> Bool {
 const read_size = 1 << 18
 
 fn read_hits(file: cli.FileOrDash?, max_skipped: SkipCount) -> Parser {
+  claim if succeeds { result.max_skipped == max_skipped }
   claim every contents: List<u8> {
     if succeeds and is_input(contents) and is_cut_off(contents) { result.has_bad_line() }
   }
 
   var input = io.reader_or_stdin(file?.path()), parser = Parser(max_skipped), wanted = read_size
   while input.fill(wanted) >= wanted {
+    invariant parser.max_skipped == max_skipped
     invariant input.end == system.no_limit and wanted > 0
     invariant every io.reader_or_stdin(_) returned opened { opened.name == input.name }
     invariant every contents: List<u8> {
