@@ -10,7 +10,8 @@ computer and at any thread count. On a 1.9 GHz server, a hundred thousand hits t
     tmp/tracks find tmp/hits.txt > tmp/tracks.txt  # on every core, or --threads N
 
 `find` reads standard input if there's no file. `simulate --truth` adds a comment to each hit that
-says which particle left it. `find --vertices` also says where each track came from (see Vertices).
+says which particle left it. `find --vertices` also says where each track came from (see Vertices),
+and `find --skip-bad N` passes over a few garbled lines (see Bad lines).
 
 ## Input and output
 The detector has ten cylindrical layers, with radii of 100, 150, … 550 mm, in a uniform magnetic
@@ -42,6 +43,23 @@ output was lost, or 141 if that's because its pipe was closed. If hits are too c
 full (see NOTES.md), `find` still prints its tracks and unused hits, but some tracks may be missing,
 short or in two pieces. It warns on standard error, and exits with 4 even if that can't be written.
 Lost output outranks that, and keeps its 3 or 141.
+
+## Bad lines
+A line is bad if it isn't a hit as above, a blank line or a comment. One is enough to have the input
+refused, unless `find --skip-bad N` lets it pass over up to N of them, for N from 0 to 1000000. The
+output and the exit code are then those of the input with its bad lines deleted. So a skipped line's
+number isn't listed as unused, and a good line may have it too. If any were skipped, this comes before
+any other warning:
+
+    tracks: warning: bad lines that were skipped: 2
+
+The input is still refused, with exit code 1, no output and no warning, if:
+- it has more than N bad lines. The message names the first one after those N, by its place in the
+  whole input.
+- its last line has no ending. That's never skipped, since the file may have lost many more.
+- two good lines have the same hit number.
+
+Among a hundred thousand hits, five bad lines add about 1 ms or less, and a thousand add 2 to 6 ms.
 
 ## Vertices
 A crowded collision is often several, a millimeter or so apart along the beam. `find --vertices` lists
@@ -107,7 +125,7 @@ then fitted back to the beam line (src/origin_fit.stet), and the starts are grou
 
 Reading, joining, linking and lengthening each have a quick way that uses vector instructions, and a
 plain way with the same answers. The plain way takes over for lines with comments or long numbers,
-for ties, and wherever hits are crowded enough to come near a limit.
+around bad lines, for ties, and wherever hits are crowded enough to come near a limit.
 
 ## What's proved and what's tested
 The proofs are about runs that finish, and don't rule out a panic outside the parser.
@@ -127,6 +145,10 @@ also hold if no track were found.
   number, and a number is only refused as repeated if it really is. If the input isn't empty and
   doesn't end with LF, `find` prints nothing on standard output, and exits with 1 or 2. That takes the
   file not to change while it's read. That the code is 1 whenever it can be read is only tested.
+  All of this holds with `--skip-bad` too.
+- *Skipping.* The parser's count of the lines that it skipped in an accepted input is at most N. If it
+  isn't 0, the first line that `find` writes to standard error is the warning with that count. If
+  `find` refuses the input, it writes only one line there. That the count is right is only tested.
 - *Sectors.* For any number of sectors, each hit at which a link could start is in exactly one of
   the batches that are linked. No segment ends over 7/320 of a turn beyond its column, which is the
   margin that a sector is meant to add on each side.
@@ -153,6 +175,9 @@ also hold if no track were found.
 
 **Only tested**
 - That each line is read rightly, and that a bad one is refused, with the right number and message.
+- That `--skip-bad` skips just the bad lines, counts each one, and gives what deleting them would.
+  It's compared with a plain reader on garbled files, which are cut into pieces of many sizes.
+  test/skipping.sh tries up to a million bad lines in a full collision, on 1, 4 and 13 threads.
 - That the search finds all the segments, links and chains. That includes the vector code's putting
   the right hits in each lane, a sector's adding its margin and keeping the segments that it needs,
   and the linking of every hit in a batch. It also includes the emptying of cells between rounds,
