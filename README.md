@@ -128,7 +128,9 @@ plain way with the same answers. The plain way takes over for lines with comment
 around bad lines, for ties, and wherever hits are crowded enough to come near a limit.
 
 ## What's proved and what's tested
-The proofs are about runs that finish, and don't rule out a panic outside the parser.
+The proofs are about runs that finish, and don't rule out a panic outside the parser. It's only tested
+that good input is accepted, that the right tracks are found, and that the same hits always give the
+same output. The proofs show what `find` tries to write to standard error, and not that it arrives.
 
 **Checked on every run.** Each track is checked as it enters a ledger (src/ledger.stet), and the
 program stops rather than record a bad one. With those checks, it's proved of the very bytes that
@@ -137,41 +139,45 @@ program stops rather than record a bad one. With those checks, it's proved of th
 - each track has five hits or more, and each of them is one or two layers beyond the last
 - the tracks and the unused hits are in order, and each line has the form that's shown above
 
-That starts from the hits that the parser returns, and covers sorting and printing them. It would
-also hold if no track were found.
+That starts from the hits that the parser returns, so it doesn't show that every good line became a
+hit. It would also hold if no track were found.
 
-**Proved**
+**Proved of what `find` does**
 - *Reading.* Parsing doesn't panic on any bytes. No two hits of an accepted file have the same
-  number, and a number is only refused as repeated if it really is. If the input isn't empty and
-  doesn't end with LF, `find` prints nothing on standard output, and exits with 1 or 2. That takes the
-  file not to change while it's read. That the code is 1 whenever it can be read is only tested.
-  All of this holds with `--skip-bad` too.
-- *Skipping.* The parser's count of the lines that it skipped in an accepted input is at most N. If it
-  isn't 0, the first line that `find` writes to standard error is the warning with that count. If
-  `find` refuses the input, it writes only one line there. That the count is right is only tested.
-- *Sectors.* For any number of sectors, each hit at which a link could start is in exactly one of
-  the batches that are linked. No segment ends over 7/320 of a turn beyond its column, which is the
-  margin that a sector is meant to add on each side.
-- *The quick ways' arithmetic,* for any one pair of hits or of segments:
-  - The rough test passes every segment, and no pair from neighboring columns that turns too far.
-  - A pair that it measures gets the plain curvature and slope, though one division is estimated in
-    F32, or is marked as no segment if the plain way would refuse it.
-  - The low 16 bits of two segments' slopes give their whole difference.
-  - The quick test of links passes every one that's smooth enough.
-- *Chains.* In one step that starts from empty cells, the plain way gives a segment the longest and
-  then the smoothest chain that its links offer. So does the quick way, unless it gives up.
-- *Competition.* In a round, no two winners share a hit. Given the candidates' scores and marks,
-  one wins exactly if it isn't marked as having to wait, and no rival for any of its hits is
-  longer, or as long and smoother, or equal in both with a lower first hit number. That takes those
-  numbers to differ. Leaving out a chain that's another's without its first hit changes nothing for
-  the rest.
+  number, and a number is only refused as repeated if it really is.
+- *Input that was cut off.* If the input isn't empty and doesn't end with LF, `find` prints nothing on
+  standard output, and exits with 1 or 2, even with `--skip-bad`. This assumes that the file doesn't
+  change while it's read. That the code is 1 whenever it can be read is only tested.
+- *Skipping.* If the input is accepted, the parser has counted at most N skipped lines. If it counted
+  any, the first line on standard error is the warning about them. Refused input gets only one line
+  there. That the count is right, and that the warning shows it, are only tested.
 - *The exit code.* Once it has searched, `find` exits with 0 if the search counted no place where it
   was cut short, and with 4 if it counted any. If writing the output fails, it exits with neither.
-- *Vertices.* With `--vertices`, what `find` prints if it exits with 0 or 4 keeps all four of the rules
-  for vertices above, given the starts that it prints. So there's one vertex for each peak and no
-  other, each track names the nearest within 300 µm, or none if there's none, and each count is the
-  number of tracks that name it. Asking the search for vertices changes no track's hits, curvature or
-  roughness, no unused hit, and none of the counts that the warnings and the exit code come from.
+- *Vertices.* If `find --vertices` exits with 0 or 4, its output keeps all four of the rules for
+  vertices above, given the starts that it prints. So there's one vertex for each peak and no other,
+  each track names the nearest within 300 µm, or none if there's none, and each count is the number
+  of tracks that name it. Asking for vertices changes no track's hits, curvature or roughness, no
+  unused hit, and none of the counts that the warnings and the exit code come from.
+
+**Proved of single steps of the search.** That these steps are put together rightly is only tested.
+- *Sectors.* For any number of sectors, each hit at which a link could start is handed over for
+  linking exactly once. No segment reaches over 7/320 of a turn beyond its sector, which is the margin
+  that a sector is meant to add on each side.
+- *The quick ways' formulas,* for any one pair of hits or of segments. The vector loops that apply
+  them are only tested.
+  - The first, rough test of two nearby hits passes every segment, and no pair that turns too far.
+  - A pair that passes it gets the same curvature and slope as in the plain way, or is refused if the
+    plain way would refuse it. That holds even though one division is estimated in floating point.
+  - Keeping only 16 bits of each slope loses nothing of the difference between two segments that meet.
+  - The quick test of links passes every one that's smooth enough.
+- *Chains.* A step of the automaton that starts afresh gives each segment the longest, and then the
+  smoothest, chain that its links offer. That holds for the plain way, and for the quick way unless it
+  gives up.
+- *Competition.* In a round, no two winners share a hit. A candidate wins exactly if it isn't marked
+  as having to wait for a better chain, and no rival for any of its hits is longer, or as long and
+  smoother, or equal in both with a lower first hit number. This assumes that the scores and marks are
+  right, and that those numbers differ. A chain that's just another without its first hit can be left
+  out, and that changes nothing for the rest.
 
 **Only tested**
 - That each line is read rightly, and that a bad one is refused, with the right number and message.
@@ -180,11 +186,12 @@ also hold if no track were found.
   test/skipping.sh tries up to a million bad lines in a full collision, on 1, 4 and 13 threads.
 - That the search finds all the segments, links and chains. That includes the vector code's putting
   the right hits in each lane, a sector's adding its margin and keeping the segments that it needs,
-  and the linking of every hit in a batch. It also includes the emptying of cells between rounds,
-  each score's being that of its hits, the marks, ties between chains from one hit, and that only
-  chains which can't win are left out. They're compared with a slow model that has no sectors, on
-  bundles that straddle a boundary, on crowded patches and on piles at the limits. The model shares
-  only the arcs, each of which is compared with floating-point geometry, as the weights are.
+  and the linking of every hit that's handed over. It also includes starting each round afresh,
+  each score's being that of its hits, which candidates wait, ties between chains from one hit, and
+  that only chains which can't win are left out. They're compared with a slow model that has no
+  sectors, on bundles that straddle a boundary, on crowded patches and on piles at the limits. The
+  model shares only the arcs, each of which is compared with floating-point geometry, as the weights
+  are.
 - That the search counts each place where it's cut short, so that the exit code is the same at any
   thread count and in any line order. The counts are compared with the model's, and each limit is
   tried from both sides. test/streams.sh tries the exit code when output or warnings are lost.
