@@ -381,6 +381,38 @@ test "find --skip-bad still refuses input that was cut off" with scenarios {
   })
 }
 
+fn zeros(count: Size) -> Text { "\0".repeat(count) }
+
+// Returns a line of this size, without its ending, in which zeros have spoiled the angle.
+fn wiped_line(size: Size) -> Text { "6 7 19{zeros(size - 12)} -1131" }
+
+const first_hit = "4 0 188158 -22056\n"
+const second_hit = "3 1 188584 -35061\n"
+const other_hits = "1 2 189007 -48085\n5 2 10000 0\n2 3 189432 -61069\n0 4 189858 -74091\n"
+
+test "a bad line of over 256 bytes, counting its CR, is never skipped" with scenarios {
+  (line, ending, limit, message) = each(
+    (wiped_line(256), "\r\n", 5, "this bad line is too long to skip, since it may hide many hits"),
+    (wiped_line(257), "\n", 2, "this bad line is too long to skip, since it may hide many hits"),
+    (wiped_line(257), "\n", 1, "the angle has to be a whole number from 0 to 359999"),
+  )
+  input = "{first_hit}x\n{second_hit}{line}\n{other_hits}".replace("\n", ending)
+  with_tool(() => {
+    expect run_command("find --skip-bad {limit}", input)
+      == CommandResult { exit_code: 1, stderr: "tracks: line 4: {message}\n" }
+  })
+}
+
+test "a bad line of 256 bytes is skipped, and good lines may be longer" with scenarios {
+  input = "# {"long ".repeat(80)}\n{first_hit}{second_hit}{wiped_line(256)}\n"
+    + "1 2 189007 -48085{" ".repeat(300)}\n5 2 10000 0 # {"é".repeat(200)}\n"
+    + "2 3 189432 -61069\n0 4 189858 -74091\n"
+  with_tool(() => {
+    expect run_command("find --skip-bad 1", input)
+      == CommandResult { stdout: track_and_stray, stderr: skip_warning(1) }
+  })
+}
+
 test "the warning about skipped lines comes before one about crowding" with scenarios {
   input = "29 2 90000\n" + five_and_a_stray + piles_of([1, 5, 13], 10)
   with_tool(() => {

@@ -1,0 +1,31 @@
+#!/bin/sh
+# Damage to a full collision mustn't make hits go missing without a word.
+set -eu
+. "$(dirname "$0")/helpers.sh"
+
+"$PROGRAM" simulate --seed 7 > hits
+
+# Takes a message, and any options. The file `damaged` has to be refused with just that message, by
+# its name or through a pipe, on any number of threads.
+refused() {
+  echo "tracks: $1" > expected
+  shift
+  for cores in 1 4 13; do
+    exits_with 1 env STET_CORES=$cores "$PROGRAM" find "$@" damaged > output 2> errors
+    cat damaged | exits_with 1 env STET_CORES=$cores "$PROGRAM" find "$@" >> output 2>> errors
+    diff /dev/null output
+    cat expected expected | diff - errors
+  done
+}
+
+# Takes an offset and a size. Overwrites that much of the collision with zeros.
+wipe() {
+  { head -c "$1" hits; head -c "$2" /dev/zero; tail -c +$(($1 + $2 + 1)) hits; } > damaged
+}
+
+too_long='this bad line is too long to skip, since it may hide many hits'
+
+wipe 524288 1048576
+refused "line 24556: $too_long" --skip-bad 1
+refused "line 24556: $too_long" --skip-bad 1000000
+refused 'line 24556: expected four fields: NUMBER LAYER ANGLE Z'
