@@ -1,5 +1,6 @@
 import sim
 import ./samples { hits_in }
+import ./simulation
 
 // Returns the hits in order of their numbers, and how many lines were skipped.
 fn parse_skipping(
@@ -28,6 +29,7 @@ fn plain_parse(text: [u8], max_skipped: Int) -> (List<Hit>, Int) {
     parsed = parse_line(line) catch problem {
       bad_count += 1
       if bad_count > max_skipped { fail Error.bad_line(index + 1, problem) }
+      if line.size > 256 { fail Error.bad_line(index + 1, :too_long) }
       continue
     }
 
@@ -189,6 +191,37 @@ test "skipping lines gives the hits that deleting them does" (line_count: u8, pi
 
   expect parse_skipping(text, bad_count + Sim.below(2), piece_size) == (parse(kept), bad_count)
   expect_same_as_plain(text, piece_size, max_skipped: Sim.below(bad_count + 1))
+}
+
+test "lines of sizes around the limit on skipping have the plain reader's result" (
+  piece_size: u16,
+) {
+  var text = ""
+  line_count = Sim.below(12)
+  for number in 0..line_count {
+    start = "{number}{sim.one_of([" 1 2 3", " 1 2 3 #", sim.one_of(bad_endings)])}"
+    text.add(start.pad_end(sim.one_of([0, 0, 255, 256, 257, 600])) + sim.one_of(["\n", "\r\n"]))
+  }
+
+  for max_skipped in 0..=line_count { expect_same_as_plain(text, piece_size, max_skipped) }
+}
+
+// A hit's line takes at least 8 bytes, so a line that's short enough to skip held at most 32.
+test "damage only takes hits from an accepted file if lines were skipped, and then few" (
+  seed: Int,
+  piece_size: u16,
+) {
+  hits = simulation.collide(seed, 200).deposits.map(deposit => deposit.hit)
+  var text = hits.map(hit => "{line_for(hit)}\n").join("").into_bytes()
+  start = Sim.below(text.size)
+  end = min(start + Sim.below(sim.one_of([30, 300, 3000])), text.size)
+  is_wiped = Sim.below(2) == 0
+  for edit byte in text[start..end] {
+    if is_wiped { byte = 0 } else if byte == '\n' { byte = '\r' }
+  }
+
+  (found, skipped_count) = parse_skipping(text, Sim.below(3), piece_size) catch _ { return }
+  expect hits.count(hit => not found.has(hit)) <= 32 * skipped_count
 }
 
 test "usual lines are read the quick way, up to one that isn't" {
