@@ -31,6 +31,7 @@
     with its skipped lines deleted.
 13. No line is skipped without being counted in the warning, and never more than N are, at any thread
     count.
+14. No input is accepted with a bad line of over 256 bytes.
 
 ## Other rules
 - Tracks are printed in order of their innermost hits' numbers, and then the unused hits in order.

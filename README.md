@@ -56,8 +56,14 @@ any other warning:
 The input is still refused, with exit code 1, no output and no warning, if:
 - it has more than N bad lines. The message names the first one after those N, by its place in the
   whole input.
+- a bad line has over 256 bytes before its LF, counting any CR. That's never skipped, since damage that
+  wipes out line endings makes one line of many. If a skip was left for it, the message is `line 24556:
+  this bad line is too long to skip, since it may hide many hits`, and otherwise it's the usual one.
+  Good lines may be any length.
 - its last line has no ending. That's never skipped, since the file may have lost many more.
 - two good lines have the same hit number.
+
+The warning counts lines and not hits, and a skipped line may have held several.
 
 Among a hundred thousand hits, five bad lines add about 1 ms or less, and a thousand add 2 to 6 ms.
 

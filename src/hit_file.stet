@@ -29,6 +29,10 @@ pub spec fn is_cut_off(text: [u8]) -> Bool { text.size > 0 and text[text.size - 
 
 pub type SkipCount = Int where 0 <= it <= 1_000_000, "has to be from 0 to 1000000"
 
+// The most bytes that a skipped line may have before its LF. Damage that wipes out line endings
+// makes one long line of many.
+const max_skipped_size = 256
+
 // Takes a file a few lines at a time, so that the whole of its text is never in memory.
 pub type Parser {
   pub readonly max_skipped: SkipCount,  // How many bad lines it may pass over.
@@ -52,10 +56,12 @@ pub fn Parser.add(edit self, text: [u8]) {
   end = (text.find_last('\n') else -1) + 1
   texts = pieces(text[..end], @piece_size)
   for i, attempt in take parallel.map(texts, piece => parse_piece(piece, @skips_left())) {
-    // Each piece could use all the skips. If the earlier ones have left it too few, it's read again
-    // to find the line that's refused.
+    // Each piece could use all the skips. But which line is refused, and why, depends on how many
+    // the earlier ones have left it, so a piece that can't be accepted is read again.
     var parsed = attempt
-    if parsed.skipped_count > @skips_left() { parsed = parse_piece(texts[i], @skips_left()) }
+    if parsed.problem is not none or parsed.skipped_count > @skips_left() {
+      parsed = parse_piece(texts[i], @skips_left())
+    }
 
     @line_counts.push(parsed.line_count)
     @skipped_count += parsed.skipped_count
@@ -137,8 +143,9 @@ fn parse_piece(text: [u8], max_skipped: SkipCount) -> Parsed {
       line_end = at + text[at..].find_or_end('\n')
       parsed.line_count += 1
       hit = parse_line(text[at..line_end]) catch problem {
-        if parsed.skipped_count == max_skipped {
-          parsed.problem = problem
+        has_skip_left = parsed.skipped_count < max_skipped
+        if not has_skip_left or line_end - at > max_skipped_size {
+          parsed.problem = if has_skip_left { :too_long } else { problem }
           return parsed
         }
 

@@ -150,6 +150,13 @@ test "the pieces share one limit on skipping, and the first bad line after it is
   expect parse_skipping(text, each(4, 5), piece_size) == (parse("1 0 0 0\n2 1 5 5\n"), 4)
 }
 
+test "a line is only too long to skip if the earlier pieces have left it a skip" {
+  piece_size = each(0, 5, 1000)
+  text = "x\n1 0 0 0\n{"2 10 0 0".pad_end(257)}\n"
+  expect parse_skipping(text, 1, piece_size) fails :bad_line(3, :layer)
+  expect parse_skipping(text, 2, piece_size) fails :bad_line(3, :too_long)
+}
+
 test "the parts of a file share one limit on skipping" {
   var parser = Parser(max_skipped: 2)
   for text in ["x\n1 0 0 0\n", "", "x\n\n", "2 0 0 0\n3 10 0 0\nx\n"] { parser.add(text) }
