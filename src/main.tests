@@ -413,6 +413,32 @@ test "a bad line of 256 bytes is skipped, and good lines may be longer" with sce
   })
 }
 
+test "a comment that has swallowed the hits is refused" with scenarios {
+  input = five_and_a_stray.replace("\n", "\r") + "\n"
+  stderr = "tracks: line 1: the comment holds a CR or a zero byte, so it may hide hits\n"
+  with_tool(() => {
+    expect run_command("find", input) == CommandResult { exit_code: 1, stderr }
+  })
+}
+
+test "lines with damaged comments are skipped, and other CRs do no harm" with scenarios {
+  input = "# run 12\r\r\n4 0 188158 -22056\r # fine\r\n{second_hit}1 2 189007 -48085\n"
+    + "6 7 1000 0 # noi{zeros(3)}se\n7 8 2000 0 # noise\r8 9 3000 0\n"
+    + "5 2 10000 0\n2 3 189432 -61069\n0 4 189858 -74091\n"
+  with_tool(() => {
+    expect run_command("find --skip-bad 2", input)
+      == CommandResult { stdout: track_and_stray, stderr: skip_warning(2) }
+  })
+}
+
+test "a last line with no ending is refused for that, even if it's long and damaged"
+    with scenarios {
+  input = "{first_hit}{second_hit}{other_hits}# the end{zeros(301)}"
+  with_tool(() => {
+    expect run_command("find --skip-bad 5", input) == refused_as_cut_off(7)
+  })
+}
+
 test "the warning about skipped lines comes before one about crowding" with scenarios {
   input = "29 2 90000\n" + five_and_a_stray + piles_of([1, 5, 13], 10)
   with_tool(() => {

@@ -29,3 +29,13 @@ wipe 524288 1048576
 refused "line 24556: $too_long" --skip-bad 1
 refused "line 24556: $too_long" --skip-bad 1000000
 refused 'line 24556: expected four fields: NUMBER LAYER ANGLE Z'
+
+damaged_comment='the comment holds a CR or a zero byte, so it may hide hits'
+
+{ tr '\n' '\r' < hits; echo; } > damaged
+refused "line 1: $damaged_comment"
+refused "line 1: $too_long" --skip-bad 1
+
+wipe 16 1048576
+refused "line 1: $damaged_comment"
+refused "line 1: $too_long" --skip-bad 1
