@@ -12,6 +12,7 @@ pub table Problem | message: Str {
   layer           | "the layer has to be a whole number from 0 to 9"
   angle           | "the angle has to be a whole number from 0 to 359999"
   z               | "z has to be a whole number from -750000 to 750000"
+  damaged_comment | "the comment holds a CR or a zero byte, so it may hide hits"
   too_long        | "this bad line is too long to skip, since it may hide many hits"
   no_ending       | "the last line has no ending, so the file may have been cut off"
 }

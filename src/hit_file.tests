@@ -18,6 +18,18 @@ fn parse(text: [u8], piece_size: Size = 1 << 15) -> List<Hit> {
   parse_skipping(text, 0, piece_size).0
 }
 
+fn plain_parse_line(line: [u8]) -> Hit? {
+  start = line.find_or_end('#')
+  hit = parse_line(line[..start])
+  for at in start..line.size {
+    if line[at] == 0 or (line[at] == '\r' and line[at..].any(byte => byte != '\r')) {
+      fail Problem.damaged_comment
+    }
+  }
+
+  hit
+}
+
 fn plain_parse(text: [u8], max_skipped: Int) -> (List<Hit>, Int) {
   var hits = List<Hit>(), bad_count = 0
   lines = text.split('\n').list()
@@ -26,7 +38,7 @@ fn plain_parse(text: [u8], max_skipped: Int) -> (List<Hit>, Int) {
       fail Error.bad_line(index + 1, :no_ending)
     }
 
-    parsed = parse_line(line) catch problem {
+    parsed = plain_parse_line(line) catch problem {
       bad_count += 1
       if bad_count > max_skipped { fail Error.bad_line(index + 1, problem) }
       if line.size > 256 { fail Error.bad_line(index + 1, :too_long) }
@@ -200,6 +212,20 @@ test "skipping lines gives the hits that deleting them does" (line_count: u8, pi
   expect_same_as_plain(text, piece_size, max_skipped: Sim.below(bad_count + 1))
 }
 
+test "any short comment, on any kind of line, has the plain reader's result" {
+  start = each("", " \r", "1 2 3 4", "1\r2 3 4\r ", "1 2 3", "1 10 3 4")
+  max_skipped = each(0, 1)
+  bytes: List<List<u8>> = [[], [0], ['\r'], [' '], ['#'], ['x'], [0xff]]
+  for a in bytes {
+    for b in bytes {
+      for c in bytes {
+        text = concat(["5 9 2 6\n{start}#", a, b, c, "\n6 9 2 6\n", "\n".repeat(40)])
+        expect_same_as_plain(text, max_skipped: max_skipped)
+      }
+    }
+  }
+}
+
 test "lines of sizes around the limit on skipping have the plain reader's result" (
   piece_size: u16,
 ) {
@@ -216,10 +242,12 @@ test "lines of sizes around the limit on skipping have the plain reader's result
 // A hit's line takes at least 8 bytes, so a line that's short enough to skip held at most 32.
 test "damage only takes hits from an accepted file if lines were skipped, and then few" (
   seed: Int,
+  shows_truth: Bool,
   piece_size: u16,
 ) {
-  hits = simulation.collide(seed, 200).deposits.map(deposit => deposit.hit)
-  var text = hits.map(hit => "{line_for(hit)}\n").join("").into_bytes()
+  collision = simulation.collide(seed, 200)
+  hits = collision.deposits.map(deposit => deposit.hit)
+  var text = collision.file(shows_truth).into_bytes()
   start = Sim.below(text.size)
   end = min(start + Sim.below(sim.one_of([30, 300, 3000])), text.size)
   is_wiped = Sim.below(2) == 0
