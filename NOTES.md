@@ -1,11 +1,5 @@
 # Notes
 
-## Open questions
-- Should `--skip-bad` pass over a last line that has no ending? Its ticket calls any line that's
-  refused today a bad one, which would include that. But the ticket doesn't name rule 8, and a file
-  that was cut off may have lost any number of lines, while the warning would count one. So rule 8
-  stands, and such input is refused for any N.
-
 ## Rules that must always hold
 1. No hit belongs to two tracks.
 2. No hit is lost or invented: each one is in a track or is listed as unused.
@@ -31,14 +25,15 @@
     with its skipped lines deleted.
 13. No line is skipped without being counted in the warning, and never more than N are, at any thread
     count.
-14. No input is accepted with a bad line of over 256 bytes.
+14. No input is accepted with a bad line of over 256 bytes, or with a damaged comment on a line that
+    wasn't skipped.
 
 ## Other rules
 - Tracks are printed in order of their innermost hits' numbers, and then the unused hits in order.
 - A track can skip any number of layers, but never two in a row.
 - Segments may curve by up to 2.15 / m, and miss their expected z by 0.5 mm, for measurement error.
-- A line ends at LF, and CR counts as a space. So a file that only has CR endings is one unfinished
-  line.
+- A line ends at LF, and outside a comment CR counts as a space. So a file that only has CR endings is
+  one unfinished line.
 - A file with a bad line that isn't skipped gives no tracks. The message names the first such line,
   once the input has ended. A last line with no ending is bad for that reason, whatever it holds, and
   is never skipped. A repeated hit number is only reported if every bad line was skipped.

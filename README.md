@@ -45,11 +45,15 @@ short or in two pieces. It warns on standard error, and exits with 4 even if tha
 Lost output outranks that, and keeps its 3 or 141.
 
 ## Bad lines
-A line is bad if it isn't a hit as above, a blank line or a comment. One is enough to have the input
-refused, unless `find --skip-bad N` lets it pass over up to N of them, for N from 0 to 1000000. The
-output and the exit code are then those of the input with its bad lines deleted. So a skipped line's
-number isn't listed as unused, and a good line may have it too. If any were skipped, this comes before
-any other warning:
+A line is bad if it isn't a hit as above, a blank line or a comment. It's also bad if its comment is
+damaged, which means that it holds a zero byte, or a CR other than those in an unbroken run just before
+the LF. Unless the line has another mistake, the message is then `line 1: the comment holds a CR or a
+zero byte, so it may hide hits`. Other damage inside a comment goes unseen, even if it swallows hits.
+
+One bad line is enough to have the input refused, unless `find --skip-bad N` lets it pass over up to N
+of them, for N from 0 to 1000000. The output and the exit code are then those of the input with its bad
+lines deleted. So a skipped line's number isn't listed as unused, and a good line may have it too. If
+any were skipped, this comes before any other warning:
 
     tracks: warning: bad lines that were skipped: 2
 

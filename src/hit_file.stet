@@ -168,7 +168,20 @@ const usual_bytes_per_point = 190
 
 // Returns none for a line that's blank or only has a comment.
 fn parse_line(line: [u8]) -> Hit? {
-  (content, _) = line.cut('#')
+  (content, comment) = line.cut('#')
+  hit = parse_fields(content)
+  if comment is some(text) and is_damaged(text) { fail Problem.damaged_comment }
+  hit
+}
+
+const signs_of_damage = ascii_set("\0\r")
+
+// The CRs at the end of a comment are part of its line's ending.
+fn is_damaged(comment: [u8]) -> Bool {
+  comment.trim_end_chars("\r").find_in(signs_of_damage) is not none
+}
+
+fn parse_fields(content: [u8]) -> Hit? {
   var fields = content.words()
   number = try fields.next()
   (some(layer), some(angle), some(z), none) =

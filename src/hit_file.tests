@@ -20,7 +20,7 @@ fn parse(text: [u8], piece_size: Size = 1 << 15) -> List<Hit> {
 
 fn plain_parse_line(line: [u8]) -> Hit? {
   start = line.find_or_end('#')
-  hit = parse_line(line[..start])
+  hit = parse_fields(line[..start])
   for at in start..line.size {
     if line[at] == 0 or (line[at] == '\r' and line[at..].any(byte => byte != '\r')) {
       fail Problem.damaged_comment
