@@ -450,6 +450,41 @@ test "the warning about skipped lines comes before one about crowding" with scen
   })
 }
 
+// Returns the hits of straight tracks of seven hits, then some strays, and the output for them all.
+fn tracks_and_strays(track_count: Int, stray_count: Int) -> (Text, Text) {
+  var hits = "", output = ""
+  for track in 1..=track_count {
+    output.add("track curvature 0.0000 roughness 0 hits")
+    for layer in 0..7 {
+      hits.add("{10 * track + layer} {layer} {25_000 * track} 0\n")
+      output.add(" {10 * track + layer}")
+    }
+
+    output.push('\n')
+  }
+
+  for stray in 0..stray_count {
+    hits.add("{100 + stray} 9 {200_000 + 2000 * stray} 0\n")
+    output.add("unused {100 + stray}\n")
+  }
+
+  (hits, output)
+}
+
+test "find warns if over half of at least 100 hits are unused" with scenarios {
+  (track_count, stray_count, warning) = each(
+    (7, 51, "tracks: warning: most hits are unused: 51 of 100\n"),
+    (7, 50, ""),  // The skipped line doesn't make these 100.
+    (8, 56, ""),
+    (8, 57, "tracks: warning: most hits are unused: 57 of 113\n"),
+  )
+  (hits, stdout) = tracks_and_strays(track_count, stray_count)
+  with_tool(() => {
+    expect run_command("find --skip-bad 1", input: "# hits\nx\n{hits}")
+      == CommandResult { stdout, stderr: skip_warning(1) + warning }
+  })
+}
+
 test "find --skip-bad takes a whole number from 0 to 1000000" with scenarios {
   with_tool(() => {
     for limit in ["1000001", "-1", "2.5", "many", ""] {

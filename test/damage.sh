@@ -39,3 +39,23 @@ refused "line 1: $too_long" --skip-bad 1
 wipe 16 1048576
 refused "line 1: $damaged_comment"
 refused "line 1: $too_long" --skip-bad 1
+
+# Takes how many tracks the file `damaged` gives, and the counts in its warning.
+mostly_unused() {
+  "$PROGRAM" find damaged > tracks 2> errors
+  echo "tracks: warning: most hits are unused: $2" | diff - errors
+  [ "$(grep -c '^track' tracks)" = "$1" ]
+  for cores in 1 4 13; do
+    STET_CORES=$cores "$PROGRAM" find damaged > again 2> errors_again
+    cmp again tracks
+    cmp errors_again errors
+  done
+}
+
+# The collision is moved out of range.
+awk '!/^#/ { $4 += 10000 } 1' hits > damaged
+mostly_unused 71 '99645 of 100000'
+
+# Two neighboring layers are dead.
+awk '$2 != 4 && $2 != 5' hits > damaged
+mostly_unused 0 '80006 of 80006'
