@@ -1,6 +1,8 @@
 // These tests run the real main on a simulated machine.
 import random
+import sim
 import server/scenarios { CommandResult, run_command, start_command, write_file }
+import ./detector
 import ./model
 import ./samples
 
@@ -482,6 +484,44 @@ test "find warns if over half of at least 100 hits are unused" with scenarios {
   with_tool(() => {
     expect run_command("find --skip-bad 1", input: "# hits\nx\n{hits}")
       == CommandResult { stdout, stderr: skip_warning(1) + warning }
+  })
+}
+
+test "whatever became of a collision, the last warning says if its output is mostly unused hits" (
+  seed: Int,
+  dead_layers: u16,
+  is_moved: Bool,
+) with scenarios {
+  var input = ""
+  for deposit in simulation.collide(seed, 90 + Sim.below(200)).deposits {
+    var hit = copy deposit.hit
+    if is_moved { hit.z = detector.Z.of(hit.z + 20_000) else continue }
+    if (dead_layers >> hit.layer) & 1 == 0 { input.add("{hit_file.line_for(hit)}\n") }
+  }
+
+  var earlier_warnings = ""
+  if Sim.below(2) == 0 {
+    input.add("x\n")
+    earlier_warnings.add(skip_warning(1))
+  }
+
+  is_crowded = Sim.below(2) == 0
+  if is_crowded {
+    input.add(piles_of([1, 65], 1000))
+    earlier_warnings.add("tracks: warning: hits that weren't joined")
+  }
+
+  hit_count = input.lines().count(line => line != "x")
+  options = sim.one_of(["", " --vertices", " --threads 1"])
+  with_tool(() => {
+    result = run_command("find --skip-bad 1{options}", input)
+    unused_count = result.stdout.count("unused")
+    is_due = hit_count >= 100 and unused_count > hit_count - unused_count
+    warning = "tracks: warning: most hits are unused: {unused_count} of {hit_count}\n"
+    expect result.stderr.count("most hits") == Int(is_due)
+    expect result.stderr.ends_with(warning) == is_due
+    expect result.stderr.starts_with(earlier_warnings)
+    expect result.exit_code == if is_crowded { 4 } else { 0 }
   })
 }
 
