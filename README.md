@@ -44,6 +44,13 @@ full (see NOTES.md), `find` still prints its tracks and unused hits, but some tr
 short or in two pieces. It warns on standard error, and exits with 4 even if that can't be written.
 Lost output outranks that, and keeps its 3 or 141.
 
+If there are at least 100 hits and over half are unused, the reconstruction has probably failed, as it
+does when the collision is out of range or two neighboring layers are dead. Skipped lines aren't hits.
+This then comes after any other warning. It changes neither the output nor the exit code, even if it
+can't be written:
+
+    tracks: warning: most hits are unused: 99645 of 100000
+
 ## Bad lines
 A line is bad if it isn't a hit as above, a blank line or a comment. It's also bad if its comment is
 damaged, which means that it holds a zero byte, or a CR other than those in an unbroken run just before

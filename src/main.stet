@@ -86,11 +86,16 @@ fn find(file: cli.FileOrDash?, options: Find) -> u8 {
   found =
     reconstruction.reconstruct(hits, sector_count: cores.count(), finds_vertices: options.vertices)
   warnings = report.warnings(found.crowding)
-  for warning in warnings { Log.line("tracks: warning: {system.unquoted_line(warning)}") }
+  for warning in warnings { warn(warning) }
+
+  if report.unused_warning(found) is some(warning) { warn(warning) }
 
   exit_code = print(report.text(found))
   if exit_code == 0 and not warnings.is_empty() { 4 } else { exit_code }
 }
+
+// The run goes on even if this can't be written.
+fn warn(warning: Str) { Log.line("tracks: warning: {system.unquoted_line(warning)}") }
 
 fn skipping_warning(count: SkipCount) -> LogLine {
   "tracks: warning: bad lines that were skipped: {count}"

@@ -262,3 +262,13 @@ expect warnings(Crowding { unjoined_hits: 1, partly_linked_hits: 2, unsettled_ca
   "hits that kept only their best 64 links: 2",
   "candidates that were left after 16 rounds: 3",
 ]
+
+// Fewer hits than this may well be mostly noise.
+const min_hits_to_judge = 100
+
+// Returns a line if over half of the hits are unused.
+pub fn unused_warning(found: Reconstruction) -> Text? {
+  hit_count = found.unused.size + found.tracks.sum(track => track.hits().size)
+  if hit_count < min_hits_to_judge or 2 * found.unused.size <= hit_count { return none }
+  "most hits are unused: {found.unused.size} of {hit_count}"
+}

@@ -1,5 +1,5 @@
 #!/bin/sh
-# A search that's cut short exits with 4 whatever becomes of its warnings, unless output is lost.
+# Runs `find` with a standard output or a standard error that can't be written.
 set -eu
 . "$(dirname "$0")/helpers.sh"
 
@@ -7,6 +7,7 @@ set -eu
 mkfifo pipe
 exec 3<> pipe 4> pipe 3<&-
 
+# A search that's cut short exits with 4 whatever becomes of its warnings, unless output is lost.
 # The first count's output fits in a buffer, and the second's doesn't.
 for count in 66 100000; do
   awk "BEGIN { for (i = 0; i < $count; i++) print i, (i > 0), 0, 0 }" > hits
@@ -27,3 +28,16 @@ for count in 66 100000; do
     exits_with 3 "$PROGRAM" find hits > /dev/full 2> warnings
   fi
 done
+
+# The warning that most hits are unused changes nothing, even if it's lost.
+awk 'BEGIN { for (i = 0; i < 100; i++) print i, 9, 0, 0 }' > hits
+"$PROGRAM" find hits > tracks 2> warnings
+grep -q 'most hits are unused' warnings
+"$PROGRAM" find hits 2>&- > again
+cmp again tracks
+"$PROGRAM" find hits 2>&4 > again
+cmp again tracks
+if [ -e /dev/full ]; then
+  "$PROGRAM" find hits 2> /dev/full > again
+  cmp again tracks
+fi

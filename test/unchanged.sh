@@ -4,14 +4,16 @@
 set -eu
 . "$(dirname "$0")/helpers.sh"
 
-# Takes a seed, a number of hits, a kind from inputs.py, a checksum and an exit code.
+# Takes a seed, a number of hits, a kind from inputs.py, a checksum and an exit code. If most hits
+# are unused, it also takes the counts in that warning, which the checksum leaves out.
 check() {
   "$PROGRAM" simulate --seed "$1" --hits "$2" > simulated
   python3 "$(dirname "$0")/inputs.py" "$3" < simulated > hits
   for cores in 1 4 13 32; do
     exits_with "$5" env STET_CORES=$cores "$PROGRAM" find hits > output 2>&1
-    sum=$(cksum < output | cut -d ' ' -f 1)
+    sum=$(grep -v 'most hits are unused' output | cksum | cut -d ' ' -f 1)
     [ "$sum" = "$4" ] || { echo "$2 $3 hits have other tracks, on $cores cores"; exit 1; }
+    [ "$(sed -n 's/^tracks: warning: most hits are unused: //p' output)" = "${6-}" ]
   done
 
   grep -v '^tracks: warning' output > tracks
@@ -21,7 +23,7 @@ check() {
 check 1 100000 shuffled 2540987023 0
 check 2 100000 renumbered 3936722242 0
 check 3 100000 squeezed 594871181 4
-check 4 100000 stretched 1310104415 0
+check 4 100000 stretched 1310104415 0 '47532 of 47532'
 check 5 100000 piled 3996173121 4
 check 6 100000 doubled 2627584870 0
 check 7 210000 shuffled 2531689556 0
