@@ -41,3 +41,23 @@ if [ -e /dev/full ]; then
   "$PROGRAM" find hits 2> /dev/full > again
   cmp again tracks
 fi
+
+# If lines were skipped and their warning is lost, nothing is printed, whether or not the hits are
+# crowded. If none were, --skip-bad changes nothing.
+"$PROGRAM" simulate --seed 7 > usual
+awk 'BEGIN { for (i = 0; i < 66; i++) print i, (i > 0), 0, 0 }' > crowded
+for kind in usual crowded; do
+  { echo x; cat "$kind"; } > garbled
+  exits_with 3 "$PROGRAM" find --skip-bad 1 garbled > output 2>&-
+  exits_with 141 "$PROGRAM" find --skip-bad 1 garbled >> output 2>&4
+  if [ -e /dev/full ]; then
+    exits_with 3 "$PROGRAM" find --skip-bad 1 garbled >> output 2> /dev/full
+  fi
+
+  diff /dev/null output
+
+  case $kind in usual) exit_code=0 ;; crowded) exit_code=4 ;; esac
+  exits_with "$exit_code" "$PROGRAM" find "$kind" > tracks 2> warnings
+  exits_with "$exit_code" "$PROGRAM" find --skip-bad 1 "$kind" > again 2>&4
+  cmp again tracks
+done
