@@ -2,6 +2,7 @@ import cli
 import cores
 import io
 import system
+import unix { Stderr }
 import ./hit_file { Parser, SkipCount, is_cut_off }
 import ./reconstruction { Crowding }
 import ./report
@@ -61,6 +62,18 @@ fn find(file: cli.FileOrDash?, options: Find) -> u8 {
         or (Log.line.calls.size > 0
           and Log.line.calls[0].args.s == skipping_warning(parser.skipped_count)))
   }
+
+  // If lines were skipped, nothing is printed unless their warning was written.
+  claim before print(_) {
+    every Parser.finish(parser) returned _ {
+      parser.skipped_count == 0
+        or any Stderr.write(bytes) returned :done {
+          bytes == "tracks: warning: bad lines that were skipped: {parser.skipped_count}\n".bytes
+        }
+    }
+  }
+
+  claim never uses Stdout except [print]
 
   // Input that's refused gets one message, and so no warning.
   claim if result is 1 | 2 { Log.line.calls.size == 1 }
