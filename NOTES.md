@@ -22,11 +22,12 @@
 11. `find --vertices` never changes which hits are in which track or unused, nor a curvature, a
     roughness, a warning or the exit code.
 12. An input that `find --skip-bad N` accepts gives exactly the output and exit code that it would give
-    with its skipped lines deleted.
+    with its skipped lines deleted, so long as the warning about them can be written.
 13. No line is skipped without being counted in the warning, and never more than N are, at any thread
     count.
 14. No input is accepted with a bad line of over 256 bytes, or with a damaged comment on a line that
     wasn't skipped.
+15. If lines were skipped, nothing is printed unless their warning was written.
 
 ## Other rules
 - Tracks are printed in order of their innermost hits' numbers, and then the unused hits in order.

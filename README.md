@@ -64,6 +64,9 @@ any were skipped, this comes before any other warning:
 
     tracks: warning: bad lines that were skipped: 2
 
+If that can't be written, `find` prints nothing and exits with 3, or 141 if its pipe was closed. That
+goes for crowded hits too.
+
 The input is still refused, with exit code 1, no output and no warning, if:
 - it has more than N bad lines. The message names the first one after those N, by its place in the
   whole input.

@@ -59,9 +59,11 @@ fn find(file: cli.FileOrDash?, options: Find) -> u8 {
   claim every Parser.finish(parser) returned _ {
     parser.skipped_count <= options.skip_bad
       and (parser.skipped_count == 0
-        or (Log.line.calls.size > 0
-          and Log.line.calls[0].args.s == skipping_warning(parser.skipped_count)))
+        or (Stderr.write.calls.size > 0
+          and Stderr.write.calls[0].args.bytes == skipping_warning(parser.skipped_count).bytes))
   }
+
+  claim before Stderr.write(_) { Log.line never called }
 
   // If lines were skipped, nothing is printed unless their warning was written.
   claim before print(_) {
@@ -74,9 +76,14 @@ fn find(file: cli.FileOrDash?, options: Find) -> u8 {
   }
 
   claim never uses Stdout except [print]
+  claim every Stderr.write(_) returned outcome {
+    if outcome is :failed(reason) {
+      result == if reason is :closed { 141 } else { 3 }
+    }
+  }
 
   // Input that's refused gets one message, and so no warning.
-  claim if result is 1 | 2 { Log.line.calls.size == 1 }
+  claim if result is 1 | 2 { Log.line.calls.size == 1 and Stderr.write never called }
 
   // Input that was cut off gives no output. It's refused, unless it can't even be read.
   claim every contents: List<u8> {
@@ -94,7 +101,10 @@ fn find(file: cli.FileOrDash?, options: Find) -> u8 {
     return io.report(1, "tracks: {system.unquoted_line(e.message())}")
   }
 
-  if skipped_count > 0 { Log.line(skipping_warning(skipped_count)) }
+  // Nothing else shows that lines were skipped, so losing this warning counts as losing output.
+  if skipped_count > 0 and Stderr.write(skipping_warning(skipped_count)) is :failed(reason) {
+    return if reason is :closed { 141 } else { 3 }
+  }
 
   found =
     reconstruction.reconstruct(hits, sector_count: cores.count(), finds_vertices: options.vertices)
@@ -110,8 +120,8 @@ fn find(file: cli.FileOrDash?, options: Find) -> u8 {
 // The run goes on even if this can't be written.
 fn warn(warning: Str) { Log.line("tracks: warning: {system.unquoted_line(warning)}") }
 
-fn skipping_warning(count: SkipCount) -> LogLine {
-  "tracks: warning: bad lines that were skipped: {count}"
+fn skipping_warning(count: SkipCount) -> Text {
+  "tracks: warning: bad lines that were skipped: {count}\n"
 }
 
 // Says whether all that was read, from a file or from standard input, agrees with `contents`.
