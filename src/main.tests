@@ -42,8 +42,11 @@ test "find refuses bad input, and prints no tracks" with scenarios {
       stderr: "tracks: line 2: the layer has to be a whole number from 0 to 9\n",
     }
 
-    expect run_command("find", input: "1 0 0 0\n1 1 0 0\n")
-      == CommandResult { exit_code: 1, stderr: "tracks: more than one hit has the number 1\n" }
+    expect run_command("find", input: "1 0 0 0\n1 1 0 0\n") == CommandResult {
+      exit_code: 1,
+      stderr: "tracks: line 2: more than one hit has the number 1\n",
+    }
+
     expect run_command("find x")
       == CommandResult { exit_code: 2, stderr: "tracks: \"x\": no such file or folder\n" }
     expect run_command("find --threads 0 hits").exit_code == 2
@@ -367,11 +370,23 @@ test "input that's refused in spite of --skip-bad gets no warning" with scenario
       3,
       "line 9: the angle has to be a whole number from 0 to 359999",
     ),
-    (one_garbled + "4 9 0 0\n", 2, "more than one hit has the number 4"),
+    (one_garbled + "4 9 0 0\n", 2, "line 8: more than one hit has the number 4"),
   )
   with_tool(() => {
     expect run_command("find --skip-bad {limit}", input)
       == CommandResult { exit_code: 1, stderr: "tracks: {message}\n" }
+  })
+}
+
+test "the lowest repeated number is given the second good line that has it" with scenarios {
+  hits = "# run 12\n3 10 0 0\n4 0 188158 -22056\n4 9 0 0\n\n3 8 0 0\n1 2 189007 -48085\n"
+    + "5 2 10000 0\n2 3 189432 -61069\n003 9 5000 0 # again\n3 1 188584 -35061\n0 4 189858 -74091\n"
+  with_tool(() => {
+    write_file("hits.txt", hits)
+    expect run_command("find hits.txt --skip-bad 1 --threads 3") == CommandResult {
+      exit_code: 1,
+      stderr: "tracks: line 10: more than one hit has the number 3\n",
+    }
   })
 }
 

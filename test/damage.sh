@@ -59,3 +59,11 @@ mostly_unused 71 '99645 of 100000'
 # Two neighboring layers are dead.
 awk '$2 != 4 && $2 != 5' hits > damaged
 mostly_unused 0 '80006 of 80006'
+
+{ cat hits; echo '17 9 0 0'; } > damaged
+refused 'line 100002: more than one hit has the number 17'
+
+# Every number is repeated, twice over.
+cat hits hits hits > damaged
+line=$(grep -n '^0 ' damaged | sed -n '2s/:.*//p')
+refused "line $line: more than one hit has the number 0"

@@ -54,7 +54,7 @@ done
 # A number is repeated, however far apart its two lines are.
 echo '0 9 0 0' | cat hits - | exits_with 1 "$PROGRAM" find > output 2> errors
 diff /dev/null output
-echo 'tracks: more than one hit has the number 0' | diff - errors
+echo 'tracks: line 100002: more than one hit has the number 0' | diff - errors
 
 if [ -e /dev/full ]; then
   exits_with 3 "$PROGRAM" find hits > /dev/full 2> errors
