@@ -145,6 +145,40 @@ test "the least repeated number is named, even among numbers with the same low b
   expect_same_as_plain(lines.join(""), 30)
 }
 
+// Returns the message for a file that's given to the parser a few lines at a time, or none.
+fn refusal(lines: [Text], lines_at_once: Int, piece_size: Size) -> Text? {
+  var parser = Parser(1_000_000, piece_size)
+  for chunk in lines.chunks(lines_at_once) { parser.add(chunk.join("")) }
+
+  _ = parser.finish() catch error { return error.message() }
+  none
+}
+
+test "a repeat is given the line at which its number is first seen again" (
+  line_count: u8,
+  piece_size: u16,
+) {
+  var lines = List<Text>(), seen = Set<Int>(), repeats = List<(Int, Int)>()
+  (number_count, rarity) = (sim.one_of([3, 300, 10_000]), sim.one_of([2, 40]))
+  for line_number in 1..=Int(line_count) {
+    number = Sim.below(number_count)
+    is_unusual = Sim.below(rarity) == 0
+    if is_unusual and Sim.below(2) == 0 {
+      lines.push(sim.one_of(["\n", "# {number} 0 0 0\n", "{number}{sim.one_of(bad_endings)}\n"]))
+      continue
+    }
+
+    hit = "{number} {Sim.below(10)} {any_digits(5)} 0"
+    lines.push(if is_unusual { "0{hit} # x\r\n" } else { "{hit}\n" })
+    if seen.has(number) { repeats.push((number, line_number)) }
+    seen.add(number)
+  }
+
+  expected =
+    repeats.min().map(((number, line)) => "line {line}: more than one hit has the number {number}")
+  expect refusal(lines, sim.one_of([1, 7, 255]), piece_size) == expected
+}
+
 test "lines are counted across the parts of a file, and the first bad one is named" {
   var parser = Parser()
   for text in ["1 0 0 0\n\n", "", "1 0 0 0\n2 0 0\n", "x 0 0 0"] { parser.add(text) }
