@@ -28,6 +28,7 @@
 14. No input is accepted with a bad line of over 256 bytes, or with a damaged comment on a line that
     wasn't skipped.
 15. If lines were skipped, nothing is printed unless their warning was written.
+16. Each message and warning is the same at any thread count.
 
 ## Other rules
 - Tracks are printed in order of their innermost hits' numbers, and then the unused hits in order.
@@ -37,7 +38,7 @@
   one unfinished line.
 - A file with a bad line that isn't skipped gives no tracks. The message names the first such line,
   once the input has ended. A last line with no ending is bad for that reason, whatever it holds, and
-  is never skipped. A repeated hit number is only reported if every bad line was skipped.
+  is never skipped.
 - Three limits cut the search short. Each prints a warning with a count, and hits that they leave out
   of tracks are listed as unused. An ordinary simulated collision reaches none of them.
   - A hit isn't joined to a layer on which it has over 64 partners, or would have to look through

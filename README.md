@@ -75,7 +75,9 @@ The input is still refused, with exit code 1, no output and no warning, if:
   this bad line is too long to skip, since it may hide many hits`, and otherwise it's the usual one.
   Good lines may be any length.
 - its last line has no ending. That's never skipped, since the file may have lost many more.
-- two good lines have the same hit number.
+- two good lines have the same hit number. The message gives the lowest number that's repeated, and the
+  second good line that has it, counting every line of the input: `line 100002: more than one hit has
+  the number 17`. Bad lines that weren't skipped are reported first.
 
 The warning counts lines and not hits, and a skipped line may have held several.
 

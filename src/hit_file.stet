@@ -2,7 +2,7 @@
 must not panic
 
 import parallel
-import ./detector { Angle, Hit, Layer, Layers, Z, count_numbered }
+import ./detector { Angle, Hit, Layer, Layers, Z, count_numbered, layer_count }
 import ./repeats { least_repeated_number }
 import ./usual_lines { Block }
 
@@ -17,12 +17,13 @@ pub table Problem | message: Str {
   no_ending       | "the last line has no ending, so the file may have been cut off"
 }
 
-pub type Error = bad_line(line_number: i128, Problem) | repeated_number(Int)
+pub type Error = bad_line(line_number: i128, Problem) | repeated_number(line_number: i128, Int)
 
 pub fn Error.message(self) -> Text {
   match self {
     :bad_line(line_number, problem) => "line {line_number}: {problem.message}"
-    :repeated_number(number) => "more than one hit has the number {number}"
+    :repeated_number(line_number, number) =>
+      "line {line_number}: more than one hit has the number {number}"
   }
 }
 
@@ -34,12 +35,16 @@ pub type SkipCount = Int where 0 <= it <= 1_000_000, "has to be from 0 to 100000
 // makes one long line of many.
 const max_skipped_size = 256
 
+// For each line of a part, the layer of its hit, or none if it gave no hit. A layer's hits are kept
+// in the order of their lines, so this is enough to find a hit's line again.
+type LineLayers = List<Layer?>
+
 // Takes a file a few lines at a time, so that the whole of its text is never in memory.
 pub type Parser {
   pub readonly max_skipped: SkipCount,  // How many bad lines it may pass over.
   piece_size: Size,                     // How much text each thread takes at once.
   parts: List<Layers> = [],
-  line_counts: List<Size> = [],
+  line_layers: List<LineLayers> = [],  // For each part, and then for any with a problem.
   pub readonly skipped_count: SkipCount = 0,
   problem: Problem? = none,  // This is on the last line that was counted.
 }
@@ -64,7 +69,7 @@ pub fn Parser.add(edit self, text: [u8]) {
       parsed = parse_piece(texts[i], @skips_left())
     }
 
-    @line_counts.push(parsed.line_count)
+    @line_layers.push(take parsed.line_layers)
     @skipped_count += parsed.skipped_count
     @problem = parsed.problem
     if @problem is not none { return }
@@ -73,7 +78,7 @@ pub fn Parser.add(edit self, text: [u8]) {
 
   // This line is never skipped, since any number of others may have been lost after it.
   if end < text.size {
-    @line_counts.push(1)
+    @line_layers.push([none])
     @problem = :no_ending
   }
 }
@@ -88,20 +93,45 @@ pub fn Parser.finish(take self) -> List<Layers> {
 
   // A file is only refused for a bad line, or for a number that really is repeated.
   claim if old @problem is none {
-    succeeds or (fails :repeated_number(number) and count_numbered(old @parts, number) > 1)
+    succeeds or (fails :repeated_number(_, number) and count_numbered(old @parts, number) > 1)
   }
 
   claim if old @problem is not none { fails :bad_line(_, _) }
 
   if @problem is some(problem) {
     var line_number: i128 = 0
-    for count in @line_counts { line_number += count }
+    for lines in @line_layers { line_number += lines.size }
 
     fail Error.bad_line(line_number, problem)
   }
 
-  if least_repeated_number(@parts) is some(number) { fail Error.repeated_number(number) }
+  if least_repeated_number(@parts) is some(number) {
+    fail Error.repeated_number(@line_of_repeat(number), number)
+  }
+
   take @parts
+}
+
+// Returns the second line whose hit has this number.
+fn Parser.line_of_repeat(self, number: Int) -> i128 {
+  proved require count_numbered(@parts, number) > 1
+
+  var line_number: i128 = 0, is_seen = false
+  for i, part in @parts {
+    var passed = [0; layer_count]
+    for line in @line_layers[i] {
+      line_number += 1
+      layer = line else continue
+      if part.points[layer][passed[layer]].number == number {
+        if is_seen { return line_number }
+        is_seen = true
+      }
+
+      passed[layer] += 1
+    }
+  }
+
+  panic("the number isn't repeated")
 }
 
 // Cuts the text after line endings.
@@ -120,7 +150,7 @@ fn pieces(text: [u8], least_size: Size) -> List<[u8]> {
 // If there's a problem, it's on the last line that was counted.
 data Parsed {
   hits: Layers = Layers {},
-  line_count: Size = 0,
+  line_layers: LineLayers = [],
   skipped_count: SkipCount = 0,
   problem: Problem? = none,
 }
@@ -134,7 +164,8 @@ fn parse_piece(text: [u8], max_skipped: SkipCount) -> Parsed {
   while at < text.size {
     (count, end) = block.split(text, at)
     if count > 0 and block.add_to(edit parsed.hits, count) {
-      parsed.line_count += count
+      for layer in block.layers[..count] { parsed.line_layers.push(layer) }
+
       at = end
       continue
     }
@@ -142,10 +173,10 @@ fn parse_piece(text: [u8], max_skipped: SkipCount) -> Parsed {
     // These lines are unusual, or one of them is wrong.
     loop {
       line_end = at + text[at..].find_or_end('\n')
-      parsed.line_count += 1
       hit = parse_line(text[at..line_end]) catch problem {
         has_skip_left = parsed.skipped_count < max_skipped
         if not has_skip_left or line_end - at > max_skipped_size {
+          parsed.line_layers.push(none)
           parsed.problem = if has_skip_left { :too_long } else { problem }
           return parsed
         }
@@ -154,6 +185,7 @@ fn parse_piece(text: [u8], max_skipped: SkipCount) -> Parsed {
         none
       }
 
+      parsed.line_layers.push(hit?.layer)
       if hit is some(found) { parsed.hits.add(found) }
       at = line_end + 1
       if at >= end { break }

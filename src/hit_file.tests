@@ -31,7 +31,7 @@ fn plain_parse_line(line: [u8]) -> Hit? {
 }
 
 fn plain_parse(text: [u8], max_skipped: Int) -> (List<Hit>, Int) {
-  var hits = List<Hit>(), bad_count = 0
+  var hits = List<Hit>(), repeats = List<(Int, Int)>(), bad_count = 0
   lines = text.split('\n').list()
   for index, line in lines {
     if index == lines.size - 1 and not line.is_empty() {
@@ -45,15 +45,13 @@ fn plain_parse(text: [u8], max_skipped: Int) -> (List<Hit>, Int) {
       continue
     }
 
-    if parsed is some(hit) { hits.push(hit) }
+    hit = parsed else continue
+    if hits.any(earlier => earlier.number == hit.number) { repeats.push((hit.number, index + 1)) }
+    hits.push(hit)
   }
 
-  hits.sort_by(hit => hit.number)
-  for i in 1..hits.size {
-    if hits[i - 1].number == hits[i].number { fail Error.repeated_number(hits[i].number) }
-  }
-
-  (hits, bad_count)
+  if repeats.min() is some((number, line)) { fail Error.repeated_number(line, number) }
+  (hits.sorted_by(hit => hit.number), bad_count)
 }
 
 fn expect_same_as_plain(text: [u8], piece_size: Size = 1 << 15, max_skipped: SkipCount = 0) {
@@ -90,7 +88,7 @@ test "a hit outside the detector is refused" {
 }
 
 test "two hits can't share a number" {
-  expect parse("7 0 0 0\n3 0 0 0\n7 1 5 5\n") fails :repeated_number(7)
+  expect parse("7 0 0 0\n3 0 0 0\n7 1 5 5\n") fails :repeated_number(3, 7)
 }
 
 test "what's written reads back the same" (places: List<(Layer, Angle, Z)>) {
@@ -215,7 +213,7 @@ test "neither a line with no ending nor a repeated number is skipped" {
     "x\n1 0 0 0\n{each("2 0 0 0", "2 0", "#")}",
     each(1, 2, 1_000_000),
   ) fails :bad_line(3, :no_ending)
-  expect parse_skipping("7 0 0 0\nx\n7 1 5 5\n", 9) fails :repeated_number(7)
+  expect parse_skipping("7 0 0 0\nx\n7 1 5 5\n", 9) fails :repeated_number(3, 7)
 }
 
 // The last two have the usual form, so the quick way takes them in before it finds them out.

@@ -19,7 +19,7 @@ pub type Block {
   angles: [u64; block_size] = [0; block_size],
   distances: [u64; block_size] = [0; block_size],  // These are z without its sign.
   minus_signs: [u32; block_size] = [0; block_size],
-  layers: [Layer; block_size] = [0; block_size],
+  pub readonly layers: [Layer; block_size] = [0; block_size],
 }
 
 pub fn Block.new() -> Block { Block {} }
