@@ -1,8 +1,10 @@
 // The file of a collision's hits. Each line is `NUMBER LAYER ANGLE Z`, and `#` starts a comment.
 must not panic
 
+part proofs/hit_file
+
 import parallel
-import ./detector { Angle, Hit, Layer, Layers, Z, count_numbered, layer_count }
+import ./detector { Angle, Hit, Layer, Layers, Z, count_among, count_numbered, layer_count }
 import ./repeats { least_repeated_number }
 import ./usual_lines { Block }
 
@@ -39,6 +41,14 @@ const max_skipped_size = 256
 // in the order of their lines, so this is enough to find a hit's line again.
 type LineLayers = List<Layer?>
 
+spec fn count_on(lines: [Layer?], layer: Int) -> Int {
+  lines.count(line => line is some(own) and own == layer)
+}
+
+spec fn has_a_line_for_each_hit(lines: [Layer?], hits: Layers) -> Bool {
+  every layer in 0..layer_count { count_on(lines, layer) == hits.points[layer].size }
+}
+
 // Takes a file a few lines at a time, so that the whole of its text is never in memory.
 pub type Parser {
   pub readonly max_skipped: SkipCount,  // How many bad lines it may pass over.
@@ -49,6 +59,8 @@ pub type Parser {
   problem: Problem? = none,  // This is on the last line that was counted.
 }
   claim @skipped_count <= @max_skipped
+  claim @line_layers.size == @parts.size + Int(@problem is not none)
+  claim every i, part in @parts { has_a_line_for_each_hit(@line_layers[i], part) }
 
 pub fn Parser.new(max_skipped: SkipCount = 0, piece_size: Size = 1 << 15) -> Parser {
   Parser { max_skipped, piece_size }
@@ -118,16 +130,29 @@ fn Parser.line_of_repeat(self, number: Int) -> i128 {
 
   var line_number: i128 = 0, is_seen = false
   for i, part in @parts {
+    invariant count_numbered(@parts[..i], number) == Int(is_seen)
+    invariant 0 <= line_number <= i << 56
+
     var passed = [0; layer_count]
-    for line in @line_layers[i] {
+    for at, line in @line_layers[i] {
+      invariant 0 <= line_number <= (i << 56) + at
+      invariant every layer in 0..layer_count {
+        passed[layer] == count_on(@line_layers[i][..at], layer)
+      }
+
+      invariant count_numbered(@parts[..i], number) + count_passed(part, passed, number)
+        == Int(is_seen)
+
       line_number += 1
       layer = line else continue
+      spec earlier = passed
       if part.points[layer][passed[layer]].number == number {
         if is_seen { return line_number }
         is_seen = true
       }
 
       passed[layer] += 1
+      proof one_more_passed(part, earlier, passed, layer, number)
     }
   }
 
@@ -157,21 +182,25 @@ data Parsed {
 
 fn parse_piece(text: [u8], max_skipped: SkipCount) -> Parsed {
   claim result.skipped_count <= max_skipped
+  claim has_a_line_for_each_hit(result.line_layers, result.hits)
 
   var parsed = Parsed {}, block = Block(), at: Size = 0
   for edit points in parsed.hits.points { points.reserve_exact(text.size / usual_bytes_per_point) }
 
   while at < text.size {
+    invariant has_a_line_for_each_hit(parsed.line_layers, parsed.hits)
+
     (count, end) = block.split(text, at)
     if count > 0 and block.add_to(edit parsed.hits, count) {
-      for layer in block.layers[..count] { parsed.line_layers.push(layer) }
-
+      add_lines(edit parsed.line_layers, block.layers[..count])
       at = end
       continue
     }
 
     // These lines are unusual, or one of them is wrong.
     loop {
+      invariant has_a_line_for_each_hit(parsed.line_layers, parsed.hits)
+
       line_end = at + text[at..].find_or_end('\n')
       hit = parse_line(text[at..line_end]) catch problem {
         has_skip_left = parsed.skipped_count < max_skipped
@@ -193,6 +222,14 @@ fn parse_piece(text: [u8], max_skipped: SkipCount) -> Parsed {
   }
 
   parsed
+}
+
+fn add_lines(edit lines: LineLayers, layers: [Layer]) {
+  claim every layer in 0..layer_count {
+    count_on(lines, layer) == count_on(old lines, layer) + layers.count(own => own == layer)
+  }
+
+  for layer in layers { lines.push(layer) }
 }
 
 // A layer has a tenth of the lines, which take about 22 bytes. This leaves room for a few more.

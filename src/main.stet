@@ -113,7 +113,19 @@ fn find(file: cli.FileOrDash?, options: Find) -> u8 {
 
   if report.unused_warning(found) is some(warning) { warn(warning) }
 
-  exit_code = print(report.text(found))
+  parts = report.text(found)
+  prove Stdout.write never called and Stdout.write_unbuffered never called
+  prove Console.print never called and Console.line never called
+  exit_code = print(parts)
+  prove Stdout.write_unbuffered.calls.is_empty()
+    and Console.print.calls.is_empty()
+    and Console.line never called
+  prove if exit_code == 0 {
+    Stdout.write.calls.flat_map(call => call.args.data) == parts.flat_map(part => part)
+  }
+
+  prove if exit_code == 0 { io.printed() == parts.flat_map(part => part) }
+  prove report.is_listing(parts.flat_map(part => part), found)
   if exit_code == 0 and not warnings.is_empty() { 4 } else { exit_code }
 }
 
@@ -166,6 +178,11 @@ fn simulate(options: Simulate) -> u8 {
 
 fn print(parts: [List<u8>]) -> u8 {
   claim if result == 0 { io.printed() == parts.flat_map(part => part) }
+
+  // This says the same of each call, which keeps a caller's proof quick.
+  claim if result == 0 {
+    Stdout.write.calls.flat_map(call => call.args.data) == parts.flat_map(part => part)
+  }
 
   io.with_stdout(add => {
     for part in parts { add(part) }

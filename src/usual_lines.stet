@@ -80,6 +80,13 @@ inline fn value_of(digits: u64) -> u64 {
 // Adds the hits of the lines that `split` took, or adds none and returns false if one is outside
 // the detector.
 pub simd fn Block.add_to(edit self, edit hits: Layers, count: Count) -> Bool {
+  claim @layers == old @layers
+  claim every layer in 0..layer_count {
+    hits.points[layer].size
+      == (old hits).points[layer].size
+        + if result { @layers[..count].count(own => own == layer) } else { 0 }
+  }
+
   var is_outside = false
   for at in 0..count by 8 {
     for k in 0..8 { @numbers[at + k] = value_of(@numbers[at + k]) }
