@@ -184,6 +184,11 @@ fn parse_piece(text: [u8], max_skipped: SkipCount) -> Parsed {
   claim result.skipped_count <= max_skipped
   claim has_a_line_for_each_hit(result.line_layers, result.hits)
 
+  // A line that's found to be bad is only passed over if it's short, and is counted as skipped.
+  claim every parse_line(line) failed _ {
+    result.problem is not none or (line.size <= 256 and result.skipped_count > 0)
+  }
+
   var parsed = Parsed {}, block = Block(), at: Size = 0
   for edit points in parsed.hits.points { points.reserve_exact(text.size / usual_bytes_per_point) }
 
@@ -237,10 +242,22 @@ const usual_bytes_per_point = 190
 
 // Returns none for a line that's blank or only has a comment.
 fn parse_line(line: [u8]) -> Hit? {
+  claim if succeeds { not has_damaged_comment(line) }
+  claim if fails :damaged_comment { has_damaged_comment(line) }
+
   (content, comment) = line.cut('#')
   hit = parse_fields(content)
   if comment is some(text) and is_damaged(text) { fail Problem.damaged_comment }
   hit
+}
+
+// Somewhere after a `#` there's a zero byte, or a CR that has anything but CRs after it.
+spec fn has_damaged_comment(line: [u8]) -> Bool {
+  any at in 0..line.size {
+    (any start in 0..at { line[start] == '#' })
+      and (line[at] == 0
+        or (line[at] == '\r' and any later in at..line.size { line[later] != '\r' }))
+  }
 }
 
 const signs_of_damage = ascii_set("\0\r")

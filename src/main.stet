@@ -82,6 +82,13 @@ fn find(file: cli.FileOrDash?, options: Find) -> u8 {
     }
   }
 
+  // If most hits are unused, the last warning says so.
+  claim after reconstruction.reconstruct(_, _, _, _) returned found {
+    if report.unused_warning(found) is some(warning) {
+      last warn(line) returned _ and line == warning
+    }
+  }
+
   // Input that's refused gets one message, and so no warning.
   claim if result is 1 | 2 { Log.line.calls.size == 1 and Stderr.write never called }
 

@@ -268,6 +268,13 @@ const min_hits_to_judge = 100
 
 // Returns a line if over half of the hits are unused.
 pub fn unused_warning(found: Reconstruction) -> Text? {
+  claim (result is not none)
+    == (found.numbers().size >= 100
+      and found.unused.size > found.tracks.flat_map(track => track.hits()).size)
+  claim if result is some(line) {
+    line == "most hits are unused: {found.unused.size} of {found.numbers().size}"
+  }
+
   hit_count = found.unused.size + found.tracks.sum(track => track.hits().size)
   if hit_count < min_hits_to_judge or 2 * found.unused.size <= hit_count { return none }
   "most hits are unused: {found.unused.size} of {hit_count}"
