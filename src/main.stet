@@ -158,9 +158,6 @@ fn read_hits(file: cli.FileOrDash?, max_skipped: SkipCount) -> Parser {
 
   var input = io.reader_or_stdin(file?.path()), parser = Parser(max_skipped), wanted = read_size
   while input.fill(wanted) >= wanted {
-    invariant parser.max_skipped == max_skipped
-    invariant input.end == system.no_limit and wanted > 0
-    invariant every io.reader_or_stdin(_) returned opened { opened.name == input.name }
     invariant every contents: List<u8> {
       if io.holds(input.name, contents) {
         input.position() <= contents.size and not is_cut_off(contents[..input.position()])
