@@ -39,10 +39,11 @@ positive if the angle rises on the way. Its roughness is 100 times the sum of th
 kinks, so lower is smoother.
 
 The exit code is 1 for a mistake in the hits, 2 for a wrong option or an unreadable file, and 3 if
-output was lost, or 141 if that's because its pipe was closed. If hits are too crowded to search in
-full (see NOTES.md), `find` still prints its tracks and unused hits, but some tracks may be missing,
-short or in two pieces. It warns on standard error, and exits with 4 even if that can't be written.
-Lost output outranks that, and keeps its 3 or 141.
+output was lost, or 141 if that's because its pipe was closed. The warning about skipped lines counts
+as output for this (see Bad lines). If hits are too crowded to search in full (see NOTES.md), `find`
+still prints its tracks and unused hits, but some tracks may be missing, short or in two pieces. It
+warns on standard error, and exits with 4 even if that can't be written. Lost output outranks that,
+and keeps its 3 or 141.
 
 If there are at least 100 hits and over half are unused, the reconstruction has probably failed, as it
 does when the collision is out of range or two neighboring layers are dead. Skipped lines aren't hits.
@@ -152,7 +153,8 @@ around bad lines, for ties, and wherever hits are crowded enough to come near a 
 ## What's proved and what's tested
 The proofs are about runs that finish, and don't rule out a panic outside the parser. It's only tested
 that good input is accepted, that the right tracks are found, and that the same hits always give the
-same output. The proofs show what `find` tries to write to standard error, and not that it arrives.
+same output. Except for the warning about skipped lines, the proofs show what `find` tries to write to
+standard error, and not that it's written.
 
 **Checked on every run.** Each track is checked as it enters a ledger (src/ledger.stet), and the
 program stops rather than record a bad one. With those checks, it's proved of the very bytes that
@@ -171,8 +173,11 @@ hit. It would also hold if no track were found.
   standard output, and exits with 1 or 2, even with `--skip-bad`. This assumes that the file doesn't
   change while it's read. That the code is 1 whenever it can be read is only tested.
 - *Skipping.* If the input is accepted, the parser has counted at most N skipped lines. If it counted
-  any, the first line on standard error is the warning about them. Refused input gets only one line
-  there. That the count is right, and that the warning shows it, are only tested.
+  any, the first line on standard error is the warning with that count, and nothing is printed unless
+  writing it succeeded. If that fails, the exit code is 141 for a closed pipe, and otherwise 3. Refused
+  input gets only one line there. That the count is right is only tested.
+- *Unused hits.* If the output has at least 100 hits and over half are unused, the last warning that
+  `find` makes has both counts. Writing it out, once and in no other run, is only tested.
 - *The exit code.* Once it has searched, `find` exits with 0 if the search counted no place where it
   was cut short, and with 4 if it counted any. If writing the output fails, it exits with neither.
 - *Vertices.* If `find --vertices` exits with 0 or 4, its output keeps all four of the rules for
@@ -180,6 +185,11 @@ hit. It would also hold if no track were found.
   each track names the nearest within 300 µm, or none if there's none, and each count is the number
   of tracks that name it. Asking for vertices changes no track's hits, curvature or roughness, no
   unused hit, and none of the counts that the warnings and the exit code come from.
+
+**Proved of the plain way of reading,** for one piece of a file. A line with a damaged comment is never
+taken as good, and no other is called damaged. A line that's found to be bad is never passed over if it
+has more than 256 bytes. That the quick way takes no such line, and that the pieces are cut and put
+together rightly, are only tested.
 
 **Proved of single steps of the search.** That these steps are put together rightly is only tested.
 - *Sectors.* For any number of sectors, each hit at which a link could start is handed over for
@@ -203,6 +213,10 @@ hit. It would also hold if no track were found.
 
 **Only tested**
 - That each line is read rightly, and that a bad one is refused, with the right number and message.
+  That includes the line that's given for a repeated number.
+- That a stretch of zeros, or of CRs in place of LFs, takes no hit from an accepted file unless lines
+  were skipped, and then at most 32 for each. test/damage.sh tries full collisions on 1, 4 and 13
+  threads, which have to give the same messages and warnings.
 - That `--skip-bad` skips just the bad lines, counts each one, and gives what deleting them would.
   It's compared with a plain reader on garbled files, which are cut into pieces of many sizes.
   test/skipping.sh tries up to a million bad lines in a full collision, on 1, 4 and 13 threads.
