@@ -1,34 +1,26 @@
 # Notes
 
 ## Rules that must always hold
-1. No hit belongs to two tracks.
-2. No hit is lost or invented: each one is in a track or is listed as unused.
-3. A track moves outward, with at most one hit on each layer.
-4. A track that crosses a sector boundary appears once, and whole. The limits on the search may leave
-   a track short or in two pieces, but only in a run that exits with 4.
-5. When candidates want the same hit, the longer wins, then the smoother, then the one with the
+1. Each hit is listed exactly once, in one track or as unused, and none is invented.
+2. A track moves outward, with at most one hit on each layer.
+3. A track that crosses a sector boundary appears once, and whole. The limits on the search may leave
+   a track short or in two pieces, but `find` never exits with 0 after a search that they cut short.
+4. When candidates want the same hit, the longer wins, then the smoother, then the one with the
    lower hit numbers. No track takes a hit from a longer or smoother chain that's still free, even
    one that isn't a candidate yet.
-6. The same hits give the same output on every computer, at any thread count and in any line order.
-   That includes the numbers that `--vertices` adds.
-7. A collision of a hundred thousand hits finishes quickly, unless they pile up. README.md gives the
-   time that piles take. `--vertices` adds little, even if every track has the same start.
-8. Input that doesn't end with LF, and isn't empty, never gives a track or an unused hit, even
-   with `--skip-bad`.
-9. `find` never exits with 0 after a search that was cut short, and the same hits give the same exit
-   code at any thread count and in any line order.
-10. With `find --vertices`, each track names the nearest listed vertex within 300 µm of its start, or
-    none if there's none. Each vertex's count is exactly the number of tracks that name it.
-11. `find --vertices` never changes which hits are in which track or unused, nor a curvature, a
+5. The same hits give the same output and exit code on every computer, at any thread count and in any
+   line order. No message or warning depends on the thread count either.
+6. A collision of a hundred thousand hits finishes quickly, unless they pile up. `--vertices` adds
+   little, even if every track has the same start.
+7. Input is never accepted, even with `--skip-bad`, if its last line has no LF, if it has a bad line of
+   over 256 bytes, or if it has a damaged comment on a line that wasn't skipped.
+8. `find --skip-bad N` skips at most N lines, counts each in its warning, and prints nothing unless
+   that warning was written. It then gives exactly the output and exit code that it would give with
+   those lines deleted.
+9. With `find --vertices`, each track names the nearest listed vertex within 300 µm of its start, or
+   none if there's none. Each vertex's count is exactly the number of tracks that name it.
+10. `find --vertices` never changes which hits are in which track or unused, nor a curvature, a
     roughness, a warning or the exit code.
-12. An input that `find --skip-bad N` accepts gives exactly the output and exit code that it would give
-    with its skipped lines deleted, so long as the warning about them can be written.
-13. No line is skipped without being counted in the warning, and never more than N are, at any thread
-    count.
-14. No input is accepted with a bad line of over 256 bytes, or with a damaged comment on a line that
-    wasn't skipped.
-15. If lines were skipped, nothing is printed unless their warning was written.
-16. Each message and warning is the same at any thread count.
 
 ## Other rules
 - Tracks are printed in order of their innermost hits' numbers, and then the unused hits in order.
