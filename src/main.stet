@@ -7,6 +7,7 @@ import ./hit_file { Parser, SkipCount, is_cut_off }
 import ./reconstruction { Crowding }
 import ./report
 import ./simulation { VertexCount }
+import ./warnings { Warning }
 
 // Reconstructs the paths of particles from the hits that they left in a detector.
 type Command =
@@ -60,7 +61,7 @@ fn find(file: cli.FileOrDash?, options: Find) -> u8 {
     parser.skipped_count <= options.skip_bad
       and (parser.skipped_count == 0
         or (Stderr.write.calls.size > 0
-          and Stderr.write.calls[0].args.bytes == skipping_warning(parser.skipped_count).bytes))
+          and Stderr.write.calls[0].args.bytes == skipping_line(parser.skipped_count)))
   }
 
   claim before Stderr.write(_) { Log.line never called }
@@ -69,9 +70,7 @@ fn find(file: cli.FileOrDash?, options: Find) -> u8 {
   claim before print(_) {
     every Parser.finish(parser) returned _ {
       parser.skipped_count == 0
-        or any Stderr.write(bytes) returned :done {
-          bytes == "tracks: warning: bad lines that were skipped: {parser.skipped_count}\n".bytes
-        }
+        or any Stderr.write(bytes) returned :done { bytes == skipping_line(parser.skipped_count) }
     }
   }
 
@@ -84,8 +83,8 @@ fn find(file: cli.FileOrDash?, options: Find) -> u8 {
 
   // If most hits are unused, the last warning says so.
   claim after reconstruction.reconstruct(_, _, _, _) returned found {
-    if report.unused_warning(found) is some(warning) {
-      last warn(line) returned _ and line == warning
+    if warnings.about_unused_hits(found) is some(warning) {
+      last warn(latest) returned _ and latest == warning
     }
   }
 
@@ -109,16 +108,15 @@ fn find(file: cli.FileOrDash?, options: Find) -> u8 {
   }
 
   // Nothing else shows that lines were skipped, so losing this warning counts as losing output.
-  if skipped_count > 0 and Stderr.write(skipping_warning(skipped_count)) is :failed(reason) {
+  if skipped_count > 0 and warn_and_confirm(:skipped_lines(skipped_count)) is :failed(reason) {
     return if reason is :closed { 141 } else { 3 }
   }
 
   found =
     reconstruction.reconstruct(hits, sector_count: cores.count(), finds_vertices: options.vertices)
-  warnings = report.warnings(found.crowding)
-  for warning in warnings { warn(warning) }
+  for warning in warnings.about_crowding(found.crowding) { warn(warning) }
 
-  if report.unused_warning(found) is some(warning) { warn(warning) }
+  if warnings.about_unused_hits(found) is some(warning) { warn(warning) }
 
   parts = report.text(found)
   prove Stdout.write never called and Stdout.write_unbuffered never called
@@ -133,14 +131,17 @@ fn find(file: cli.FileOrDash?, options: Find) -> u8 {
 
   prove if exit_code == 0 { io.printed() == parts.flat_map(part => part) }
   prove report.is_listing(parts.flat_map(part => part), found)
-  if exit_code == 0 and not warnings.is_empty() { 4 } else { exit_code }
+  if exit_code == 0 and found.crowding.has_cut_search_short() { 4 } else { exit_code }
 }
 
 // The run goes on even if this can't be written.
-fn warn(warning: Str) { Log.line("tracks: warning: {system.unquoted_line(warning)}") }
+fn warn(warning: Warning) { Log.line(system.unquoted_line(warning.line())) }
 
-fn skipping_warning(count: SkipCount) -> Text {
-  "tracks: warning: bad lines that were skipped: {count}\n"
+// Unlike `warn`, this says whether it was written.
+fn warn_and_confirm(warning: Warning) -> Stderr.write { Stderr.write("{warning.line()}\n") }
+
+spec fn skipping_line(count: SkipCount) -> [u8] {
+  "tracks: warning: bad lines that were skipped: {count}\n".bytes
 }
 
 // Says whether all that was read, from a file or from standard input, agrees with `contents`.

@@ -34,6 +34,8 @@ pub data Crowding {
   unsettled_candidates: Size = 0,
 }
 
+pub fn Crowding.has_cut_search_short(self) -> Bool { self != Crowding {} }
+
 // The tracks and the unused hits are in no particular order.
 pub data Reconstruction {
   tracks: List<Track>,

@@ -4,8 +4,7 @@ part digits, proofs/report
 import parallel
 import ./detector { Curvature, layer_count }
 import ./helix { Origin }
-import ./links
-import ./reconstruction { Crowding, Reconstruction, Track, round_count }
+import ./reconstruction { Reconstruction, Track }
 import ./vertexing { Vertex, VertexNumber }
 
 // The output has a line for each vertex, then one for each track, in order of their first hits'
@@ -229,53 +228,4 @@ inline fn digits_in(track: Track) -> [u64; 16] {
   for k in 0..16 { digits[k] = digits_of(numbers[k]) }
 
   digits
-}
-
-// Returns a line for each way in which the search was cut short.
-pub fn warnings(crowding: Crowding) -> List<Text> {
-  var lines = List<Text>()
-  if crowding.unjoined_hits > 0 {
-    lines.push(
-      "hits that weren't joined to a layer because it's too crowded: {crowding.unjoined_hits}"
-    )
-  }
-
-  if crowding.partly_linked_hits > 0 {
-    lines.push(
-      "hits that kept only their best {links.max_links} links: {crowding.partly_linked_hits}"
-    )
-  }
-
-  if crowding.unsettled_candidates > 0 {
-    lines.push(
-      "candidates that were left after {round_count} rounds: {crowding.unsettled_candidates}"
-    )
-  }
-
-  lines
-}
-
-expect warnings(Crowding {}).is_empty()
-
-expect warnings(Crowding { unjoined_hits: 1, partly_linked_hits: 2, unsettled_candidates: 3 }) == [
-  "hits that weren't joined to a layer because it's too crowded: 1",
-  "hits that kept only their best 64 links: 2",
-  "candidates that were left after 16 rounds: 3",
-]
-
-// Fewer hits than this may well be mostly noise.
-const min_hits_to_judge = 100
-
-// Returns a line if over half of the hits are unused.
-pub fn unused_warning(found: Reconstruction) -> Text? {
-  claim (result is not none)
-    == (found.numbers().size >= 100
-      and found.unused.size > found.tracks.flat_map(track => track.hits()).size)
-  claim if result is some(line) {
-    line == "most hits are unused: {found.unused.size} of {found.numbers().size}"
-  }
-
-  hit_count = found.unused.size + found.tracks.sum(track => track.hits().size)
-  if hit_count < min_hits_to_judge or 2 * found.unused.size <= hit_count { return none }
-  "most hits are unused: {found.unused.size} of {hit_count}"
 }

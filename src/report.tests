@@ -1,4 +1,5 @@
 import ./detector { Curvature }
+import ./reconstruction { Crowding }
 
 fn plain_text(found: Reconstruction) -> Text {
   var text = ""
