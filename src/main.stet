@@ -1,10 +1,14 @@
+part find_rules
+
 import cli
 import cores
 import io
 import system
 import unix { Stderr }
-import ./hit_file { Parser, SkipCount, is_cut_off }
-import ./reconstruction { Crowding }
+import ./exit_code
+import ./hit_file { Parser, SkipCount }
+import ./reading
+import ./reconstruction { Reconstruction }
 import ./report
 import ./simulation { VertexCount }
 import ./warnings { Warning }
@@ -33,105 +37,48 @@ data Simulate {
 Command is cli.Cli
 
 fn find(file: cli.FileOrDash?, options: Find) -> u8 {
-  // With 0 or 4, all that it has printed is a sound reconstruction of the hits that it read.
-  claim if result is 0 | 4 {
-    any Parser.finish(_) returned hits {
-      any reconstruction.reconstruct(_, _, _, _) returned found {
-        found.is_sound(hits)
-          and (if options.vertices {
-            found.has_vertices()
-          } else {
-            found == found.without_vertices()
-          })
-          and io.printed() is some(output)
-          and report.is_listing(output, found)
-      }
-    }
-  }
-
-  // A full search exits with 0, and one that was cut short with 4, unless output is lost.
-  claim every reconstruction.reconstruct(_, _, _, _) returned found {
-    (result == 0) == (found.crowding == Crowding {} and io.with_stdout returned _)
-      and (result == 4) == (found.crowding != Crowding {} and io.with_stdout returned _)
-  }
-
-  // An input that's accepted had no more lines skipped than was allowed, and the first warning says
-  // how many.
-  claim every Parser.finish(parser) returned _ {
-    parser.skipped_count <= options.skip_bad
-      and (parser.skipped_count == 0
-        or (Stderr.write.calls.size > 0
-          and Stderr.write.calls[0].args.bytes == skipping_line(parser.skipped_count)))
-  }
-
+  claim if result is 0 | 4 { has_printed_sound_result(options.vertices) }
+  claim tells_if_search_was_full(result)
+  claim refuses_cut_off_input(result)
+  claim skips_within_limit_and_warns(options.skip_bad)
   claim before Stderr.write(_) { Log.line never called }
-
-  // If lines were skipped, nothing is printed unless their warning was written.
-  claim before print(_) {
-    every Parser.finish(parser) returned _ {
-      parser.skipped_count == 0
-        or any Stderr.write(bytes) returned :done { bytes == skipping_line(parser.skipped_count) }
-    }
-  }
-
+  claim before print(_) { has_reported_any_skipping() }
   claim never uses Stdout except [print]
-  claim every Stderr.write(_) returned outcome {
-    if outcome is :failed(reason) {
-      result == if reason is :closed { 141 } else { 3 }
-    }
-  }
-
-  // If most hits are unused, the last warning says so.
-  claim after reconstruction.reconstruct(_, _, _, _) returned found {
-    if warnings.about_unused_hits(found) is some(warning) {
-      last warn(latest) returned _ and latest == warning
-    }
-  }
+  claim tells_if_skipping_warning_was_lost(result)
+  claim warns_last_of_unused_hits()
 
   // Input that's refused gets one message, and so no warning.
   claim if result is 1 | 2 { Log.line.calls.size == 1 and Stderr.write never called }
 
-  // Input that was cut off gives no output. It's refused, unless it can't even be read.
-  claim every contents: List<u8> {
-    if is_input(contents) and is_cut_off(contents) { result is 1 | 2 and io.printed() == "".bytes }
-  }
-
-  // A write could make `is_input` false, and then that claim would say nothing.
+  // A write could make `is_input` false, and then `refuses_cut_off_input` would say nothing.
   claim never uses files except [files.read]
 
   if options.threads is some(count) { cores.at_most(count) }
 
-  parser = read_hits(file, options.skip_bad) catch e { return io.report(2, "tracks: {e}") }
-  skipped_count = parser.skipped_count
+  parser = reading.read_hits(file, options.skip_bad) catch e {
+    return io.report(exit_code.unreadable, "tracks: {e}")
+  }
+
+  skipping_warning = warnings.about_skipping(parser.skipped_count)
   hits = parser.finish() catch e {
-    return io.report(1, "tracks: {system.unquoted_line(e.message())}")
+    return io.report(exit_code.bad_hits, "tracks: {system.unquoted_line(e.message())}")
   }
 
   // Nothing else shows that lines were skipped, so losing this warning counts as losing output.
-  if skipped_count > 0 and warn_and_confirm(:skipped_lines(skipped_count)) is :failed(reason) {
-    return if reason is :closed { 141 } else { 3 }
+  if skipping_warning is some(warning) and warn_and_confirm(warning) is :failed(reason) {
+    return if reason is :closed { exit_code.closed_pipe } else { exit_code.output_lost }
   }
 
   found =
     reconstruction.reconstruct(hits, sector_count: cores.count(), finds_vertices: options.vertices)
+  warn_about(found)
+  print_result(found)
+}
+
+fn warn_about(found: Reconstruction) {
   for warning in warnings.about_crowding(found.crowding) { warn(warning) }
 
   if warnings.about_unused_hits(found) is some(warning) { warn(warning) }
-
-  parts = report.text(found)
-  prove Stdout.write never called and Stdout.write_unbuffered never called
-  prove Console.print never called and Console.line never called
-  exit_code = print(parts)
-  prove Stdout.write_unbuffered.calls.is_empty()
-    and Console.print.calls.is_empty()
-    and Console.line never called
-  prove if exit_code == 0 {
-    Stdout.write.calls.flat_map(call => call.args.data) == parts.flat_map(part => part)
-  }
-
-  prove if exit_code == 0 { io.printed() == parts.flat_map(part => part) }
-  prove report.is_listing(parts.flat_map(part => part), found)
-  if exit_code == 0 and found.crowding.has_cut_search_short() { 4 } else { exit_code }
 }
 
 // The run goes on even if this can't be written.
@@ -140,40 +87,15 @@ fn warn(warning: Warning) { Log.line(system.unquoted_line(warning.line())) }
 // Unlike `warn`, this says whether it was written.
 fn warn_and_confirm(warning: Warning) -> Stderr.write { Stderr.write("{warning.line()}\n") }
 
-spec fn skipping_line(count: SkipCount) -> [u8] {
-  "tracks: warning: bad lines that were skipped: {count}\n".bytes
-}
-
-// Says whether all that was read, from a file or from standard input, agrees with `contents`.
-spec fn is_input(contents: [u8]) -> Bool {
-  every io.reader_or_stdin(_) returned input { io.holds(input.name, contents) }
-}
-
-const read_size = 1 << 18
-
-fn read_hits(file: cli.FileOrDash?, max_skipped: SkipCount) -> Parser {
-  claim if succeeds { result.max_skipped == max_skipped }
-  claim every contents: List<u8> {
-    if succeeds and is_input(contents) and is_cut_off(contents) { result.has_bad_line() }
+// Returns the exit code. Lost output outranks a search that was cut short.
+fn print_result(found: Reconstruction) -> u8 {
+  claim if result is 0 | 4 {
+    io.printed() is some(output) and report.is_listing(output, found)
   }
 
-  var input = io.reader_or_stdin(file?.path()), parser = Parser(max_skipped), wanted = read_size
-  while input.fill(wanted) >= wanted {
-    invariant every contents: List<u8> {
-      if io.holds(input.name, contents) {
-        input.position() <= contents.size and not is_cut_off(contents[..input.position()])
-      }
-    }
-
-    text = input.buffered()
-    end = (text.find_last('\n') else -1) + 1
-    parser.add(text[..end])
-    wanted = max(read_size, 2 * (text.size - end))  // A line can be of any length.
-    input.skip(end)
-  }
-
-  parser.add(input.buffered())
-  parser
+  code = print(report.text(found))
+  if code != exit_code.success { return code }
+  if found.crowding.has_cut_search_short() { exit_code.cut_short } else { exit_code.success }
 }
 
 fn simulate(options: Simulate) -> u8 {
@@ -181,6 +103,7 @@ fn simulate(options: Simulate) -> u8 {
   print([collision.file(options.truth, shows_starts: options.vertices is not none).into_bytes()])
 }
 
+// Returns the exit code.
 fn print(parts: [List<u8>]) -> u8 {
   claim if result == 0 { io.printed() == parts.flat_map(part => part) }
 
@@ -192,10 +115,10 @@ fn print(parts: [List<u8>]) -> u8 {
   io.with_stdout(add => {
     for part in parts { add(part) }
   }) catch e {
-    return io.report(3, "tracks: output was lost: {e}")
+    return io.report(exit_code.output_lost, "tracks: output was lost: {e}")
   }
 
-  0
+  exit_code.success
 }
 
 fn main() -> u8 {

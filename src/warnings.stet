@@ -22,6 +22,10 @@ fn Warning.message(self) -> Text {
   }
 }
 
+pub fn about_skipping(skipped_count: Int) -> Warning? {
+  if skipped_count > 0 { :skipped_lines(skipped_count) } else { none }
+}
+
 // Returns a warning for each way in which the search was cut short.
 pub fn about_crowding(crowding: Crowding) -> List<Warning> {
   Crowding { unjoined_hits, partly_linked_hits, unsettled_candidates } = crowding
