@@ -1,23 +1,14 @@
-// The file of a collision's hits. Each line is `NUMBER LAYER ANGLE Z`, and `#` starts a comment.
+// The file of a collision's hits. It's cut into pieces, which are parsed side by side.
 must not panic
 
 part proofs/hit_file
 
 import parallel
-import ./detector { Angle, Hit, Layer, Layers, Z, count_among, count_numbered, layer_count }
+import ./detector { Layer, Layers, count_among, count_numbered, layer_count }
+import ./hit_line { Problem, parse_line }
 import ./repeats { least_repeated_number }
+import ./skipping { SkipCount }
 import ./usual_lines { Block }
-
-pub table Problem | message: Str {
-  field_count     | "expected four fields: NUMBER LAYER ANGLE Z"
-  number          | "the hit number has to be a whole number from 0 to 2^63 - 1"
-  layer           | "the layer has to be a whole number from 0 to 9"
-  angle           | "the angle has to be a whole number from 0 to 359999"
-  z               | "z has to be a whole number from -750000 to 750000"
-  damaged_comment | "the comment holds a CR or a zero byte, so it may hide hits"
-  too_long        | "this bad line is too long to skip, since it may hide many hits"
-  no_ending       | "the last line has no ending, so the file may have been cut off"
-}
 
 pub type Error = bad_line(line_number: i128, Problem) | repeated_number(line_number: i128, Int)
 
@@ -30,12 +21,6 @@ pub fn Error.message(self) -> Text {
 }
 
 pub spec fn is_cut_off(text: [u8]) -> Bool { text.size > 0 and text[text.size - 1] != '\n' }
-
-pub type SkipCount = Int where 0 <= it <= 1_000_000, "has to be from 0 to 1000000"
-
-// The most bytes that a skipped line may have before its LF. Damage that wipes out line endings
-// makes one long line of many.
-const max_skipped_size = 256
 
 // For each line of a part, the layer of its hit, or none if it gave no hit. A layer's hits are kept
 // in the order of their lines, so this is enough to find a hit's line again.
@@ -185,15 +170,14 @@ fn parse_piece(text: [u8], max_skipped: SkipCount) -> Parsed {
   claim has_a_line_for_each_hit(result.line_layers, result.hits)
 
   // A line that's found to be bad is only passed over if it's short, and is counted as skipped.
-  claim every parse_line(line) failed _ {
-    result.problem is not none or (line.size <= 256 and result.skipped_count > 0)
-  }
+  claim result.problem is not none or are_bad_lines_skipped(result.skipped_count)
 
   var parsed = Parsed {}, block = Block(), at: Size = 0
   for edit points in parsed.hits.points { points.reserve_exact(text.size / usual_bytes_per_point) }
 
   while at < text.size {
     invariant has_a_line_for_each_hit(parsed.line_layers, parsed.hits)
+    invariant are_bad_lines_skipped(parsed.skipped_count)
 
     (count, end) = block.split(text, at)
     if count > 0 and block.add_to(edit parsed.hits, count) {
@@ -205,13 +189,13 @@ fn parse_piece(text: [u8], max_skipped: SkipCount) -> Parsed {
     // These lines are unusual, or one of them is wrong.
     loop {
       invariant has_a_line_for_each_hit(parsed.line_layers, parsed.hits)
+      invariant are_bad_lines_skipped(parsed.skipped_count)
 
-      line_end = at + text[at..].find_or_end('\n')
-      hit = parse_line(text[at..line_end]) catch problem {
-        has_skip_left = parsed.skipped_count < max_skipped
-        if not has_skip_left or line_end - at > max_skipped_size {
+      (line, _) = text[at..].cut('\n')
+      hit = parse_line(line) catch problem {
+        parsed.problem = skipping.refusal(problem, line.size, max_skipped - parsed.skipped_count)
+        if parsed.problem is not none {
           parsed.line_layers.push(none)
-          parsed.problem = if has_skip_left { :too_long } else { problem }
           return parsed
         }
 
@@ -221,12 +205,16 @@ fn parse_piece(text: [u8], max_skipped: SkipCount) -> Parsed {
 
       parsed.line_layers.push(hit?.layer)
       if hit is some(found) { parsed.hits.add(found) }
-      at = line_end + 1
+      at += line.size + 1
       if at >= end { break }
     }
   }
 
   parsed
+}
+
+spec fn are_bad_lines_skipped(skipped_count: Int) -> Bool {
+  every parse_line(line) failed _ { line.size <= 256 and skipped_count > 0 }
 }
 
 fn add_lines(edit lines: LineLayers, layers: [Layer]) {
@@ -239,51 +227,3 @@ fn add_lines(edit lines: LineLayers, layers: [Layer]) {
 
 // A layer has a tenth of the lines, which take about 22 bytes. This leaves room for a few more.
 const usual_bytes_per_point = 190
-
-// Returns none for a line that's blank or only has a comment.
-fn parse_line(line: [u8]) -> Hit? {
-  claim if succeeds { not has_damaged_comment(line) }
-  claim if fails :damaged_comment { has_damaged_comment(line) }
-
-  (content, comment) = line.cut('#')
-  hit = parse_fields(content)
-  if comment is some(text) and is_damaged(text) { fail Problem.damaged_comment }
-  hit
-}
-
-// Somewhere after a `#` there's a zero byte, or a CR that has anything but CRs after it.
-spec fn has_damaged_comment(line: [u8]) -> Bool {
-  any at in 0..line.size {
-    (any start in 0..at { line[start] == '#' })
-      and (line[at] == 0
-        or (line[at] == '\r' and any later in at..line.size { line[later] != '\r' }))
-  }
-}
-
-const signs_of_damage = ascii_set("\0\r")
-
-// The CRs at the end of a comment are part of its line's ending.
-fn is_damaged(comment: [u8]) -> Bool {
-  comment.trim_end_chars("\r").find_in(signs_of_damage) is not none
-}
-
-fn parse_fields(content: [u8]) -> Hit? {
-  var fields = content.words()
-  number = try fields.next()
-  (some(layer), some(angle), some(z), none) =
-    (fields.next(), fields.next(), fields.next(), fields.next()) else fail Problem.field_count
-
-  Hit {
-    number: number.parse_digits(10) else fail Problem.number,
-    layer: parse_layer(layer) else fail Problem.layer,
-    angle: parse_angle(angle) else fail Problem.angle,
-    z: parse_z(z) else fail Problem.z,
-  }
-}
-
-fn parse_layer(field: [u8]) -> Layer? { Layer.of(try field.parse_digits(10)) }
-fn parse_angle(field: [u8]) -> Angle? { Angle.of(try field.parse_digits(10)) }
-fn parse_z(field: [u8]) -> Z? { Z.of(try field.to_int()) }
-
-// Returns a hit's line, without its line ending.
-pub fn line_for(hit: Hit) -> Text { "{hit.number} {hit.layer} {hit.angle} {hit.z}" }

@@ -1,4 +1,6 @@
 import sim
+import ./detector { Angle, Hit, Z }
+import ./hit_line { line_for, plain_parse_line }
 import ./samples { hits_in }
 import ./simulation
 
@@ -16,18 +18,6 @@ fn parse_skipping(
 
 fn parse(text: [u8], piece_size: Size = 1 << 15) -> List<Hit> {
   parse_skipping(text, 0, piece_size).0
-}
-
-fn plain_parse_line(line: [u8]) -> Hit? {
-  start = line.find_or_end('#')
-  hit = parse_fields(line[..start])
-  for at in start..line.size {
-    if line[at] == 0 or (line[at] == '\r' and line[at..].any(byte => byte != '\r')) {
-      fail Problem.damaged_comment
-    }
-  }
-
-  hit
 }
 
 fn plain_parse(text: [u8], max_skipped: Int) -> (List<Hit>, Int) {

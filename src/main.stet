@@ -6,11 +6,12 @@ import io
 import system
 import unix { Stderr }
 import ./exit_code
-import ./hit_file { Parser, SkipCount }
+import ./hit_file { Parser }
 import ./reading
 import ./reconstruction { Reconstruction }
 import ./report
 import ./simulation { VertexCount }
+import ./skipping { SkipCount }
 import ./warnings { Warning }
 
 // Reconstructs the paths of particles from the hits that they left in a detector.

@@ -3,6 +3,7 @@ import random
 import sim
 import server/scenarios { CommandResult, run_command, start_command, write_file }
 import ./detector
+import ./hit_line
 import ./model
 import ./samples
 
@@ -163,7 +164,7 @@ test "the exit code says whether the plain model's search is cut short, in any l
   with_tool(() => {
     for command in ["find", "find --threads 1"] {
       rng.shuffle(edit hits)
-      input = hits.map(hit => "{hit_file.line_for(hit)}\n").join("")
+      input = hits.map(hit => "{hit_line.line_for(hit)}\n").join("")
       expect run_command(command, input).exit_code == if crowding == Crowding {} { 0 } else { 4 }
     }
   })
@@ -511,7 +512,7 @@ test "whatever became of a collision, the last warning says if its output is mos
   for deposit in simulation.collide(seed, 90 + Sim.below(200)).deposits {
     var hit = copy deposit.hit
     if is_moved { hit.z = detector.Z.of(hit.z + 20_000) else continue }
-    if (dead_layers >> hit.layer) & 1 == 0 { input.add("{hit_file.line_for(hit)}\n") }
+    if (dead_layers >> hit.layer) & 1 == 0 { input.add("{hit_line.line_for(hit)}\n") }
   }
 
   var earlier_warnings = ""

@@ -1,7 +1,8 @@
 // Feeds a file, or standard input, to the parser.
 import cli
 import io
-import ./hit_file { Parser, SkipCount, is_cut_off }
+import ./hit_file { Parser, is_cut_off }
+import ./skipping { SkipCount }
 
 // Says whether all that was read, from a file or from standard input, agrees with `contents`.
 pub spec fn is_input(contents: [u8]) -> Bool {

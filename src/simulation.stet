@@ -3,7 +3,7 @@
 import math { tau }
 import random { Rng }
 import ./detector { Angle, Curvature, Hit, Layer, Z, full_turn, layer_count, max_vertex_z }
-import ./hit_file
+import ./hit_line
 
 const max_curvature = 2.0
 const max_slope = 1.2
@@ -96,7 +96,7 @@ pub fn collide(seed: Int, hit_count: Size, vertex_count: VertexCount = 1) -> Col
 pub fn Collision.file(self, shows_truth: Bool, shows_starts: Bool = false) -> Text {
   var text = "# number layer angle z\n"
   for deposit in @deposits {
-    text.add(hit_file.line_for(deposit.hit))
+    text.add(hit_line.line_for(deposit.hit))
     if shows_truth { text.add(" # {@source_of(deposit, shows_starts)}") }
     text.push('\n')
   }

@@ -1,3 +1,4 @@
+import ./hit_file
 import ./samples
 
 test "a particle's hits lie on its circle" {
