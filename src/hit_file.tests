@@ -1,8 +1,9 @@
 import sim
-import ./detector { Angle, Hit, Z }
+import ./detector { Angle, Hit, Layer, Z }
 import ./hit_line { line_for, plain_parse_line }
 import ./samples { hits_in }
 import ./simulation
+import ./usual_lines { Block }
 
 // Returns the hits in order of their numbers, and how many lines were skipped.
 fn parse_skipping(

@@ -11,7 +11,7 @@ const block_size = 64
 const row_size = 32
 const word_size = 8
 
-type Count = Int where 0 <= it <= block_size
+pub type Count = Int where 0 <= it <= block_size
 
 // Each word has the digits of a field in its last bytes, and then that field's value.
 pub type Block {

@@ -1,5 +1,7 @@
 // Why a walk over the lines meets each hit once.
-part of hit_file
+part of repeats
+
+import ../detector { Layer, Layers }
 
 // How many hits have this number, among the first `passed` on each layer.
 spec fn count_passed(part: Layers, passed: [Int; layer_count], number: Int) -> Int {
