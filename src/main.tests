@@ -7,25 +7,63 @@ import ./hit_line
 import ./model
 import ./samples
 
-const five_and_a_stray = """
-  # number layer angle z
-  4 0 188158 -22056
-  3 1 188584 -35061
-  1 2 189007 -48085
-  5 2 10000 0
-  2 3 189432 -61069
-  0 4 189858 -74091
+// The hit numbered 5 is a stray, and the others make a track.
+const six_hits: List<Text> = [
+  "4 0 188158 -22056",
+  "3 1 188584 -35061",
+  "1 2 189007 -48085",
+  "5 2 10000 0",
+  "2 3 189432 -61069",
+  "0 4 189858 -74091",
+]
 
-  """
+// A file of those hits, and what find prints for it.
+const five_and_a_stray: Text = "# number layer angle z\n{ended(six_hits)}"
+const track_and_stray = "track curvature 0.2965 roughness 22 hits 4 3 1 2 0\nunused 5\n"
+
+fn ended(lines: [Text]) -> Text { lines.map(line => "{line}\n").join("") }
 
 fn with_tool(scene: fn()) {
   scenarios.run(main, autostart: false, files: [("hits", five_and_a_stray)], scene)
 }
 
-test "find prints the tracks and the unused hits" with scenarios {
-  expected = CommandResult {
-    stdout: "track curvature 0.2965 roughness 22 hits 4 3 1 2 0\nunused 5\n",
+// Returns a line for each of `counts[layer]` hits on each layer. They're all on one straight line.
+fn piles_of(counts: [Int], first_number: Int = 0, angle: Int = 90_000) -> Text {
+  var text = "", number = first_number
+  for layer, count in counts {
+    for _ in 0..count {
+      text.add("{number} {layer} {angle} 0\n")
+      number += 1
+    }
   }
+
+  text
+}
+
+fn unused_lines(count: Size, first_number: Int = 0) -> Text {
+  ended(List.filled_by(count, n => "unused {first_number + n}"))
+}
+
+fn skip_warning(count: Int) -> Text { "tracks: warning: bad lines that were skipped: {count}\n" }
+
+fn unjoined_warning(count: Int) -> Text {
+  "tracks: warning: hits that weren't joined to a layer because it's too crowded: {count}\n"
+}
+
+fn links_warning(count: Int) -> Text {
+  "tracks: warning: hits that kept only their best 64 links: {count}\n"
+}
+
+fn refused(message: Str) -> CommandResult {
+  CommandResult { exit_code: 1, stderr: "tracks: {message}\n" }
+}
+
+fn refused_as_cut_off(line_number: Int) -> CommandResult {
+  refused("line {line_number}: the last line has no ending, so the file may have been cut off")
+}
+
+test "find prints the tracks and the unused hits" with scenarios {
+  expected = CommandResult { stdout: track_and_stray }
 
   with_tool(() => {
     expect run_command("find hits") == expected
@@ -38,25 +76,16 @@ test "find prints the tracks and the unused hits" with scenarios {
 
 test "find refuses bad input, and prints no tracks" with scenarios {
   with_tool(() => {
-    expect run_command("find", input: "1 0 0 0\n2 10 0 0\n") == CommandResult {
-      exit_code: 1,
-      stderr: "tracks: line 2: the layer has to be a whole number from 0 to 9\n",
-    }
+    expect run_command("find", input: "1 0 0 0\n2 10 0 0\n")
+      == refused("line 2: the layer has to be a whole number from 0 to 9")
 
-    expect run_command("find", input: "1 0 0 0\n1 1 0 0\n") == CommandResult {
-      exit_code: 1,
-      stderr: "tracks: line 2: more than one hit has the number 1\n",
-    }
+    expect run_command("find", input: "1 0 0 0\n1 1 0 0\n")
+      == refused("line 2: more than one hit has the number 1")
 
     expect run_command("find x")
       == CommandResult { exit_code: 2, stderr: "tracks: \"x\": no such file or folder\n" }
     expect run_command("find --threads 0 hits").exit_code == 2
   })
-}
-
-fn refused_as_cut_off(line_number: Int) -> CommandResult {
-  reason = "the last line has no ending, so the file may have been cut off"
-  CommandResult { exit_code: 1, stderr: "tracks: line {line_number}: {reason}\n" }
 }
 
 test "find refuses input that was cut off, whatever its last line holds" with scenarios {
@@ -96,51 +125,28 @@ test "a collision is only accepted if it's cut after a whole line" (
 
 test "a bad line is named ahead of a missing ending" with scenarios {
   with_tool(() => {
-    expect run_command("find", input: "1 0 0 0\n2 10 0 0\n3 0 0 0") == CommandResult {
-      exit_code: 1,
-      stderr: "tracks: line 2: the layer has to be a whole number from 0 to 9\n",
-    }
+    expect run_command("find", input: "1 0 0 0\n2 10 0 0\n3 0 0 0")
+      == refused("line 2: the layer has to be a whole number from 0 to 9")
   })
 }
 
 test "find says when hits are too crowded to search in full" with scenarios {
-  piles = List.filled_by(67, n => "{n} {min(n, 2)} 0 0\n").join("")
+  piles = piles_of([1, 1, 65], angle: 0)
   with_tool(() => {
-    expect run_command("find", input: piles) == CommandResult {
-      exit_code: 4,
-      stdout: List.filled_by(67, n => "unused {n}\n").join(""),
-      stderr: "tracks: warning: hits that weren't joined to a layer because it's too crowded: 2\n",
-    }
+    expect run_command("find", input: piles)
+      == CommandResult { exit_code: 4, stdout: unused_lines(67), stderr: unjoined_warning(2) }
   })
-}
-
-// Returns a line for each of `counts[layer]` hits on each layer. They're all on one straight line.
-fn piles_of(counts: [Int], first_number: Int = 0) -> Text {
-  var text = "", number = first_number
-  for layer, count in counts {
-    for _ in 0..count {
-      text.add("{number} {layer} 90000 0\n")
-      number += 1
-    }
-  }
-
-  text
 }
 
 test "a search that was cut short exits with 4, and still prints its tracks" with scenarios {
   (counts, exit_code, stderr) = each(
     ([1, 64, 0], 0, ""),
-    (
-      [1, 65, 0],
-      4,
-      "tracks: warning: hits that weren't joined to a layer because it's too crowded: 1\n",
-    ),
+    ([1, 65, 0], 4, unjoined_warning(1)),
     ([1, 8, 8], 0, ""),
-    ([1, 5, 13], 4, "tracks: warning: hits that kept only their best 64 links: 1\n"),
+    ([1, 5, 13], 4, links_warning(1)),
   )
   input = (five_and_a_stray + piles_of(counts, 10)).replace("\n", each("\n", "\r\n"))
-  stdout = "track curvature 0.2965 roughness 22 hits 4 3 1 2 0\nunused 5\n"
-    + List.filled_by(counts.sum(), n => "unused {10 + n}\n").join("")
+  stdout = track_and_stray + unused_lines(counts.sum(), 10)
   with_tool(() => {
     expect run_command("find", input) == CommandResult { exit_code, stdout, stderr }
     expect run_command("find --threads 1", input) == CommandResult { exit_code, stdout, stderr }
@@ -164,7 +170,7 @@ test "the exit code says whether the plain model's search is cut short, in any l
   with_tool(() => {
     for command in ["find", "find --threads 1"] {
       rng.shuffle(edit hits)
-      input = hits.map(hit => "{hit_line.line_for(hit)}\n").join("")
+      input = ended(hits.map(hit => hit_line.line_for(hit)))
       expect run_command(command, input).exit_code == if crowding == Crowding {} { 0 } else { 4 }
     }
   })
@@ -295,49 +301,34 @@ test "peaks merge if they're 200 micrometers apart, but not if they're 201" with
 
 test "a search that was cut short still gives its vertices, and exits with 4" with scenarios {
   (hits, track_lines) = straight_tracks([50, 40, 60, 50, 52].map(start => (start, "1")))
-  pile = List.filled_by(66, n => "{1000 + n} {min(n, 1)} 200000 0\n").join("")
+  pile = piles_of([1, 65], 1000, angle: 200_000)
   with_tool(() => {
     expect run_command("find --vertices", input: hits + pile) == CommandResult {
       exit_code: 4,
-      stdout: "vertex 1 z 50 tracks 5\n"
-        + track_lines
-        + List.filled_by(66, n => "unused {1000 + n}\n").join(""),
-      stderr: "tracks: warning: hits that weren't joined to a layer because it's too crowded: 1\n",
+      stdout: "vertex 1 z 50 tracks 5\n" + track_lines + unused_lines(66, 1000),
+      stderr: unjoined_warning(1),
     }
   })
 }
 
-const one_garbled = """
-  4 0 188158 -22056
-  3 1 188584 -35061
-  6 7 19?~04 -1131
-  1 2 189007 -48085
-  5 2 10000 0
-  2 3 189432 -61069
-  0 4 189858 -74091
+const one_garbled: Text = "{ended(six_hits[..2])}6 7 19?~04 -1131\n{ended(six_hits[2..])}"
 
-  """
-
-const five_garbled = """
+const five_garbled: Text = """
   # run 12
   7 3 1800
-  4 0 188158 -22056
+  {six_hits[0]}
 
   x8 1 5000 0
-  3 1 188584 -35061
+  {six_hits[1]}
   3 10 188584 -35061
-  1 2 189007 -48085 # fine
+  {six_hits[2]} # fine
   9 5 360000 0
-  5 2 10000 0
-  2 3 189432 -61069
+  {six_hits[3]}
+  {six_hits[4]}
   10 5 190283 750001
-  0 4 189858 -74091
+  {six_hits[5]}
 
   """
-
-const track_and_stray = "track curvature 0.2965 roughness 22 hits 4 3 1 2 0\nunused 5\n"
-
-fn skip_warning(count: Int) -> Text { "tracks: warning: bad lines that were skipped: {count}\n" }
 
 test "find --skip-bad passes over bad lines, and says how many" with scenarios {
   (input, limit, stdout, stderr) = each(
@@ -374,8 +365,7 @@ test "input that's refused in spite of --skip-bad gets no warning" with scenario
     (one_garbled + "4 9 0 0\n", 2, "line 8: more than one hit has the number 4"),
   )
   with_tool(() => {
-    expect run_command("find --skip-bad {limit}", input)
-      == CommandResult { exit_code: 1, stderr: "tracks: {message}\n" }
+    expect run_command("find --skip-bad {limit}", input) == refused(message)
   })
 }
 
@@ -384,10 +374,8 @@ test "the lowest repeated number is given the second good line that has it" with
     + "5 2 10000 0\n2 3 189432 -61069\n003 9 5000 0 # again\n3 1 188584 -35061\n0 4 189858 -74091\n"
   with_tool(() => {
     write_file("hits.txt", hits)
-    expect run_command("find hits.txt --skip-bad 1 --threads 3") == CommandResult {
-      exit_code: 1,
-      stderr: "tracks: line 10: more than one hit has the number 3\n",
-    }
+    expect run_command("find hits.txt --skip-bad 1 --threads 3")
+      == refused("line 10: more than one hit has the number 3")
   })
 }
 
@@ -404,27 +392,29 @@ fn zeros(count: Size) -> Text { "\0".repeat(count) }
 // Returns a line of this size, without its ending, in which zeros have spoiled the angle.
 fn wiped_line(size: Size) -> Text { "6 7 19{zeros(size - 12)} -1131" }
 
-const first_hit = "4 0 188158 -22056\n"
-const second_hit = "3 1 188584 -35061\n"
-const other_hits = "1 2 189007 -48085\n5 2 10000 0\n2 3 189432 -61069\n0 4 189858 -74091\n"
-
 test "a bad line of over 256 bytes, counting its CR, is never skipped" with scenarios {
   (line, ending, limit, message) = each(
     (wiped_line(256), "\r\n", 5, "this bad line is too long to skip, since it may hide many hits"),
     (wiped_line(257), "\n", 2, "this bad line is too long to skip, since it may hide many hits"),
     (wiped_line(257), "\n", 1, "the angle has to be a whole number from 0 to 359999"),
   )
-  input = "{first_hit}x\n{second_hit}{line}\n{other_hits}".replace("\n", ending)
+  input = "{six_hits[0]}\nx\n{six_hits[1]}\n{line}\n{ended(six_hits[2..])}".replace("\n", ending)
   with_tool(() => {
-    expect run_command("find --skip-bad {limit}", input)
-      == CommandResult { exit_code: 1, stderr: "tracks: line 4: {message}\n" }
+    expect run_command("find --skip-bad {limit}", input) == refused("line 4: {message}")
   })
 }
 
 test "a bad line of 256 bytes is skipped, and good lines may be longer" with scenarios {
-  input = "# {"long ".repeat(80)}\n{first_hit}{second_hit}{wiped_line(256)}\n"
-    + "1 2 189007 -48085{" ".repeat(300)}\n5 2 10000 0 # {"é".repeat(200)}\n"
-    + "2 3 189432 -61069\n0 4 189858 -74091\n"
+  input = ended([
+    "# " + "long ".repeat(80),
+    six_hits[0],
+    six_hits[1],
+    wiped_line(256),
+    six_hits[2] + " ".repeat(300),
+    six_hits[3] + " # " + "é".repeat(200),
+    six_hits[4],
+    six_hits[5],
+  ])
   with_tool(() => {
     expect run_command("find --skip-bad 1", input)
       == CommandResult { stdout: track_and_stray, stderr: skip_warning(1) }
@@ -440,9 +430,9 @@ test "a comment that has swallowed the hits is refused" with scenarios {
 }
 
 test "lines with damaged comments are skipped, and other CRs do no harm" with scenarios {
-  input = "# run 12\r\r\n4 0 188158 -22056\r # fine\r\n{second_hit}1 2 189007 -48085\n"
+  input = "# run 12\r\r\n{six_hits[0]}\r # fine\r\n{ended(six_hits[1..3])}"
     + "6 7 1000 0 # noi{zeros(3)}se\n7 8 2000 0 # noise\r8 9 3000 0\n"
-    + "5 2 10000 0\n2 3 189432 -61069\n0 4 189858 -74091\n"
+    + ended(six_hits[3..])
   with_tool(() => {
     expect run_command("find --skip-bad 2", input)
       == CommandResult { stdout: track_and_stray, stderr: skip_warning(2) }
@@ -451,7 +441,7 @@ test "lines with damaged comments are skipped, and other CRs do no harm" with sc
 
 test "a last line with no ending is refused for that, even if it's long and damaged"
     with scenarios {
-  input = "{first_hit}{second_hit}{other_hits}# the end{zeros(301)}"
+  input = "{ended(six_hits)}# the end{zeros(301)}"
   with_tool(() => {
     expect run_command("find --skip-bad 5", input) == refused_as_cut_off(7)
   })
@@ -462,8 +452,8 @@ test "the warning about skipped lines comes before one about crowding" with scen
   with_tool(() => {
     expect run_command("find --skip-bad 2", input) == CommandResult {
       exit_code: 4,
-      stdout: track_and_stray + List.filled_by(19, n => "unused {10 + n}\n").join(""),
-      stderr: skip_warning(1) + "tracks: warning: hits that kept only their best 64 links: 1\n",
+      stdout: track_and_stray + unused_lines(19, 10),
+      stderr: skip_warning(1) + links_warning(1),
     }
   })
 }
