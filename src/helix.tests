@@ -261,7 +261,7 @@ test "an origin is as good for the shortest and steepest tracks, at any curvatur
   }
 }
 
-// Returns a hit on each of the first layers, from their angles and zs.
+// Returns a straight track's origin, from the angle and z of its hit on each of the first layers.
 fn straight_origin(places: [(Int, Int)]) -> Origin {
   hits = List.filled_by(places.size, n => Hit {
     number: n,

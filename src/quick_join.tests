@@ -1,6 +1,6 @@
 import ./detector { Angle, Hit, Layer, Z }
 import ./plain_join
-import ./samples { grid_of, patch, rotated }
+import ./samples { edges_of_reach, grid_of, patch, rotated }
 import ./span { highest_z, lowest_z }
 
 // Returns the segments of a strip's hits, as their hits, curvatures and slopes.
@@ -39,24 +39,6 @@ test "a crowded patch has the plain segments" {
   expect count > 2000
 }
 
-fn expect_edges_found(layer: Int, gap: Int, angle: Angle, z: Z, turns: [Int]) {
-  span = Span(layer, gap)
-  inner = Hit { number: 0, layer: Layer(layer), angle, z }
-  var hits: List<Hit> = [inner]
-  for turn in turns {
-    reach = span.bends()[min(turn.abs(), span.max_turn)].reach
-    (low, high) = (lowest_z(z, reach), highest_z(z, reach))
-    for outer_z in [low - 1, low, high, high + 1] {
-      outer = Hit { ..inner, layer: Layer(layer + gap), z: Z.of(outer_z) else continue }
-      hits.push(rotated(outer, turn))
-    }
-  }
-
-  var joiner = Joiner {}
-  strip = Strip(angle / (column_bins * bin_width), layer)
-  _ = expect_same_as_plain(grid_of(hits), strip, edit joiner)
-}
-
 test "the rough test passes the pairs at the edges of a hit's reach" (
   angle: Angle,
   z: Z,
@@ -64,8 +46,11 @@ test "the rough test passes the pairs at the edges of a hit's reach" (
 ) {
   for gap in 1..=max_gap {
     for layer in 0..layer_count - gap {
-      most = Span(layer, gap).max_turn
-      expect_edges_found(layer, gap, angle, z, [-most - 1, -most, 0, turn % most, most, most + 1])
+      inner = Hit { number: 0, layer: Layer(layer), angle, z }
+      hits = edges_of_reach(inner, gap, [turn % Span(layer, gap).max_turn])
+      strip = Strip(angle / (column_bins * bin_width), layer)
+      var joiner = Joiner {}
+      _ = expect_same_as_plain(grid_of(hits), strip, edit joiner)
     }
   }
 }

@@ -4,6 +4,7 @@ import ./automaton { Batch }
 import ./detector { Angle, Hit, Layer, Layers, Z, full_turn, layer_count }
 import ./grid { Grid }
 import ./simulation { Particle }
+import ./span { Gap, Span, highest_z, lowest_z }
 
 // Returns a particle's hit on each layer, numbered upward from `first_number`.
 pub fn trail(particle: Particle, first_number: Int = 0) -> List<Hit> {
@@ -51,6 +52,25 @@ pub fn links_in(batches: [Batch], grid: Grid) -> List<(Int, Int, Int)> {
 
 pub fn rotated(hit: Hit, turn: Int) -> Hit {
   Hit { ..hit, angle: Angle((hit.angle + turn).floor_mod(full_turn)) }
+}
+
+// Returns `inner`, and hits that are `gap` layers further out, on each side of every edge of its
+// reach. They're at the largest turns, at no turn, and at any others that are given.
+pub fn edges_of_reach(inner: Hit, gap: Gap, other_turns: [Int] = []) -> List<Hit> {
+  span = Span(inner.layer, gap)
+  most = span.max_turn
+  var hits: List<Hit> = [inner]
+  for turn in [-most - 1, -most, 0, most, most + 1] + other_turns {
+    reach = span.bends()[min(turn.abs(), most)].reach
+    (low, high) = (lowest_z(inner.z, reach), highest_z(inner.z, reach))
+    for edge in [low - 1, low, high, high + 1] {
+      z = Z.of(edge) else continue
+      outer = Hit { ..inner, number: inner.number + hits.size, layer: Layer(inner.layer + gap), z }
+      hits.push(rotated(outer, turn))
+    }
+  }
+
+  hits
 }
 
 // Returns the hits of a few particles that fly so close together that their chains compete. They

@@ -1,8 +1,8 @@
 import ./detector { Hit, Z }
-import ./samples { grid_of, jet, trail }
+import ./samples { edges_of_reach, grid_of, jet, trail }
 import ./segments { void }
 import ./simulation { Particle }
-import ./span { Span, highest_z, lowest_z }
+import ./span { Span }
 
 // Its hits are their numbers. The slope is only the low 16 bits.
 data Joined { inner: Int, outer: Int, curvature: i16, slope: i16 }
@@ -65,18 +65,7 @@ test "the sectors find the segments at the edges of a hit's window" {
   z = each(-350_000, -5000, 0, 350_000)
   (layer, gap) = each((0, 1), (0, 2), (7, 2), (8, 1))
   angle = each(0, 5624, 5625, 11_249)
-  span = Span(layer, gap)
-  var hits: List<Hit> = [Hit { number: 0, layer: Layer(layer), angle: u32(angle), z: Z(z) }]
-  max_turn = span.max_turn
-  for turn in [-max_turn - 1, -max_turn, 0, max_turn, max_turn + 1] {
-    reach = span.bends()[min(turn.abs(), max_turn)].reach
-    (low, high) = (lowest_z(z, reach), highest_z(z, reach))
-    for outer_z in [low - 1, low, high, high + 1] {
-      outer = Hit { ..hits[0], number: hits.size, layer: Layer(layer + gap), z: Z(outer_z) }
-      hits.push(samples.rotated(outer, turn))
-    }
-  }
-
+  hits = edges_of_reach(Hit { number: 0, layer: Layer(layer), angle: u32(angle), z: Z(z) }, gap)
   expect_same_as_plain(hits)
   expect joined(hits).0.size == 3 * 2
 }
