@@ -5,19 +5,6 @@ set -eu
 
 "$PROGRAM" simulate --seed 7 > hits
 
-# Takes a message, and any options. The file `damaged` has to be refused with just that message, by
-# its name or through a pipe, on any number of threads.
-refused() {
-  echo "tracks: $1" > expected
-  shift
-  for cores in 1 4 13; do
-    exits_with 1 env STET_CORES=$cores "$PROGRAM" find "$@" damaged > output 2> errors
-    cat damaged | exits_with 1 env STET_CORES=$cores "$PROGRAM" find "$@" >> output 2>> errors
-    diff /dev/null output
-    cat expected expected | diff - errors
-  done
-}
-
 # Takes an offset and a size. Overwrites that much of the collision with zeros.
 wipe() {
   { head -c "$1" hits; head -c "$2" /dev/zero; tail -c +$(($1 + $2 + 1)) hits; } > damaged
@@ -26,19 +13,19 @@ wipe() {
 too_long='this bad line is too long to skip, since it may hide many hits'
 
 wipe 524288 1048576
-refused "line 24556: $too_long" --skip-bad 1
-refused "line 24556: $too_long" --skip-bad 1000000
-refused 'line 24556: expected four fields: NUMBER LAYER ANGLE Z'
+refused damaged "line 24556: $too_long" --skip-bad 1
+refused damaged "line 24556: $too_long" --skip-bad 1000000
+refused damaged "line 24556: $not_four_fields"
 
 damaged_comment='the comment holds a CR or a zero byte, so it may hide hits'
 
 { tr '\n' '\r' < hits; echo; } > damaged
-refused "line 1: $damaged_comment"
-refused "line 1: $too_long" --skip-bad 1
+refused damaged "line 1: $damaged_comment"
+refused damaged "line 1: $too_long" --skip-bad 1
 
 wipe 16 1048576
-refused "line 1: $damaged_comment"
-refused "line 1: $too_long" --skip-bad 1
+refused damaged "line 1: $damaged_comment"
+refused damaged "line 1: $too_long" --skip-bad 1
 
 # Takes how many tracks the file `damaged` gives, and the counts in its warning.
 mostly_unused() {
@@ -61,9 +48,9 @@ awk '$2 != 4 && $2 != 5' hits > damaged
 mostly_unused 0 '80006 of 80006'
 
 { cat hits; echo '17 9 0 0'; } > damaged
-refused 'line 100002: more than one hit has the number 17'
+refused damaged 'line 100002: more than one hit has the number 17'
 
 # Every number is repeated, twice over.
 cat hits hits hits > damaged
 line=$(grep -n '^0 ' damaged | sed -n '2s/:.*//p')
-refused "line $line: more than one hit has the number 0"
+refused damaged "line $line: more than one hit has the number 0"

@@ -7,3 +7,26 @@ exits_with() {
   "$@" || code=$?
   [ "$code" = "$expected" ]
 }
+
+# Takes a file, a message and any options. `find` has to refuse the file with just that message, by
+# its name or through a pipe, on any number of threads.
+refused() {
+  file=$1 message="tracks: $2"
+  shift 2
+  for cores in 1 4 13; do
+    exits_with 1 env STET_CORES=$cores "$PROGRAM" find "$@" "$file" > output 2> errors
+    cat "$file" | exits_with 1 env STET_CORES=$cores "$PROGRAM" find "$@" >> output 2>> errors
+    diff /dev/null output
+    printf '%s\n' "$message" "$message" | diff - errors
+  done
+}
+
+# Takes a file that doesn't end with LF, and any options.
+refused_as_cut_off() {
+  file=$1
+  shift
+  reason='the last line has no ending, so the file may have been cut off'
+  refused "$file" "line $(($(wc -l < "$file") + 1)): $reason" "$@"
+}
+
+not_four_fields='expected four fields: NUMBER LAYER ANGLE Z'

@@ -24,14 +24,15 @@ garble() {
     { print }' hits > garbled
 }
 
-# Takes what standard error has to start with, and a command that has to refuse its input.
-refused() {
-  message=$1
-  shift
-  exits_with 1 "$@" > output 2> errors
-  diff /dev/null output
-  [ "$(wc -l < errors)" -eq 1 ]
-  grep -q "^tracks: $message" errors
+# Takes how many garbled lines come before one. Prints what's wrong with it.
+problem_after() {
+  case $(($1 % 5)) in
+    0) echo "$not_four_fields" ;;
+    1) echo 'the hit number has to be a whole number from 0 to 2^63 - 1' ;;
+    2) echo 'the layer has to be a whole number from 0 to 9' ;;
+    3) echo 'the angle has to be a whole number from 0 to 359999' ;;
+    4) echo 'z has to be a whole number from -750000 to 750000' ;;
+  esac
 }
 
 # There are 5 bad lines, then 1,000, and then the most that can be skipped.
@@ -48,18 +49,17 @@ for layout in "20000 1" "100 1" "1 10"; do
     cat garbled | "$PROGRAM" find --vertices --skip-bad 1000000 > again 2> errors
     cmp again tracks
     diff warning errors
+  done
 
-    for limit in 0 1 $((count / 2)) $((count - 1)); do
-      line=$(sed -n "$((limit + 1))p" places)
-      refused "line $line: " "$PROGRAM" find --skip-bad "$limit" garbled
-    done
+  for limit in 0 1 $((count / 2)) $((count - 1)); do
+    line=$(sed -n "$((limit + 1))p" places)
+    refused garbled "line $line: $(problem_after "$limit")" --skip-bad "$limit"
   done
 
   head -c 524288 garbled > cut
-  refused "line $(($(wc -l < cut) + 1)): the last line has no ending" \
-    "$PROGRAM" find --skip-bad 1000000 cut
+  refused_as_cut_off cut --skip-bad 1000000
 done
 
 # One more bad line is too many for any limit.
 echo x >> garbled
-refused "line $(($(wc -l < garbled))): expected four" "$PROGRAM" find --skip-bad 1000000 garbled
+refused garbled "line $(($(wc -l < garbled))): $not_four_fields" --skip-bad 1000000

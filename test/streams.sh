@@ -7,6 +7,12 @@ set -eu
 mkfifo pipe
 exec 3<> pipe 4> pipe 3<&-
 
+# A full search whose output doesn't fit on the disk exits with 3.
+"$PROGRAM" simulate --seed 7 > usual
+if [ -e /dev/full ]; then
+  exits_with 3 "$PROGRAM" find usual > /dev/full 2> errors
+fi
+
 # A search that's cut short exits with 4 whatever becomes of its warnings, unless output is lost.
 # The first count's output fits in a buffer, and the second's doesn't.
 for count in 66 100000; do
@@ -44,7 +50,6 @@ fi
 
 # If lines were skipped and their warning is lost, nothing is printed, whether or not the hits are
 # crowded. If none were, --skip-bad changes nothing.
-"$PROGRAM" simulate --seed 7 > usual
 awk 'BEGIN { for (i = 0; i < 66; i++) print i, (i > 0), 0, 0 }' > crowded
 for kind in usual crowded; do
   { echo x; cat "$kind"; } > garbled
