@@ -27,4 +27,4 @@ for order in rising falling; do
 done
 
 cmp "$work/rising.tracks" "$work/falling.tracks"
-python3 "$(dirname "$0")/../test/rules.py" "$work/rising" "$work/rising.tracks"
+python3 "$test_dir/rules.py" "$work/rising" "$work/rising.tracks"

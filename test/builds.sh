@@ -9,14 +9,13 @@ if ! command -v stet > /dev/null; then
   exit 0
 fi
 
-here=$(dirname "$0")
-stet build "$here/../src/main.stet" --no-avx512 -o "$PWD/narrow" > log 2>&1 || { cat log; exit 1; }
-stet build "$here/../src/main.stet" --dev -o "$PWD/scalar" > log 2>&1 || { cat log; exit 1; }
+stet build "$test_dir/../src/main.stet" --no-avx512 -o "$PWD/narrow" > log 2>&1 || { cat log; exit 1; }
+stet build "$test_dir/../src/main.stet" --dev -o "$PWD/scalar" > log 2>&1 || { cat log; exit 1; }
 
 "$PROGRAM" simulate --seed 11 > simulated
-for kind in shuffled renumbered squeezed stretched piled doubled; do
-  python3 "$here/inputs.py" "$kind" < simulated > hits
-  case $kind in squeezed | piled) exit_code=4 ;; *) exit_code=0 ;; esac
+for kind in $kinds; do
+  make_hits "$kind"
+  exit_code=$(exit_code_for "$kind")
   for command in find 'find --vertices'; do
     exits_with "$exit_code" "$PROGRAM" $command hits > expected 2>&1
     for build in narrow scalar; do

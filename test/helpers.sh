@@ -1,4 +1,6 @@
-# The scripts include this.
+# The scripts in test/ and slow/ include this.
+
+test_dir=$(dirname "$0")/../test
 
 # Takes an exit code, and a command that has to end with it.
 exits_with() {
@@ -30,3 +32,15 @@ refused_as_cut_off() {
 }
 
 not_four_fields='expected four fields: NUMBER LAYER ANGLE Z'
+
+# The kinds of input that inputs.py makes, and the exit code that `find` has for each.
+kinds='shuffled renumbered squeezed stretched piled doubled'
+
+exit_code_for() {
+  case $1 in squeezed | piled) echo 4 ;; *) echo 0 ;; esac
+}
+
+# Takes a kind. Makes the file `hits` from the file `simulated`.
+make_hits() {
+  python3 "$test_dir/inputs.py" "$1" < simulated > hits
+}

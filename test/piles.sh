@@ -19,7 +19,7 @@ check() {
   cmp again tracks
   cmp warnings_again warnings
 
-  python3 "$(dirname "$0")/rules.py" hits tracks
+  python3 "$test_dir/rules.py" hits tracks
 }
 
 # All in one line.

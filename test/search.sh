@@ -15,8 +15,8 @@ for seed in 1 2 10 23 227; do
   "$PROGRAM" simulate --seed "$seed" --truth > hits
   timeout 5 "$PROGRAM" find hits > tracks 2> warnings
   diff /dev/null warnings
-  python3 "$(dirname "$0")/rules.py" hits tracks
-  python3 "$(dirname "$0")/audit.py" hits tracks
+  python3 "$test_dir/rules.py" hits tracks
+  python3 "$test_dir/audit.py" hits tracks
 
   # There's a sector for each core, up to 32. --threads can only lower the number of cores, so
   # STET_CORES has the program act as it would on a larger machine.

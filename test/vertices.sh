@@ -3,15 +3,13 @@
 set -eu
 . "$(dirname "$0")/helpers.sh"
 
-here=$(dirname "$0")
-
 # Takes the exit code for the file `hits`. The option's numbers have to keep their rules, whatever
 # the threads and the order of the lines, and all the rest has to be as it is without the option.
 check() {
   exits_with "$1" "$PROGRAM" find hits > tracks 2> warnings
   exits_with "$1" timeout 5 "$PROGRAM" find --vertices hits > output 2> warnings_again
   cmp warnings_again warnings
-  python3 "$here/vertex_rules.py" hits output > rest
+  python3 "$test_dir/vertex_rules.py" hits output > rest
   cmp rest tracks
 
   sort -k 3 hits > reordered
@@ -24,8 +22,8 @@ check() {
 for count in 1 10 100; do
   "$PROGRAM" simulate --vertices "$count" --truth > hits
   check 0
-  python3 "$here/audit.py" hits tracks
-  python3 "$here/vertex_audit.py" hits output
+  python3 "$test_dir/audit.py" hits tracks
+  python3 "$test_dir/vertex_audit.py" hits output
 done
 
 # Takes a seed, a number of hits and a z. Prints a collision that's been moved there, without its
@@ -49,9 +47,9 @@ check_pair 99000 1000 350 1
 check_pair 99000 1000 450 2
 
 "$PROGRAM" simulate --vertices 20 > simulated
-for kind in renumbered squeezed stretched piled doubled; do
-  python3 "$here/inputs.py" "$kind" < simulated > hits
-  case $kind in squeezed | piled) check 4 ;; *) check 0 ;; esac
+for kind in $kinds; do
+  make_hits "$kind"
+  check "$(exit_code_for "$kind")"
 done
 
 # Takes an awk expression for the start of track t. Makes 20,000 straight tracks of five hits, which
