@@ -12,6 +12,7 @@ fi
 stet build "$test_dir/../src/main.stet" --no-avx512 -o "$PWD/narrow" > log 2>&1 || { cat log; exit 1; }
 stet build "$test_dir/../src/main.stet" --dev -o "$PWD/scalar" > log 2>&1 || { cat log; exit 1; }
 
+# Stretched, this collision is out of range, so the builds only agree that it gives no tracks.
 "$PROGRAM" simulate --seed 11 > simulated
 for kind in $kinds; do
   make_hits "$kind"
@@ -23,4 +24,7 @@ for kind in $kinds; do
       cmp -s output expected || { echo "the $build build's $command differs for $kind hits"; exit 1; }
     done
   done
+
+  # The steep hits have to give tracks, or agreeing on them would show little.
+  if [ "$kind" = steep ]; then [ "$(grep -c '^track ' expected)" -ge 14000 ]; fi
 done

@@ -34,7 +34,7 @@ refused_as_cut_off() {
 not_four_fields='expected four fields: NUMBER LAYER ANGLE Z'
 
 # The kinds of input that inputs.py makes, and the exit code that `find` has for each.
-kinds='shuffled renumbered squeezed stretched piled doubled'
+kinds='shuffled renumbered squeezed stretched steep piled doubled'
 
 exit_code_for() {
   case $1 in squeezed | piled) echo 4 ;; *) echo 0 ;; esac

@@ -2,6 +2,7 @@
 
 usage: python3 inputs.py KIND < SIMULATED_HITS
 """
+import math
 import sys
 
 state = 1
@@ -27,8 +28,38 @@ def squeezed(hits):
 
 
 def stretched(hits):
-    """Makes the inner hits' paths so steep that they reach the detector's ends."""
+    """Spreads hits that mostly have to stay unused, as far as the detector's ends.
+
+    It stretches the errors and the starts too, so a vertex that was over about 2 mm from the center
+    goes out of range. For steep tracks, see `steep`.
+    """
     return [(n, layer, angle, 5 * z) for n, layer, angle, z in hits if abs(5 * z) <= 750000]
+
+
+def steep_trail():
+    """Returns the places of a particle's hits, as far as the detector goes."""
+    curvature = (below(4000) - 1999.5) / 1e9  # In 1 / um, and never 0.
+    slope = (1200 + below(1200)) / 1000 * [-1, 1][below(2)]
+    direction, start = below(360000), [-9500, 0, 9500][below(3)]
+    places = []
+    for layer in range(10):
+        turn = math.asin(curvature * (100000 + 50000 * layer) / 2)
+        angle = direction + round(1000 * math.degrees(turn)) + below(11) - 5
+        z = start + round(slope * 2 * turn / curvature) + below(101) - 50
+        if abs(z) <= 750000:
+            places.append((layer, angle % 360000, z))
+    return places
+
+
+def steep(hits):
+    """Moves the hits onto new tracks, with slopes from 1.2, the simulator's steepest, to 2.4.
+
+    Most leave through the detector's ends, the steepest just after their fifth hit.
+    """
+    places = []
+    while len(places) < len(hits):
+        places += steep_trail()
+    return [(n, *place) for (n, *_), place in zip(shuffled(hits), places)]
 
 
 def piled(hits):
@@ -47,7 +78,7 @@ def doubled(hits):
     return hits + [(len(hits) + n, *place) for n, *place in hits if below(10) == 0]
 
 
-kinds = [shuffled, renumbered, squeezed, stretched, piled, doubled]
+kinds = [shuffled, renumbered, squeezed, stretched, steep, piled, doubled]
 [kind] = [kind for kind in kinds if kind.__name__ == sys.argv[1]]
 for hit in kind([tuple(map(int, line.split())) for line in sys.stdin if line[0] != "#"]):
     print(*hit)

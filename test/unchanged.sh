@@ -23,11 +23,17 @@ check() {
 check 1 100000 shuffled 2540987023
 check 2 100000 renumbered 3936722242
 check 3 100000 squeezed 594871181
-check 4 100000 stretched 1310104415 '47532 of 47532'
 check 5 100000 piled 3996173121
 check 6 100000 doubled 2627584870
 check 7 210000 shuffled 2531689556
 check 8 3000 shuffled 1728608100
+
+# This collision ends up 24 mm from the center, so it checks that no tracks are made of its hits.
+check 4 100000 stretched 1310104415 '47532 of 47532'
+
+# This checksum is from a later, tuned version, which found all but the last particle's partial trail.
+check 4 100000 steep 2516157837
+[ "$(grep -c '^track' tracks)" = 14245 ]
 
 # Without --vertices, a seed gives the bytes that it gave before there was that option.
 [ "$("$PROGRAM" simulate --seed 9 | cksum | cut -d ' ' -f 1)" = 3531899139 ]
