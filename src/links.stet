@@ -4,7 +4,7 @@ part quick_links, proofs/links
 import ./automaton { Batch, Link }
 import ./detector { Layer }
 import ./grid { Grid, HitIndex }
-import ./roughness { Weights, max_roughness, weights }
+import ./roughness { Weights, WeightsBySkips, max_roughness, weights }
 import ./segments { Segments, void }
 
 // Only this many links may start at one hit, so that piles of hits can't swamp the automaton.
@@ -12,7 +12,7 @@ pub const max_links = 64
 
 // What's needed to judge the links that start on one layer.
 data Rules {
-  weights: [Weights; 4],
+  weights: WeightsBySkips,
   later_layers: [HitIndex; 3],  // The first hits of the layers that are 2, 3 and 4 further out.
 }
 
@@ -24,12 +24,28 @@ inline fn Rules.skips(self, last: HitIndex) -> Int {
   Int(last >= @later_layers[1]) + Int(last >= @later_layers[2])
 }
 
-inline fn Rules.roughness(self, segments: Segments, segment: Int, next: Int) -> Int {
-  gaps = Int(segments.outers[segment] >= @later_layers[0]) + @skips(segments.outers[next])
-  @weights[gaps].roughness(
-    Int(segments.curvatures[next]) - segments.curvatures[segment],
-    segments.slopes[next] -% segments.slopes[segment],
-  )
+// What's needed to judge the links that start with one segment.
+data Lead {
+  curvature: i16,
+  slope: i16,
+  weights: [Weights],  // By how many layers the next segment skips.
+  further: HitIndex,   // The next segment skips a layer if it ends at this hit or a later one.
+}
+
+inline fn Rules.lead(self, segments: Segments, segment: Int) -> Lead {
+  skips = Int(segments.outers[segment] >= @later_layers[0])
+  Lead {
+    curvature: segments.curvatures[segment],
+    slope: segments.slopes[segment],
+    weights: @weights[skips],
+    further: @later_layers[1 + skips],
+  }
+}
+
+// Takes the next segment's outer hit, curvature and slope.
+inline fn Lead.roughness(self, last: HitIndex, curvature: i16, slope: i16) -> Int {
+  next_skips = Int(last >= @further)
+  @weights[next_skips].roughness(Int(curvature) - @curvature, slope -% @slope)
 }
 
 // Its fields are scratch space.
@@ -63,7 +79,6 @@ pub fn Linker.link(
   var pairs = List<Pair>()
   var crowded_count = 0
   for hit in first_hit..end_hit {
-    pairs.clear()
     if not link_hit(grid, segments, rules, hit, edit pairs) { crowded_count += 1 }
     for i, pair in pairs {
       if i == 0 or pair.segment != pairs[i - 1].segment {
@@ -88,20 +103,14 @@ inline fn rank(pair: Pair, grid: Grid, segments: Segments, rules: Rules) -> Rank
   (rules.skips(last), pair.roughness, grid.hits[middle].number, grid.hits[last].number)
 }
 
-// Keeps the best of `pairs[start..]`, and returns the rank of the worst that it kept.
-fn keep_best(
-  edit pairs: List<Pair>,
-  start: Int,
-  grid: Grid,
-  segments: Segments,
-  rules: Rules,
-) -> Rank {
-  pairs[start..].sort_by(pair => rank(pair, grid, segments, rules))
-  pairs.truncate(start + max_links)
+// Keeps the best of one hit's links, and returns the rank of the worst that it kept.
+fn keep_best(edit pairs: List<Pair>, grid: Grid, segments: Segments, rules: Rules) -> Rank {
+  pairs.sort_by(pair => rank(pair, grid, segments, rules))
+  pairs.truncate(max_links)
   rank(pairs[pairs.size - 1], grid, segments, rules)
 }
 
-// Adds the links that start at a hit, a pair at a time. Returns false if it had to leave some out.
+// Replaces `pairs` with the links that start at a hit. Returns false if it had to leave some out.
 fn link_hit(
   grid: Grid,
   segments: Segments,
@@ -109,27 +118,27 @@ fn link_hit(
   hit: Int,
   edit pairs: List<Pair>,
 ) -> Bool {
-  start = pairs.size
+  pairs.clear()
   var cutoff: Rank? = none
   (first, end) = segments.range(hit)
   for segment in first..end {
+    lead = rules.lead(segments, segment)
     (first_next, end_next) = segments.range(segments.outers[segment])
     for next in first_next..end_next {
-      roughness = rules.roughness(segments, segment, next)
+      roughness =
+        lead.roughness(segments.outers[next], segments.curvatures[next], segments.slopes[next])
       if roughness > max_roughness or segments.curvatures[next] == void { continue }
 
       pair = Pair { segment: u32(segment), next: u32(next), roughness: u16(roughness) }
       if cutoff is some(worst) and rank(pair, grid, segments, rules) > worst { continue }
       pairs.push(pair)
-      if pairs.size - start == 2 * max_links {
-        cutoff = keep_best(edit pairs, start, grid, segments, rules)
-      }
+      if pairs.size == 2 * max_links { cutoff = keep_best(edit pairs, grid, segments, rules) }
     }
   }
 
-  if cutoff is none and pairs.size - start <= max_links { return true }
+  if cutoff is none and pairs.size <= max_links { return true }
 
-  _ = keep_best(edit pairs, start, grid, segments, rules)
-  pairs[start..].sort_by(pair => pair.segment)
+  _ = keep_best(edit pairs, grid, segments, rules)
+  pairs.sort_by(pair => pair.segment)
   false
 }

@@ -168,21 +168,16 @@ simd fn Block.judge(
   var link_count: Size = 0, cell_count: Size = 0
   for position in @matched[..match_count] {
     i = u8(position)
-    (curvature, slope, outer) = (curvatures[first + i], slopes[first + i], outers[first + i])
+    (lead, outer) = (rules.lead(segments, first + i), outers[first + i])
     if link_count > link_capacity - 2 * max_partners { return false }
 
-    skips = Int(outer >= rules.later_layers[0])
-    (further, pair) = (rules.later_layers[1 + skips], rules.weights[2 * skips..2 * skips + 2])
     first_next = Int(@first_nexts[i])
     (cell, count_before) = (u16(first_cell + cell_count), link_count)
     var nexts = @matches[i]
     loop {
       next = first_next + nexts.trailing_zeros()
       last = outers[next]
-      roughness = pair[Int(last >= further)].roughness(
-        Int(curvatures[next]) - curvature,
-        slopes[next] -% slope,
-      )
+      roughness = lead.roughness(last, curvatures[next], slopes[next])
 
       // A link that's too rough, and may not fit in 16 bits, is overwritten by the next.
       @links[link_count] = Link { last, cell, roughness: u16.wrap(roughness) }
@@ -193,7 +188,7 @@ simd fn Block.judge(
 
     if @matches[i] >> (row_size - 1) != 0 {
       for next in first_next + row_size..first_next + segments.counts[outer] {
-        roughness = rules.roughness(segments, first + i, next)
+        roughness = lead.roughness(outers[next], curvatures[next], slopes[next])
         if roughness > max_roughness { continue }
         @links[link_count] = Link { last: outers[next], cell, roughness: u16(roughness) }
         link_count += 1

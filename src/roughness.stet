@@ -12,17 +12,20 @@ const weight_bits = 24
 // The roughness of a change of one unit, in fixed point.
 pub data Weights { curvature: u32, slope: u32 }
 
-// `weights[layer][2 * (gap - 1) + next_gap - 1]` is for two segments, of which the first starts at
-// `layer`.
-pub const weights: [[Weights; 4]; layer_count] = weights_by_layers()
+// The weights of the links that start on one layer. The first index is how many layers a link's
+// first segment skips, and the second is how many its next one does.
+pub type WeightsBySkips = [[Weights; max_gap]; max_gap]
 
-fn weights_by_layers() -> [[Weights; 4]; layer_count] {
-  var all = [[Weights { curvature: 0, slope: 0 }; 4]; layer_count]
+pub const weights: [WeightsBySkips; layer_count] = weights_by_layers()
+
+fn weights_by_layers() -> [WeightsBySkips; layer_count] {
+  var all = [[[Weights { curvature: 0, slope: 0 }; max_gap]; max_gap]; layer_count]
   for first in 0..layer_count {
-    for middle in first + 1..=first + max_gap {
-      for last in middle + 1..=min(middle + max_gap, layer_count - 1) {
-        all[first][2 * (middle - first - 1) + last - middle - 1] =
-          Weights(Layer(first), Layer(middle), Layer(last))
+    for skips in 0..max_gap {
+      for next_skips in 0..max_gap {
+        middle = first + 1 + skips
+        last = Layer.of(middle + 1 + next_skips) else continue
+        all[first][skips][next_skips] = Weights(Layer(first), Layer(middle), last)
       }
     }
   }
@@ -58,10 +61,12 @@ pub data Tolerance { bend: i16, kink: i16 }
 pub fn Tolerance.new(layer: Layer) -> Tolerance {
   var most = Tolerance { bend: 0, kink: 0 }
   limit = (max_roughness + 1) << weight_bits
-  for weight in weights[layer] {
-    if weight.curvature == 0 { continue }
-    most.bend = max(most.bend, i16((limit / weight.curvature).isqrt()))
-    most.kink = max(most.kink, i16((limit / weight.slope).isqrt()))
+  for row in weights[layer] {
+    for weight in row {
+      if weight.curvature == 0 { continue }
+      most.bend = max(most.bend, i16((limit / weight.curvature).isqrt()))
+      most.kink = max(most.kink, i16((limit / weight.slope).isqrt()))
+    }
   }
 
   most

@@ -25,7 +25,7 @@ test "each weight is 100 over the variance that the hits' errors give" {
     }
 
     // Each error is rounded down to a whole unit, and the least of them is about 18.
-    weight = weights[layer][2 * (gap - 1) + next_gap - 1]
+    weight = weights[layer][gap - 1][next_gap - 1]
     expect 99.9 < F64(weight.roughness(10_000, 0)) / 1e8 * bend_variance < 104.0
     expect 99.9 < F64(weight.roughness(0, 10_000)) / 1e8 * kink_variance < 100.1
   }

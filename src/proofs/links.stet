@@ -52,7 +52,7 @@ fn covers(tolerance: Tolerance, weight: Weights) -> Bool {
 }
 
 fn weights_for(layer: Int, gap: Gap, next_gap: Gap) -> Weights {
-  weights[layer][2 * (gap - 1) + next_gap - 1]
+  weights[layer][gap - 1][next_gap - 1]
 }
 
 fn is_covered(layer: Int, gap: Gap, next_gap: Gap) -> Bool {
