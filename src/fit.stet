@@ -114,7 +114,7 @@ data Sums {
 fn Sums.step(self, lane: Int) -> Int {
   covariance = @xy[lane] - @x[lane] * @y[lane] / @weight[lane]
   variance = @xx[lane] - @x[lane] * @x[lane] / @weight[lane]
-  rounded_quotient(probe * covariance, variance)
+  quotient_half_away(probe * covariance, variance)
 }
 
 // Up to this curvature, every factor below fits in 32 bits, and every sum in 64. A chain of

@@ -47,15 +47,23 @@ inline fn chord_for(inner: Layer, outer: Layer, half_sine: Int) -> Int {
 
 // By the law of sines, in the triangle that the beam line makes with an arc's ends.
 inline fn curvature_for(turn_sine: Int, chord: Int) -> Int {
-  rounded_quotient(turn_sine * sine_denominator, chord * sine_numerator)
+  quotient_half_away(turn_sine * sine_denominator, chord * sine_numerator)
 }
 
 fn times(fraction: Int, value: Int) -> Int { (fraction * value + one / 2) >> fraction_bits }
 
-fn rounded_quotient(dividend: Int, divisor: Int) -> Int {
+// Halves go away from zero, so negating the dividend negates the result.
+fn quotient_half_away(dividend: Int, divisor: Int) -> Int {
   require divisor > 0
 
   (dividend + dividend.sign() * (divisor / 2)) / divisor
+}
+
+// Halves go up, whatever the sign, so the result doesn't depend on where zero is.
+fn quotient_half_up(dividend: i128, divisor: Int) -> Int {
+  require divisor > 0
+
+  Int((dividend + divisor / 2).floor_div(divisor))
 }
 
 fn radians(millidegrees: Int) -> Int { millidegrees * pi / (full_turn / 2) }

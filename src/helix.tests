@@ -73,7 +73,7 @@ fn plain_improved_fit(hits: [Hit], guess: Int) -> Int {
 
   covariance = sum_xy - sum_x * sum_y / sum
   variance = sum_xx - sum_x * sum_x / sum
-  guess + rounded_quotient(probe * covariance, variance)
+  guess + quotient_half_away(probe * covariance, variance)
 }
 
 // Returns the angle from a path's first direction to where it meets a layer, in radians.

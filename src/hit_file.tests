@@ -2,7 +2,7 @@ import sim
 import ./detector { Angle, Hit, Layer, Z }
 import ./hit_line { line_for, plain_parse_line }
 import ./samples { hits_in }
-import ./simulation
+import ./simulation { Truth }
 import ./usual_lines { Block }
 
 // Returns the hits in order of their numbers, and how many lines were skipped.
@@ -265,12 +265,12 @@ test "lines of sizes around the limit on skipping have the plain reader's result
 // A hit's line takes at least 8 bytes, so a line that's short enough to skip held at most 32.
 test "damage only takes hits from an accepted file if lines were skipped, and then few" (
   seed: Int,
-  shows_truth: Bool,
+  truth: Truth,
   piece_size: u16,
 ) {
   collision = simulation.collide(seed, 200)
   hits = collision.deposits.map(deposit => deposit.hit)
-  var text = collision.file(shows_truth).into_bytes()
+  var text = collision.file(truth).into_bytes()
   start = Sim.below(text.size)
   end = min(start + Sim.below(sim.one_of([30, 300, 3000])), text.size)
   is_wiped = Sim.below(2) == 0

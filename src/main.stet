@@ -10,7 +10,7 @@ import ./hit_file { Parser }
 import ./reading
 import ./reconstruction { Reconstruction }
 import ./report
-import ./simulation { VertexCount }
+import ./simulation { Truth, VertexCount }
 import ./skipping { SkipCount }
 import ./warnings { Warning }
 
@@ -101,7 +101,12 @@ fn print_result(found: Reconstruction) -> u8 {
 
 fn simulate(options: Simulate) -> u8 {
   collision = simulation.collide(options.seed, options.hits, options.vertices else 1)
-  print([collision.file(options.truth, shows_starts: options.vertices is not none).into_bytes()])
+  print([collision.file(options.shown_truth()).into_bytes()])
+}
+
+fn Simulate.shown_truth(self) -> Truth {
+  if not @truth { return :hidden }
+  if @vertices is none { :sources } else { :sources_and_starts }
 }
 
 // Returns the exit code.

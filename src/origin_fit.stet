@@ -44,7 +44,7 @@ inline fn Bearings.add(edit self, hit: Hit, deflection: Int) {
 }
 
 fn Bearings.mean(self) -> Angle {
-  turn = nearest_quotient(@turns * pi - @deflections * (full_turn / 2), @weight * pi)
+  turn = quotient_half_up(@turns * pi - @deflections * (full_turn / 2), @weight * pi)
   Angle((@reference + turn).floor_mod(full_turn))
 }
 
@@ -63,16 +63,9 @@ fn LineFit.spread(self) -> Int { @count * @xx - @x * @x }
 
 fn LineFit.slope(self) -> Slope {
   rise = i128(@count * @xz - @x * @z) * path_scale * 10.pow(Slope.places)
-  Slope.units(nearest_quotient(rise, @spread()))
+  Slope.units(quotient_half_up(rise, @spread()))
 }
 
 fn LineFit.start(self) -> i32 {
-  i32(nearest_quotient(i128(@z) * @xx - i128(@x) * @xz, @spread()))
-}
-
-// Halves go up, whatever the sign, so the result doesn't depend on where zero is.
-fn nearest_quotient(dividend: i128, divisor: Int) -> Int {
-  require divisor > 0
-
-  Int((dividend + divisor / 2).floor_div(divisor))
+  i32(quotient_half_up(i128(@z) * @xx - i128(@x) * @xz, @spread()))
 }

@@ -91,22 +91,28 @@ pub fn collide(seed: Int, hit_count: Size, vertex_count: VertexCount = 1) -> Col
   Collision { particles, deposits }
 }
 
-// Returns the collision's file of hits. With `shows_truth`, a comment says what left each hit,
-// and with `shows_starts` too, where that particle started.
-pub fn Collision.file(self, shows_truth: Bool, shows_starts: Bool = false) -> Text {
+// How much of the truth a file gives, in a comment on each hit.
+pub type Truth =
+  | hidden
+  | sources             // Which particle left the hit, or that it's noise.
+  | sources_and_starts  // Also where that particle started.
+
+// Returns the collision's file of hits.
+pub fn Collision.file(self, truth: Truth) -> Text {
   var text = "# number layer angle z\n"
   for deposit in @deposits {
     text.add(hit_line.line_for(deposit.hit))
-    if shows_truth { text.add(" # {@source_of(deposit, shows_starts)}") }
+    if @comment_on(deposit, truth) is some(comment) { text.add(" # {comment}") }
     text.push('\n')
   }
 
   text
 }
 
-fn Collision.source_of(self, deposit: Deposit, shows_start: Bool) -> Text {
+fn Collision.comment_on(self, deposit: Deposit, truth: Truth) -> Text? {
+  if truth is :hidden { return none }
   index = deposit.particle else return "noise"
   particle = @particles[index]
   source = "particle {index} curvature {particle.curvature.to_fixed(Curvature.places)}"
-  if shows_start { "{source} start {rounded(particle.vertex_z)}" } else { source }
+  if truth is :sources_and_starts { "{source} start {rounded(particle.vertex_z)}" } else { source }
 }

@@ -13,19 +13,19 @@ test "a particle's hits lie on its circle" {
 test "a collision has as many hits as were asked for, and its file reads back" (
   seed: Int,
   hit_count: u8,
-  shows_truth: Bool,
+  truth: Truth,
 ) {
   collision = collide(seed, hit_count)
   expect collision.deposits.size == hit_count
   expect collision.deposits.count(deposit => deposit.particle is none) == hit_count / 20
   var parser = hit_file.Parser()
-  parser.add(collision.file(shows_truth))
+  parser.add(collision.file(truth))
   expect samples.hits_in(parser.finish()) == collision.deposits.map(deposit => deposit.hit)
 }
 
 test "the seed chooses the collision" {
-  expect collide(1, 30).file(true) == collide(1, 30).file(true)
-  expect collide(1, 30).file(true) != collide(2, 30).file(true)
+  expect collide(1, 30).file(:sources) == collide(1, 30).file(:sources)
+  expect collide(1, 30).file(:sources) != collide(2, 30).file(:sources)
 }
 
 test "particles start from each vertex in turn" (seed: Int, vertex_count: VertexCount) {
@@ -42,7 +42,7 @@ test "the truth can end with a particle's start, in whole micrometers" {
     deposits: [Deposit { hit, particle: 0 }, Deposit { hit, particle: none }],
   }
 
-  expect collision.file(true, shows_starts: true).lines()[1..]
+  expect collision.file(:sources_and_starts).lines()[1..]
     == ["1 2 3 4 # particle 0 curvature 0.5000 start -7", "1 2 3 4 # noise"]
-  expect collision.file(false, shows_starts: true) == collision.file(false)
+  expect collision.file(:hidden).lines()[1..] == ["1 2 3 4", "1 2 3 4"]
 }

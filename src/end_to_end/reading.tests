@@ -1,7 +1,7 @@
 // The input that find refuses.
 import server/scenarios { CommandResult, run_command, write_file }
 import ../main { five_and_a_stray, refused, refused_as_cut_off, with_tool }
-import ../simulation
+import ../simulation { Truth }
 
 test "find refuses bad input, and prints no tracks" with scenarios {
   with_tool(() => {
@@ -34,11 +34,10 @@ test "find refuses input that was cut off, whatever its last line holds" with sc
 
 test "a collision is only accepted if it's cut after a whole line" (
   seed: Int,
-  shows_truth: Bool,
+  truth: Truth,
   uses_cr: Bool,
 ) with scenarios {
-  whole =
-    simulation.collide(seed, 3).file(shows_truth).replace("\n", if uses_cr { "\r\n" } else { "\n" })
+  whole = simulation.collide(seed, 3).file(truth).replace("\n", if uses_cr { "\r\n" } else { "\n" })
   with_tool(() => {
     for size in 1..=whole.size {
       text = whole[..size]

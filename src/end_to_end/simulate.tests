@@ -6,7 +6,7 @@ import ../simulation
 test "simulate prints a collision" with scenarios {
   with_tool(() => {
     expect run_command("simulate --hits 40 --seed 3")
-      == CommandResult { stdout: simulation.collide(3, 40).file(false) }
+      == CommandResult { stdout: simulation.collide(3, 40).file(:hidden) }
     expect run_command("simulate --hits 40 --truth").stdout.count("# noise") == 2
     expect run_command("simulate --hits -1").exit_code == 2
   })
@@ -16,7 +16,9 @@ test "simulate takes from 1 to 100 vertices" with scenarios {
   with_tool(() => {
     for count in [1, 100] {
       expect run_command("simulate --hits 40 --truth --vertices {count}")
-        == CommandResult { stdout: simulation.collide(1, 40, count).file(true, shows_starts: true) }
+        == CommandResult { stdout: simulation.collide(1, 40, count).file(:sources_and_starts) }
+      expect run_command("simulate --hits 40 --vertices {count}")
+        == CommandResult { stdout: simulation.collide(1, 40, count).file(:hidden) }
     }
 
     for count in ["0", "101", "-1", "2.5", "many", ""] {
