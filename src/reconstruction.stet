@@ -18,10 +18,13 @@ pub data Track {
   length: u8 where it <= layer_count = 0,
   roughness: u16 = 0,
   curvature: Curvature = Curvature.units(0),
+  provenance: Provenance? = none,  // This is none unless vertices were asked for.
+}
 
-  // These are none unless vertices were asked for.
-  origin: Origin? = none,
-  vertex: VertexNumber? = none,
+// Where a track came from.
+pub data Provenance {
+  origin: Origin,
+  vertex: VertexNumber?,  // This is none if no vertex is in reach of its start.
 }
 
 // Returns the numbers of its hits, from the innermost outward.
@@ -57,20 +60,20 @@ pub spec fn Reconstruction.is_sound(self, parts: [Layers]) -> Bool {
   }) and every track in @tracks { moves_outward(track.hits(), parts) }
 }
 
-// Each track has an origin, and the vertices are those of the tracks' starts.
+// Each track says where it came from, and the vertices are those of the tracks' starts.
 pub spec fn Reconstruction.has_vertices(self) -> Bool {
-  (every track in @tracks { track.origin is not none })
+  (every track in @tracks { track.provenance is not none })
     and vertexing.is_grouping(
       @vertices,
-      @tracks.map(track => track.vertex),
-      @tracks.map(track => Int(track.origin?.start else 0)),
+      @tracks.map(track => track.provenance?.vertex),
+      @tracks.map(track => Int(track.provenance?.origin.start else 0)),
     )
 }
 
 pub spec fn Reconstruction.without_vertices(self) -> Reconstruction {
   Reconstruction {
     ..self,
-    tracks: @tracks.map(track => Track { ..track, origin: none, vertex: none }),
+    tracks: @tracks.map(track => Track { ..track, provenance: none }),
     vertices: [],
   }
 }
@@ -162,8 +165,7 @@ fn settle(take automaton: Automaton, edit ledger: Ledger, rounds: Size) -> Int {
 // The track has the entry's roughness, and the numbers of its hits.
 spec fn is_track_for(track: Track, entry: Entry, grid: Grid) -> Bool {
   track.length == entry.length
-    and track.origin is none
-    and track.vertex is none
+    and track.provenance is none
     and track.roughness == entry.roughness
     and every i in 0..Int(entry.length) {
       entry.slots[i] < grid.hits.size and track.slots[i] == grid.hits[entry.slots[i]].number
@@ -190,7 +192,7 @@ fn tracks_for(entries: [Entry], grid: Grid) -> List<Track> {
 // Takes up to `fit_lanes` entries, and a track for each.
 fn fill_tracks(entries: [Entry], grid: Grid, edit tracks: [Track]) {
   require tracks.size == entries.size
-  proved require every track in tracks { track.origin is none and track.vertex is none }
+  proved require every track in tracks { track.provenance is none }
   claim every lane, track in tracks { is_track_for(track, entries[lane], grid) }
 
   var fit = Fit()
@@ -228,7 +230,7 @@ fn Reconstruction.add_vertices(edit self, origins: [Origin]) {
 
   grouping = vertexing.group(origins.map(origin => Int(origin.start)))
   for i, edit track in @tracks {
-    (track.origin, track.vertex) = (origins[i], grouping.joined[i])
+    track.provenance = Provenance { origin: origins[i], vertex: grouping.joined[i] }
   }
 
   @vertices = grouping.vertices

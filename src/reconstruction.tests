@@ -156,8 +156,8 @@ test "neither the order of the hits nor where the sectors fall changes anything"
 test "finding vertices changes nothing else, and neither do order and sectors" (seed: Int) {
   var hits = each(jet(seed), piled_jet(seed), tangle(seed)), rng = random.new(seed)
   found = in_order(hits, finds_vertices: true)
-  expect found.tracks.all(track => track.origin is not none)
-  tracks = found.tracks.map(track => Track { ..track, origin: none, vertex: none })
+  expect found.tracks.all(track => track.provenance is not none)
+  tracks = found.tracks.map(track => Track { ..track, provenance: none })
   expect Reconstruction { ..found, tracks, vertices: [] } == in_order(hits)
 
   rng.shuffle(edit hits)

@@ -45,7 +45,11 @@ spec fn line_for(track: Track) -> [u8] {
     + with_four_places(track.curvature.units)
     + " roughness ".bytes
     + decimal(track.roughness)
-    + (if track.origin is some(origin) { origin_words(origin, track.vertex) } else { "".bytes })
+    + (if track.provenance is some(from) {
+      origin_words(from.origin, from.vertex)
+    } else {
+      "".bytes
+    })
     + " hits".bytes
     + spaced(track.hits())
     + ['\n']
@@ -172,7 +176,7 @@ inline fn put_track(edit line: Line, track: Track) -> Size {
   prove line[..end] == "track curvature ".bytes + with_four_places(track.curvature.units)
   end = put(edit line, end, " roughness ")
   end = put_digits(edit line, end, digits[layer_count + 1])
-  if track.origin is some(origin) { end = put_origin(edit line, end, origin, track.vertex) }
+  if track.provenance is some(from) { end = put_origin(edit line, end, from.origin, from.vertex) }
   end = put(edit line, end, " hits")
   spec start = line[..end]
   for k, number in track.hits() {

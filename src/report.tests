@@ -1,5 +1,5 @@
 import ./detector { Curvature }
-import ./reconstruction { Crowding }
+import ./reconstruction { Crowding, Provenance }
 
 fn plain_text(found: Reconstruction) -> Text {
   var text = ""
@@ -9,9 +9,9 @@ fn plain_text(found: Reconstruction) -> Text {
 
   for track in found.tracks.sorted_by(track => track.slots[0]) {
     text.add("track curvature {track.curvature} roughness {track.roughness}")
-    if track.origin is some(origin) {
+    if track.provenance is some(Provenance { origin, vertex }) {
       text.add(" direction {origin.direction} slope {origin.slope} start {origin.start}")
-      text.add(if track.vertex is some(number) { " vertex {number}" } else { " vertex none" })
+      text.add(if vertex is some(number) { " vertex {number}" } else { " vertex none" })
     }
 
     text.add(" hits")
@@ -61,12 +61,14 @@ test "vertices and origins are what plain formatting gives, even on the longest 
     length: 10,
     roughness: 65_535,
     curvature: -2.15,
-    origin: Origin {
-      direction,
-      slope: helix.Slope.units(slope % max_short),
-      start: start % max_short,
+    provenance: Provenance {
+      origin: Origin {
+        direction,
+        slope: helix.Slope.units(slope % max_short),
+        start: start % max_short,
+      },
+      vertex: vertex.map(number => u32(number)),
     },
-    vertex: vertex.map(number => u32(number)),
   })
 
   expect_same_as_plain(tracks, [7], vertices)
