@@ -3,7 +3,7 @@
 part of main
 
 import ./hit_file { is_cut_off }
-import ./reconstruction { Crowding }
+import ./outcome { Crowding }
 
 // All that it has printed is a sound reconstruction of the hits that it read.
 spec fn has_printed_sound_result(shows_vertices: Bool) -> Bool {

@@ -7,8 +7,9 @@ import system
 import unix { Stderr }
 import ./exit_code
 import ./hit_file { Parser }
+import ./outcome { Reconstruction }
 import ./reading
-import ./reconstruction { Reconstruction }
+import ./reconstruction
 import ./report
 import ./simulation { Truth, VertexCount }
 import ./skipping { SkipCount }

@@ -3,7 +3,7 @@
 // same way. span.tests checks each arc that either can use.
 import ./detector { Hit, Layer }
 import ./helix
-import ./reconstruction { Crowding }
+import ./outcome { Crowding }
 
 pub data Chain { numbers: List<Int>, roughness: Int }
 

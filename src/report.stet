@@ -4,7 +4,7 @@ part digits, proofs/report
 import parallel
 import ./detector { Curvature, layer_count }
 import ./helix { Origin }
-import ./reconstruction { Reconstruction, Track }
+import ./outcome { Reconstruction, Track }
 import ./vertexing { Vertex, VertexNumber }
 
 // The output has a line for each vertex, then one for each track, in order of their first hits'

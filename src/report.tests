@@ -1,5 +1,5 @@
 import ./detector { Curvature }
-import ./reconstruction { Crowding, Provenance }
+import ./outcome { Crowding, Provenance }
 
 fn plain_text(found: Reconstruction) -> Text {
   var text = ""

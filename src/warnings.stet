@@ -1,6 +1,7 @@
 // What the find command warns of on standard error, and in which words.
 import ./links { max_links }
-import ./reconstruction { Crowding, Reconstruction, round_count }
+import ./outcome { Crowding, Reconstruction }
+import ./settling { round_count }
 
 pub type Warning =
   | skipped_lines(Int)

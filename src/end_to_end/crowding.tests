@@ -7,8 +7,9 @@ import ../main {
   with_tool,
 }
 import ../model
-import ../reconstruction { Crowding }
+import ../outcome { Crowding }
 import ../samples
+import ../settling
 
 // Returns tracks of five hits that curve each way in turn. Each shares a hit with the next, and
 // beats it by hit number, so a round only settles two of them.
@@ -59,7 +60,7 @@ test "the exit code says whether the plain model's search is cut short, in any l
   set_time_limit(120s)
   seed = each(0..16)
   var hits = samples.piled_jet(seed), rng = random.new(seed)
-  (_, crowding) = model.tracks_after(reconstruction.round_count, hits)
+  (_, crowding) = model.tracks_after(settling.round_count, hits)
   with_tool(() => {
     for command in ["find", "find --threads 1"] {
       rng.shuffle(edit hits)

@@ -1,6 +1,11 @@
 // Why what the ledger says of its indexes is true of the hits' numbers too.
 part of reconstruction
 
+import ../detector { count_among, layer_count, points_on }
+import ../fitting { is_track_for }
+import ../ledger { Entry, hits_of, is_outward }
+import ../outcome { Track, is_on }
+
 spec fn number_at(grid: Grid, hit: Int) -> Int { grid.hits.get(hit)?.number else 0 }
 
 proof fn numbers_are_the_grids(
