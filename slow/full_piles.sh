@@ -1,6 +1,6 @@
 #!/bin/sh
-# The slowest hits that are known: bundles of 64 particles, which is the most that are still joined.
-# They have to finish on one thread, with the same output in either order.
+# Bundles of 64 particles, which is the most that are still joined, are the slowest hits that are
+# known. These are spread around the beam, and have to give the same output in either order.
 #
 # usage: PROGRAM=tmp/tracks slow/full_piles.sh
 set -eu
