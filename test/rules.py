@@ -1,6 +1,6 @@
 """Checks that find's output keeps the rules, for any file of hits.
 
-It works in floating point from README.md's words, and shares nothing with the program.
+It works in floating point from README.md and NOTES.md, and shares nothing with the program.
 
 usage: python3 rules.py HITS TRACKS
 """

@@ -1,6 +1,6 @@
 """Checks what --vertices adds to find's output, for any file of hits, and prints the rest of it.
 
-It works in floating point from README.md's words, and shares nothing with the program.
+It works in floating point from NOTES.md's words, and shares nothing with the program.
 
 usage: python3 vertex_rules.py HITS OUTPUT
 """
