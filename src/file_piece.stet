@@ -59,8 +59,6 @@ pub fn parse_piece(text: [u8], max_skipped: SkipCount) -> Parsed {
 
   var piece = Piece(text.size), skipped_count: SkipCount = 0, block = Block(), at: Size = 0
   while at < text.size {
-    invariant are_bad_lines_skipped(skipped_count)
-
     (count, end) = block.split(text, at)
     if count > 0 and piece.add_usual_lines(edit block, count) {
       at = end

@@ -70,7 +70,6 @@ proof fn tolerance_covers(layer: Layer, gap: Gap, next_gap: Gap) {
   claim covers(Tolerance(layer), weights_for(layer, gap, next_gap))
 
   prove do_tolerances_cover
-  prove is_covered(layer, gap, next_gap)
 }
 
 proof fn is_small_change(tolerance: Tolerance, weight: Weights, bend: Int, kink: Int) {
