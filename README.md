@@ -76,7 +76,7 @@ told from a whole one, and is accepted, as is empty input.
 | 0 | It succeeded. For `find`, the search was made in full. |
 | 1 | The input was refused. A message names the line at fault, and there's no output. |
 | 2 | An option is wrong, or the file can't be read. |
-| 3 | The output was lost. Or the warning about skipped lines was, and then nothing is printed. |
+| 3 | The output or the warning about skipped lines couldn't be written. If it was the warning, nothing is printed. |
 | 4 | The hits were too crowded to search in full. It warns, and prints what it found, but some tracks may be missing, short or in two pieces. |
 | 102 | Memory ran out, as it does for a full collision under `ulimit -v 30000`. It says `stopped: Memory`, and there's no output. |
 | 141 | This is the same as 3, when the cause is a closed pipe. |
@@ -139,15 +139,16 @@ That would also hold if no track were found, and it doesn't show that every good
 
 **Proved of single steps.** That these are given the right data and put together rightly is only
 tested.
-- The plain way of reading never takes a line with a damaged comment as good, and never skips a line
-  of over 256 bytes.
+- The plain way of reading never takes a line with a damaged comment as good, and never skips a bad
+  line of over 256 bytes.
 - However many sectors there are, each hit at which a link could start is handed over for linking once.
 - For any one pair of hits or of segments, the quick ways' shortcuts lose no segment or link, and give
   a segment the plain way's curvature and slope. The vector loops that apply them are only tested.
 - A step of the automaton that starts afresh gives each segment the longest, and then the smoothest,
   chain that its links offer.
 - No two winners of a round share a hit. A candidate wins exactly if no rival for its hits has a better
-  score, and it wasn't told to wait for a better chain. This assumes that no two start at the same hit.
+  score, and it wasn't told to wait for a better chain. This assumes that the scores and the waiting
+  are right, and that no two candidates start at the same hit.
 
 **Only tested**
 - Good input is accepted and read rightly, and a bad line gets the right message and line number. The
